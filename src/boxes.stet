@@ -5,7 +5,10 @@ import ./folder { Folder, Millimetres }
 pub type RecordsBox {
   pub readonly label: Text,
   pub readonly capacity: Millimetres,
-  pub readonly folders: List<Folder> = [],
+  // What the box will hold once the planned moves have been made.
+  pub readonly folders: List<Folder>,
+  // How many folders it holds now, before those moves.
+  pub readonly shelved_count: Size,
 }
   // A box never holds more than fits in it.
   claim @folders.sum(item => item.thickness) <= @capacity
@@ -19,11 +22,20 @@ pub fn RecordsBox.new(
   label: Str,
   capacity: Millimetres,
   take folders: List<Folder>,
+  shelved_count: Size,
 ) -> RecordsBox? {
   claim (result is none) == (thickness(old folders) > capacity)
 
   if thickness(folders) > capacity { return none }
-  RecordsBox { label, capacity, folders }
+  RecordsBox { label, capacity, folders, shelved_count }
+}
+
+// Returns how many folders are to be moved into this box.
+pub fn RecordsBox.arrival_count(self) -> Size { @folders.count(item => item.home != @label) }
+
+// Returns true if any folder is to be moved into this box or out of it.
+pub fn RecordsBox.needs_repacking(self) -> Bool {
+  @arrival_count() > 0 or @folders.size != @shelved_count
 }
 
 pub fn RecordsBox.room(self) -> Int { @capacity - thickness(@folders) }

@@ -17,6 +17,6 @@ test "one folder on hold or awaiting its event leaves the box with no date" {
 
 test "a box can be filled to the last millimetre, and no further" {
   folders: List<Folder> = [kept("1", "A", 1, 60), kept("2", "A", 1, 40)]
-  expect RecordsBox.new("A", 100, folders) is some(full) and full.room() == 0
-  expect RecordsBox.new("A", 99, folders) is none
+  expect RecordsBox.new("A", 100, folders, 2) is some(full) and full.room() == 0
+  expect RecordsBox.new("A", 99, folders, 2) is none
 }

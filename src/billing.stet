@@ -1,0 +1,52 @@
+// What a box will cost from today on: its storage, and the fees for repacking it.
+import time { Date }
+import ./boxes { RecordsBox }
+import ./folder { Folder, month_number, period_end }
+
+pub type Money = Decimal(2)
+pub type Price = Money where 0 <= it <= 10_000
+pub type WaitYears = Int where 1 <= it <= 999
+
+pub data Rates {
+  // The charge for one box, which is made on the first of each month.
+  monthly: Price = 0.60,
+  box_fee: Price = 5.00,
+  folder_fee: Price = 1.50,
+  // The bill assumes that holds are lifted, and undated events happen, this long from today.
+  wait_years: WaitYears = 5,
+}
+
+// Returns how many more monthly charges there will be before this folder may be destroyed.
+pub fn months_left(item: Folder, rates: Rates, today: Date) -> Int {
+  claim result >= 0
+
+  wait = rates.wait_years * 12
+  start = item.event_date else return wait + item.retention
+  until_expiry = month_number(period_end(start, item.retention)) - month_number(today)
+  max(until_expiry, if item.hold is none { 0 } else { wait })
+}
+
+// Returns how many more monthly charges there will be for a box of these folders.
+pub fn box_months(folders: [Folder], rates: Rates, today: Date) -> Int {
+  // A box is paid for as long as its longest-lived folder, and an empty one isn't paid for.
+  claim every item in folders { months_left(item, rates, today) <= result }
+  claim result == 0 or any item in folders { months_left(item, rates, today) == result }
+
+  var longest = 0
+  for item in folders { longest = max(longest, months_left(item, rates, today)) }
+  longest
+}
+
+pub fn storage_cost(box: RecordsBox, rates: Rates, today: Date) -> Money {
+  rates.monthly * box_months(box.folders, rates, today)
+}
+
+// The fees are for where the folders end up, so a move that's taken back costs nothing.
+pub fn handling_fees(box: RecordsBox, rates: Rates) -> Money {
+  if box.needs_repacking() { rates.box_fee + rates.folder_fee * box.arrival_count() } else { 0 }
+}
+
+pub fn dollars(amount: Money) -> Text {
+  sign = if amount < 0 { "-" } else { "" }
+  "{sign}${amount.abs().text().with_commas()}"
+}
