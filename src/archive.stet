@@ -1,0 +1,140 @@
+// All of the boxes, and the changes that a clerk can make to them. A change that's refused leaves
+// the archive as it was.
+import time { Date }
+import ./billing { Money, Rates }
+import ./boxes { RecordsBox }
+import ./folder { Folder, Millimetres }
+
+// Versions of an archive share the boxes that haven't changed, which keeps undo cheap.
+pub type Archive { pub readonly boxes: List<Frozen<RecordsBox>> = [], pub rates: Rates = Rates {} }
+
+// A box and its planned contents, which nothing has checked yet.
+pub data Listing { label: Text, capacity: Millimetres, folders: List<Folder> = [] }
+
+pub type Refusal =
+  | blank_name
+  | box_exists(Text)
+  | folder_exists(Text)
+  | unknown_box(Text)
+  | too_full(label: Text, excess: Int)
+  | on_hold(Text)
+  | being_moved(Text)
+
+pub Refusal is Shown {
+  fn text(self) -> Text {
+    match self {
+      :blank_name => "Every box needs a label, and every folder needs an id."
+      :box_exists(label) => "There's already a box {label}."
+      :folder_exists(id) => "There's already a folder {id}."
+      :unknown_box(label) => "There's no box {label}."
+      :too_full(label, excess) => "That's {excess} mm more than fits in {label}."
+      :on_hold(id) => "{id} is on legal hold."
+      :being_moved(id) => "{id} has a planned move. Finish it or take it back first."
+    }
+  }
+}
+
+fn packed(label: Str, capacity: Millimetres, folders: [Folder], shelved_count: Size) -> RecordsBox {
+  RecordsBox.new(label, capacity, folders, shelved_count)
+    else fail Refusal.too_full(label, boxes.thickness(folders) - capacity)
+}
+
+pub fn Archive.new(listings: [Listing], rates: Rates) -> Archive {
+  var shelved_counts = Map<Text, Size>(), ids = Set<Text>()
+  for listing in listings {
+    if listing.label.is_blank() { fail Refusal.blank_name }
+    if shelved_counts.has(listing.label) { fail Refusal.box_exists(listing.label) }
+    shelved_counts[listing.label] = 0
+  }
+
+  for listing in listings {
+    for item in listing.folders {
+      if item.id.is_blank() { fail Refusal.blank_name }
+      if ids.has(item.id) { fail Refusal.folder_exists(item.id) }
+      ids.add(item.id)
+      edit count = shelved_counts.get(item.home) else fail Refusal.unknown_box(item.home)
+      count += 1
+    }
+  }
+
+  var archive = Archive { rates }
+  for listing in listings {
+    box = packed(listing.label, listing.capacity, listing.folders, shelved_counts[listing.label])
+    archive.boxes.push(Frozen.of(box))
+  }
+
+  archive
+}
+
+pub fn Archive.listings(self) -> List<Listing> {
+  @boxes.map(box => Listing { label: box.label, capacity: box.capacity, folders: box.folders })
+}
+
+fn Archive.check_new_id(self, id: Str) {
+  if id.is_blank() { fail Refusal.blank_name }
+  if @boxes.any(box => box.folders.any(item => item.id == id)) { fail Refusal.folder_exists(id) }
+}
+
+pub fn Archive.add_box(edit self, label: Str, capacity: Millimetres) {
+  if label.is_blank() { fail Refusal.blank_name }
+  if @boxes.any(box => box.label == label) { fail Refusal.box_exists(label) }
+  @boxes.push(Frozen.of(packed(label, capacity, [], 0)))
+}
+
+pub fn Archive.resize_box(edit self, at: Size, capacity: Millimetres) {
+  box = @boxes[at]
+  @boxes[at] = Frozen.of(packed(box.label, capacity, box.folders, box.shelved_count))
+}
+
+// Adds a folder to the box that's its home.
+pub fn Archive.add_folder(edit self, item: Folder) {
+  @check_new_id(item.id)
+  at = @boxes.find_where(box => box.label == item.home) else fail Refusal.unknown_box(item.home)
+  box = @boxes[at]
+  var folders = copy box.folders
+  folders.push(item)
+  @boxes[at] = Frozen.of(packed(box.label, box.capacity, folders, box.shelved_count + 1))
+}
+
+// Replaces all of a folder's details but its home.
+pub fn Archive.edit_folder(edit self, at: Size, slot: Size, details: Folder) {
+  box = @boxes[at]
+  if details.id != box.folders[slot].id { @check_new_id(details.id) }
+  var folders = copy box.folders
+  folders[slot] = Folder { ..details, home: box.folders[slot].home }
+  @boxes[at] = Frozen.of(packed(box.label, box.capacity, folders, box.shelved_count))
+}
+
+// Removes a folder that was entered by mistake.
+pub fn Archive.remove_folder(edit self, at: Size, slot: Size) {
+  claim if (old @boxes)[at].folders[slot].hold is not none { fails }
+
+  box = @boxes[at]
+  item = box.folders[slot]
+  if item.hold is not none { fail Refusal.on_hold(item.id) }
+  if item.home != box.label { fail Refusal.being_moved(item.id) }
+  var folders = copy box.folders
+  _ = folders.remove(slot)
+  @boxes[at] = Frozen.of(packed(box.label, box.capacity, folders, box.shelved_count - 1))
+}
+
+pub fn Archive.storage_cost(self, today: Date) -> Money {
+  @boxes.sum(box => billing.storage_cost(box, @rates, today))
+}
+
+pub fn Archive.handling_fees(self) -> Money {
+  @boxes.sum(box => billing.handling_fees(box, @rates))
+}
+
+// Returns what storage would cost if none of the planned moves were made.
+pub fn Archive.shelved_storage_cost(self, today: Date) -> Money {
+  var months_by_home = Map<Text, Int>()
+  for box in @boxes {
+    for item in box.folders {
+      edit months = months_by_home.get_or_insert(item.home, 0)
+      months = max(months, billing.months_left(item, @rates, today))
+    }
+  }
+
+  @rates.monthly * months_by_home.values().sum()
+}

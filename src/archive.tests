@@ -1,0 +1,60 @@
+import ./samples { contents, kept, shelved, today }
+
+fn two_boxes() -> Archive {
+  shelved(["A", "B"], [kept("1", "A", 8), kept("2", "A", 30), kept("3", "B", 30)])
+}
+
+fn one_box(take folders: List<Folder>) -> Archive {
+  Archive.new([Listing { label: "A", capacity: 100, folders }], Rates {})
+}
+
+test "listings that make no sense are refused" {
+  box = Listing { label: "A", capacity: 100 }
+  expect Archive.new([box, box], Rates {}) fails :box_exists("A")
+  expect Archive.new([Listing { ..box, label: " " }], Rates {}) fails :blank_name
+  expect one_box([kept("", "A", 1)]) fails :blank_name
+  expect one_box([kept("1", "A", 1), kept("1", "A", 2)]) fails :folder_exists("1")
+  expect one_box([kept("1", "Z", 1)]) fails :unknown_box("Z")
+  expect one_box([kept("1", "A", 1, 103)]) fails :too_full("A", 3)
+}
+
+test "boxes and folders are added, edited and removed with no fee" {
+  var records = two_boxes()
+  records.add_box("C", 50)
+  records.add_folder(kept("4", "C", 8, 50))
+  records.resize_box(2, 60)
+  records.edit_folder(2, 0, kept("5", "elsewhere", 9, 60))
+  records.remove_folder(0, 1)
+  expect contents(records) == "A: 1; B: 3; C: 5"
+  expect records.boxes[2].folders[0] == kept("5", "C", 9, 60)
+  expect records.handling_fees() == 0
+}
+
+test "a change that's refused changes nothing" {
+  var records = two_boxes()
+  records.edit_folder(1, 0, Folder { ..kept("3", "B", 30), hold: "audit" })
+  before = records.listings()
+  expect records.add_box("A", 10) fails :box_exists("A")
+  expect records.add_box("", 10) fails :blank_name
+  expect records.resize_box(0, 19) fails :too_full("A", 1)
+  expect records.add_folder(kept("3", "A", 1)) fails :folder_exists("3")
+  expect records.add_folder(kept("4", "A", 1, 81)) fails :too_full("A", 1)
+  expect records.edit_folder(0, 0, kept("2", "A", 1)) fails :folder_exists("2")
+  expect records.edit_folder(0, 0, kept("1", "A", 1, 91)) fails :too_full("A", 1)
+  expect records.remove_folder(1, 0) fails :on_hold("3")
+  expect records.listings() == before
+}
+
+test "the bill is for the plan, and can be compared with leaving things as they are" {
+  var records = Archive.new(
+    [
+      Listing { label: "A", capacity: 100, folders: [kept("1", "A", 8)] },
+      Listing { label: "B", capacity: 100, folders: [kept("3", "B", 30), kept("2", "A", 30)] },
+    ],
+    Rates {},
+  )
+  expect records.shelved_storage_cost(today) == 331.20
+  expect records.storage_cost(today) == 172.80
+  expect records.handling_fees() == 11.50
+  expect records.remove_folder(1, 1) fails :being_moved("2")
+}
