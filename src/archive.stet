@@ -1,5 +1,7 @@
 // All of the boxes, and the changes that a clerk can make to them. A change that's refused leaves
 // the archive as it was.
+part moves
+
 import time { Date }
 import ./billing { Money, Rates }
 import ./boxes { RecordsBox }

@@ -58,3 +58,28 @@ test "the bill is for the plan, and can be compared with leaving things as they 
   expect records.handling_fees() == 11.50
   expect records.remove_folder(1, 1) fails :being_moved("2")
 }
+
+fn move_of(id: Str, from: Size, to: Size) -> Move { Move { from, to, ids: Set.of(["{id}"]) } }
+
+test "moving the long-lived folder brings its box's date forward" {
+  var records = two_boxes()
+  expect records.quote(move_of("2", 0, 1), today) == Quote { storage_saved: 158.40, fees: 11.50 }
+  records.make_move(move_of("2", 0, 1))
+  expect contents(records) == "A: 1; B: 3 2"
+  expect boxes.disposal(records.boxes[0].folders, today) == :on(samples.day("2028-01-15"))
+}
+
+test "taking a move back refunds its fees" {
+  var records = two_boxes()
+  records.make_move(move_of("2", 0, 1))
+  expect records.quote(move_of("2", 1, 0), today) == Quote { storage_saved: -158.40, fees: -11.50 }
+  records.make_move(move_of("2", 1, 0))
+  expect records.handling_fees() == 0
+}
+
+test "a folder that doesn't fit stays where it is" {
+  var records = shelved(["A", "B"], [kept("1", "A", 8, 41), kept("2", "B", 8, 60)])
+  expect records.quote(move_of("1", 0, 1), today) is none
+  expect records.make_move(move_of("1", 0, 1)) fails :too_full("B", 1)
+  expect contents(records) == "A: 1; B: 2"
+}
