@@ -1,7 +1,7 @@
 // Helpers that the tests share.
 import time { Date }
-import ./archive { Archive, Listing }
-import ./billing { Rates }
+import ./archive { Archive, Listing, Move }
+import ./billing { Price, Rates }
 import ./folder { EventDate, Folder, Millimetres, Retention }
 
 pub const today = Date { year: 2027, month: 1, day: 6 }
@@ -32,4 +32,44 @@ pub fn contents(records: Archive) -> Text {
   records.boxes
     .map(box => "{box.label}:" + box.folders.map(item => " {item.id}").join(""))
     .join("; ")
+}
+
+// Generated archives are made from these. There are few values, so that ties and full boxes are
+// common.
+pub type BoxNumber = Int where 0 <= it <= 3
+pub type Standing = dated | also_dated | held | awaiting
+pub type Span = Int where 0 <= it <= 4
+pub data Sketch { box: BoxNumber, decades: Span, width: Span, standing: Standing }
+pub type SmallPrice = Price where it <= 8
+pub data SmallRates { monthly: SmallPrice, box_fee: SmallPrice, folder_fee: SmallPrice }
+
+// Returns four boxes, with as many of the folders as fit.
+pub fn sketched(sketches: [Sketch], prices: SmallRates) -> Archive {
+  labels = ["A", "B", "C", "D"]
+  var records = shelved(labels, [])
+  records.rates = Rates {
+    monthly: prices.monthly,
+    box_fee: prices.box_fee,
+    folder_fee: prices.folder_fee,
+  }
+
+  for number, sketch in sketches {
+    var item = kept("{number}", labels[sketch.box], sketch.decades * 10, 10 + sketch.width * 10)
+    if sketch.standing is :held { item.hold = "audit" }
+    if sketch.standing is :awaiting { item.event_date = none }
+    if item.thickness <= records.boxes[sketch.box].room() {
+      records.add_folder(item) catch e { panic("{e}") }
+    }
+  }
+
+  records
+}
+
+// Plans each of these moves of one folder that's possible.
+pub fn shuffle(edit records: Archive, steps: [(BoxNumber, Span, BoxNumber)]) {
+  for (from, slot, to) in steps {
+    if from == to or slot >= records.boxes[from].folders.size { continue }
+    move = Move { from, to, ids: Set.of([records.boxes[from].folders[slot].id]) }
+    records.make_move(move) catch :too_full(_, _) {}
+  }
 }

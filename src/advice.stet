@@ -1,0 +1,138 @@
+// Suggests moves. A quick search proposes them, and the archive's own quote decides.
+import time { Date }
+import ./archive { Archive, Move, Quote }
+import ./billing { Money, Rates }
+import ./boxes { RecordsBox }
+
+pub data Suggestion { move: Move, quote: Quote }
+
+// A way to shorten a box's stay: take out every folder that outlasts `months_after`. The gain
+// counts everything but what it costs at the other box.
+type Cut { months_after: Int, thickness: Int, gain: Money }
+
+type Role = unused | giving | receiving
+
+// What the search needs to know about a box.
+type Profile { months: Int, room: Int, opening_fee: Money, is_undated: Bool, role: Role = :unused }
+
+fn profile(box: RecordsBox, rates: Rates, today: Date) -> Profile {
+  Profile {
+    months: billing.box_months(box.folders, rates, today),
+    room: box.room(),
+    opening_fee: if box.needs_repacking() { 0 } else { rates.box_fee },
+    is_undated: boxes.disposal(box.folders, today) is :held | :awaiting_event,
+  }
+}
+
+// Returns the cuts that could pay. Each is thicker than the one before, and gains more.
+fn cuts(box: RecordsBox, opening_fee: Money, rates: Rates, today: Date) -> List<Cut> {
+  var longest_first = box.folders.map(
+    item => (billing.months_left(item, rates, today), item.thickness, item.home == box.label)
+  )
+  longest_first.sort_by(entry => -entry.0)
+
+  var found = List<Cut>(), thickness = 0, fees = opening_fee
+  for at, (months, size, is_at_home) in longest_first {
+    thickness += size
+
+    // A folder that's already being moved has had its fee counted.
+    if is_at_home { fees += rates.folder_fee }
+    months_after = if longest_first.get(at + 1) is some(next) { next.0 } else { 0 }
+    gain = rates.monthly * (longest_first[0].0 - months_after) - fees
+    if months_after < months and gain > (found.last()?.gain else 0) {
+      found.push(Cut { months_after, thickness, gain })
+    }
+  }
+
+  found
+}
+
+// Returns the box that saves the most, and the cut to put in it. Ties go to a box that's being
+// filled anyway, then to one that's undated just if the source is, and then to the nearest in time.
+fn best_target(from: Size, options: [Cut], profiles: [Profile], rates: Rates) -> (Size, Cut)? {
+  source = profiles[from]
+
+  // Only a move that saves something outranks this.
+  var best: (Size, Cut)? = none, best_rank = (Money.units(0), true, true, 0)
+  for to, target in profiles {
+    if target.room < options[0].thickness or to == from or target.role is :giving { continue }
+    cut = options.last_where(option => option.thickness <= target.room) else panic("the first fits")
+    net = cut.gain - target.opening_fee - rates.monthly * max(source.months - target.months, 0)
+    rank = (
+      net,
+      target.role is :receiving,
+      target.is_undated == source.is_undated,
+      -(target.months - source.months).abs(),
+    )
+    if rank > best_rank { (best, best_rank) = ((to, cut), rank) }
+  }
+
+  best
+}
+
+// The boxes with the most to gain choose first. No box both gives and receives, and no room is
+// promised twice, so any of the moves can be made, in any order.
+fn proposals(records: Archive, today: Date) -> List<Move> {
+  rates = records.rates
+  var profiles = records.boxes.map(box => profile(box, rates, today))
+  var sources = List<(Size, List<Cut>)>()
+  for at, box in records.boxes {
+    options = cuts(box, profiles[at].opening_fee, rates, today)
+    if not options.is_empty() { sources.push((at, options)) }
+  }
+
+  sources.sort_by(((_, options)) => -options[options.size - 1].gain)
+
+  var moves = List<Move>()
+  for (from, options) in sources {
+    if profiles[from].role is :receiving { continue }
+    (to, cut) = best_target(from, options, profiles, rates) else continue
+    profiles[from].role = :giving
+    profiles[to].role = :receiving
+    profiles[to].room -= cut.thickness
+    leaving = records.boxes[from].folders.filter(
+      item => billing.months_left(item, rates, today) > cut.months_after
+    )
+    moves.push(Move { from, to, ids: Set.of(leaving.map(item => item.id)) })
+  }
+
+  moves
+}
+
+// Returns the move's quote if the folders fit and the savings exceed the fees.
+fn worthwhile_quote(records: Archive, move: Move, today: Date) -> Quote? {
+  quote = try records.quote(move, today)
+  if quote.storage_saved > quote.fees { quote } else { none }
+}
+
+// Returns worthwhile moves, with the largest saving first.
+pub fn suggestions(records: Archive, today: Date) -> List<Suggestion> {
+  claim every suggestion in result {
+    archive.fits(records, suggestion.move)
+      and records.quote(suggestion.move, today) == suggestion.quote
+      and suggestion.quote.storage_saved > suggestion.quote.fees
+  }
+
+  var found = List<Suggestion>()
+  for move in proposals(records, today) {
+    if worthwhile_quote(records, move, today) is some(quote) {
+      found.push(Suggestion { move, quote })
+    }
+  }
+
+  found.sort_by(suggestion => -suggestion.quote.net())
+  found
+}
+
+// Makes the suggested moves, and returns how many it made. Each is quoted again first, since a box
+// that one move closes up would cost a later move an opening fee.
+pub fn accept_all(edit records: Archive, accepted: [Suggestion], today: Date) -> Size {
+  var count = 0
+  for suggestion in accepted {
+    if worthwhile_quote(records, suggestion.move, today) is none { continue }
+    records.make_move(suggestion.move) catch _ { panic("a move that has a quote fits") }
+    count += 1
+  }
+
+  count
+}
