@@ -1,0 +1,76 @@
+// Loads folders from a spreadsheet that was saved as CSV.
+import csv
+import ./archive { Archive, Listing }
+import ./entry { FolderFields, Invalid }
+
+// Every column is required, so that a misspelled heading can't lose the holds.
+const columns = [
+  "box", "capacity_mm", "folder", "title", "thickness_mm", "retention", "event", "event_date",
+  "hold",
+]
+
+type Shelf { listings: List<Listing>, positions: Map<Text, Size> }
+
+fn cell(reader: csv.Reader, column: Str) -> Str {
+  reader.get(column) else panic("the headings were checked")
+}
+
+// Returns the position of the box, which is added if it's new.
+fn Shelf.find_or_add(edit self, label: Str, capacity_text: Str) -> Size {
+  if label.is_empty() { fail Invalid { message: "The box is missing." } }
+  known = @positions.get(label)
+  if known is some(at) and capacity_text.is_blank() { return at }
+  capacity = entry.millimetres("capacity", capacity_text)
+  if known is some(at) {
+    if capacity == @listings[at].capacity { return at }
+    fail Invalid { message: "{label} already has a capacity of {@listings[at].capacity} mm." }
+  }
+
+  @positions[label] = @listings.size
+  @listings.push(Listing { label, capacity })
+  @listings.size - 1
+}
+
+fn Shelf.add_row(edit self, reader: csv.Reader) {
+  if reader.row.all(text => text.is_blank()) { return }
+  label = entry.name(cell(reader, "box"))
+  at = @find_or_add(label, cell(reader, "capacity_mm"))
+  fields = FolderFields {
+    id: cell(reader, "folder"),
+    title: cell(reader, "title"),
+    thickness: cell(reader, "thickness_mm"),
+    retention: cell(reader, "retention"),
+    event: cell(reader, "event"),
+    event_date: cell(reader, "event_date"),
+    hold: cell(reader, "hold"),
+  }
+
+  // A row with no folder just adds the box.
+  if fields == FolderFields {} { return }
+  if fields.id.is_blank() { fail Invalid { message: "The folder's id is missing." } }
+  @listings[at].folders.push(fields.read(label))
+}
+
+// Returns the archive with every row added. One bad row refuses them all.
+pub fn with_rows(records: Archive, text: Str) -> Archive {
+  var shelf = Shelf { listings: records.listings(), positions: Map() }
+  for at, box in records.boxes { shelf.positions[box.label] = at }
+
+  {
+    var reader = csv.named_reader(text, csv.guess_separator(text))
+    reader.rename_columns(heading => heading.trim().lower_ascii())
+    for column in columns {
+      if not reader.names.any(heading => heading == column) {
+        fail Invalid { message: "There's no column {column}." }
+      }
+    }
+
+    while reader.next() {
+      shelf.add_row(reader) catch e { fail Invalid { message: "Line {reader.line}: {e.message}" } }
+    }
+  } catch csv.ParseError(e) {
+    fail Invalid { message: "{e}" }
+  }
+
+  Archive.new(shelf.listings, records.rates) catch e { fail Invalid { message: "{e}" } }
+}

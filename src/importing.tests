@@ -1,0 +1,50 @@
+import ./folder { Folder }
+import ./samples { contents, day, kept, shelved }
+
+const headings = "Box,capacity_mm,folder,title,thickness_mm,retention,event,event_date,hold\n"
+
+fn imported(rows: Str) -> Archive {
+  with_rows(shelved(["A"], [kept("1", "A", 7)]), headings + rows)
+}
+
+fn problem(rows: Str) -> Text {
+  _ = imported(rows) catch e { return e.message }
+  "nothing"
+}
+
+test "rows go in old boxes and new ones" {
+  records = imported(
+    "A,,2,,5,7,,,\nB,50,3,\"Loans, L-Z\",50,25m,repaid,2020-02-29,audit\n,,,,,,,,\nC,9,,,,,,,\n"
+  )
+  expect contents(records) == "A: 1 2; B: 3; C:"
+  expect records.handling_fees() == 0
+  expect records.boxes[1].folders[0] == Folder {
+    id: "3",
+    title: "Loans, L-Z",
+    thickness: 50,
+    retention: 25,
+    event: "repaid",
+    event_date: day("2020-02-29"),
+    hold: "audit",
+    home: "B",
+  }
+}
+
+test "a bad row is reported" {
+  expect problem("A,,2,,5,7,,,\nB,,3,,5,7,,,\n")
+    == "Line 3: The capacity has to be a whole number of mm, from 1 to 99,999."
+  expect problem("A,90,2,,5,7,,,\n") == "Line 2: A already has a capacity of 100 mm."
+  expect problem(",90,2,,5,7,,,\n") == "Line 2: The box is missing."
+  expect problem("A,,,,5,7,,,\n") == "Line 2: The folder's id is missing."
+  expect problem("A,,1,,5,7,,,\n") == "There's already a folder 1."
+  expect problem("A,,2,,91,7,,,\n") == "That's 1 mm more than fits in A."
+  expect problem("A,,2\n").contains("line 2")
+}
+
+test "a misspelled heading doesn't lose the holds" {
+  expect with_rows(shelved([], []), headings.replace("hold", "hodl")) fails Invalid {
+    message: "There's no column hold.",
+  }
+}
+
+test "no text makes it panic" (rows: Text) { _ = problem(rows) }
