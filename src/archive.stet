@@ -41,6 +41,8 @@ fn packed(label: Str, capacity: Millimetres, folders: [Folder], shelved_count: S
     else fail Refusal.too_full(label, boxes.thickness(folders) - capacity)
 }
 
+pub fn Archive.empty() -> Archive { Archive {} }
+
 pub fn Archive.new(listings: [Listing], rates: Rates) -> Archive {
   var shelved_counts = Map<Text, Size>(), ids = Set<Text>()
   for listing in listings {

@@ -1,0 +1,53 @@
+// Keeps an archive in a JSON file.
+import io
+import json { Json }
+import sha256
+import ./archive { Archive, Listing }
+import ./billing { Rates }
+
+data Saved { rates: Rates, boxes: List<Listing> }
+
+Saved is Json { is_saved = true }
+
+pub data Problem { message: Text }
+
+pub type ArchiveFile {
+  path: Path,
+  // Digests of what the file may hold if nobody else has changed it. There can be several, since a
+  // save that reports a failure may still have got through.
+  expected: List<[u8; 32]> = [],
+}
+
+pub fn encode(records: Archive) -> Text {
+  json.pretty(json.encode(Saved { rates: records.rates, boxes: records.listings() }), " ") + "\n"
+}
+
+// A file that isn't there yet is an empty archive.
+pub fn open(path: Path) -> (ArchiveFile, Archive) {
+  bytes = io.read(path) catch e {
+    if e.reason is :missing { return (ArchiveFile { path }, Archive.empty()) }
+    fail Problem { message: "{e}" }
+  }
+
+  saved = json.decode_saved<Saved>(bytes) catch e { fail Problem { message: "{e}" } }
+  records = Archive.new(saved.boxes, saved.rates) catch e { fail Problem { message: "{e}" } }
+  (ArchiveFile { path, expected: [sha256.sha256(bytes)] }, records)
+}
+
+// Refuses to overwrite what someone else has saved, which might be a legal hold.
+pub fn ArchiveFile.save(edit self, records: Archive) {
+  bytes = encode(records).into_bytes()
+  digest = sha256.sha256(bytes)
+  @expected.push_unique(digest)
+  io.update(@path, wait: 2s, f: found => {
+    if found is some(current) and not @expected.has(sha256.sha256(current)) {
+      fail Problem { message: "someone else has changed the file" }
+    }
+
+    copy bytes
+  }) catch io.Error(e) {
+    fail Problem { message: "{e}" }
+  }
+
+  @expected = [digest]
+}

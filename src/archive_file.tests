@@ -1,0 +1,59 @@
+import system { FakeDisk, FakeLog }
+import tasks
+import ./samples { BoxNumber, Sketch, SmallRates, Span, contents, kept, shelved, today }
+
+with Fs, Disk, FileInfo, FileControl = FakeDisk.new(), Log = FakeLog.new()
+
+fn saved_contents() -> Text { contents(open("a.json").1) }
+
+test "an archive and its plan read back as they were" (
+  sketches: List<Sketch>,
+  prices: SmallRates,
+  steps: List<(BoxNumber, Span, BoxNumber)>,
+) {
+  var records = samples.sketched(sketches, prices)
+  samples.shuffle(edit records, steps)
+  var file = open("a.json").0
+  file.save(records)
+  expect open("a.json").1 == records
+}
+
+test "a file that was edited into nonsense is refused" {
+  text = encode(shelved(["A"], [kept("1", "A", 7, 60)]))
+  Fs.files["a.json"] = each(
+    "shopping list",
+    "",
+    text.replace("100", "59"),
+    text.replace("2020-01-15", "2020-02-30"),
+    text.replace(`"home": "A"`, `"home": "Z"`),
+    text.replace(`"home"`, `"hodl": "audit", "home"`),
+  ).into_bytes()
+  expect open("a.json") fails Problem { .. }
+}
+
+test "of two clerks who save at once, one is told, and the other's work is kept" {
+  (is_first_saved, is_second_saved) =
+    tasks.all(() => opens_and_saves("A"), () => opens_and_saves("B"))
+  expect is_first_saved != is_second_saved
+  expect saved_contents() == if is_first_saved { "A:" } else { "B:" }
+}
+
+fn opens_and_saves(label: Str) -> Bool {
+  var file = open("a.json").0
+  _ = tasks.sleep(1s)
+  is_saved(edit file, label)
+}
+
+fn is_saved(edit file: ArchiveFile, label: Str) -> Bool {
+  file.save(shelved([label], [])) catch _ { return false }
+  true
+}
+
+test "a save that fails leaves the file, and can be tried again" {
+  var file = open("a.json").0
+  expect is_saved(edit file, "A")
+  Fs.free_bytes = 0
+  expect not is_saved(edit file, "B") and saved_contents() == "A:"
+  Fs.free_bytes = 1_000_000
+  expect is_saved(edit file, "B") and saved_contents() == "B:"
+}
