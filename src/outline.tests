@@ -1,0 +1,47 @@
+import ./samples { kept, shelved, today }
+
+const rates = Rates {}
+const layout = Layout { name_width: 12, bar_width: 10, scale_months: 276 }
+
+fn box_of(folders: [Folder]) -> RecordsBox { shelved(["A"], folders).boxes[0] }
+
+fn box_with_years(years: [Int]) -> RecordsBox {
+  box_of(years.map(span => kept("F{span}", "A", span)))
+}
+
+fn plain(runs: [Run]) -> Text { runs.map(run => run.text).join("") }
+
+test "the outline shows which folder keeps the box, and for how long" {
+  box = box_with_years([3, 30, 9])
+  expect plain(box_line(box, false, layout, rates, today))
+    == "▾ A            30/100  2050-01-15  ━═════════   $165.60"
+  expect plain(folder_line(box, 0, layout, rates, today))
+    == "    F3             10  2023-01-15  expired   "
+  expect plain(folder_line(box, 1, layout, rates, today))
+    == "  ◆ F30            10  2050-01-15  ━═════════"
+  expect box_summary(box, rates, today)
+    == "◆ F30 alone keeps A 21 years longer, which costs $151.20."
+}
+
+test "stragglers are those beyond the longest gap" {
+  expect stragglers(box_with_years([8, 9, 29, 30]), rates, today)
+    == Stragglers { count: 2, rest_months: 24, extra_months: 252 }
+  expect stragglers(box_with_years([30]), rates, today) is none
+  expect stragglers(box_with_years([1, 2, 3]), rates, today) is none
+  expect stragglers(box_with_years([]), rates, today) is none
+}
+
+test "a box on hold shows no date, and its cost is an estimate" {
+  held = Folder { ..kept("F", "A", 1), hold: "audit" }
+  expect plain(box_line(box_of([held]), true, layout, rates, today))
+    == "▸ A            10/100  on hold     ━━━?         ~$36.00"
+  expect folder_summary(held, today)
+    == "F: LEGAL HOLD (audit). Keep 1 year from its event (2020-01-15)."
+}
+
+test "a box isn't due while a folder has left it only on paper" {
+  expired: List<Folder> = [kept("F", "A", 1)]
+  expect plain(box_line(box_of(expired), true, layout, rates, today)).contains("due now")
+  unfinished = RecordsBox.new("A", 100, expired, 2) else panic("it fits")
+  expect not plain(box_line(unfinished, true, layout, rates, today)).contains("due now")
+}
