@@ -1,8 +1,10 @@
 // The state of the interface, and what the clerk can do to it. There are no ports here, so the
 // caller says what day it is.
 import time { Date }
-import ./archive { Archive }
+import ./advice { Suggestion }
+import ./archive { Archive, Move }
 import ./billing { Money }
+import ./folder { Folder }
 
 // A line of the outline: a box, or the folder in one of its slots.
 pub data Row { box: Size, slot: Size? = none }
@@ -10,9 +12,15 @@ pub data Row { box: Size, slot: Size? = none }
 pub data Bill { shelved: Money, planned: Money, fees: Money, is_estimate: Bool }
 
 // What's worked out from the whole archive, once for each change and not for each frame.
-pub data Overview { bill: Bill, scale_months: Int }
+pub data Overview { bill: Bill, scale_months: Int, suggestions: List<Suggestion> }
 
 pub type Notice = nothing | done(Text) | refused(Text)
+
+pub type Screen =
+  | outline
+  // The boxes that this folder could be moved to.
+  | targets(Folder, Frozen<List<Move>>)
+  | suggestions
 
 type Version { records: Frozen<Archive>, change: Text }
 
@@ -24,7 +32,10 @@ pub type App {
   pub readonly revision: Int = 0,
   pub readonly overview: Frozen<Overview>,
   pub readonly rows: Frozen<List<Row>>,
+  pub readonly screen: Screen = :outline,
+  // The selected row of the outline, and of any other screen's list.
   pub selected: Size = 0,
+  pub choice: Size = 0,
   pub notice: Notice = :nothing,
   folded: Frozen<Set<Text>> = Frozen.of(Set<Text>()),
   history: List<Frozen<Version>> = [],
@@ -38,6 +49,7 @@ fn overview_of(records: Archive, today: Date) -> Overview {
       fees: records.handling_fees(),
       is_estimate: records.boxes.any(box => box.folders.any(item => item.expiry(today) is none)),
     },
+    suggestions: advice.suggestions(records, today),
     scale_months: records.boxes
         .map(box => billing.box_months(box.folders, records.rates, today))
         .max()
@@ -126,3 +138,47 @@ pub fn App.undo(edit self) {
 }
 
 pub fn App.refuse(edit self, reason: Str) { @notice = :refused(reason) }
+
+pub fn App.show(edit self, take screen: Screen) { (@screen, @choice) = (screen, 0) }
+
+// Lists the other boxes for the selected folder, with the largest saving first.
+pub fn App.choose_target(edit self) {
+  some(Row { box: from, slot: some(slot) }) =
+    @current_row() else return @refuse("Select a folder to move.")
+  if @records.boxes.size < 2 { return @refuse("There's no other box. Press b to add one.") }
+  item = copy @records.boxes[from].folders[slot]
+  var ranked = List<((Bool, Money), Move)>()
+  for to in 0..@records.boxes.size {
+    if to == from { continue }
+    move = Move { from, to, ids: Set.of([item.id]) }
+    rank: (Bool, Money) = if @records.quote(move, @today) is some(quote) {
+      (false, -quote.net())
+    } else {
+      (true, 0)
+    }
+
+    ranked.push((rank, move))
+  }
+
+  ranked.sort_by(entry => entry.0)
+  @show(:targets(item, Frozen.of(ranked.map(entry => entry.1))))
+}
+
+pub fn App.make_move(edit self, move: Move) {
+  var changed = copy @records.value
+  changed.make_move(move) catch refusal { return @refuse("{refusal}") }
+  last_slot = changed.boxes[move.to].folders.size - 1
+  what = if move.ids.size == 1 { move.ids.keys()[0] } else { "{move.ids.size} folders" }
+  @commit(
+    changed,
+    "Moved {what} from {@records.boxes[move.from].label} to {@records.boxes[move.to].label}",
+  )
+  @go_to(Row { box: move.to, slot: last_slot })
+  if @screen is :targets(_, _) { @show(:outline) }
+}
+
+pub fn App.accept_all(edit self) {
+  var changed = copy @records.value
+  count = advice.accept_all(edit changed, @overview.suggestions, @today)
+  @commit(changed, "Accepted {count.with_noun("suggestion", "suggestions")}")
+}

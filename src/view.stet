@@ -1,8 +1,14 @@
 // What the screen shows, and what each key does.
+part move_views
+
+import time { Date }
 import extra/term_ui as ui
 import extra/tui { Run, Style }
 import ./app { App, Row }
-import ./billing { dollars }
+import ./archive { Move, Quote }
+import ./billing { Money, dollars }
+import ./boxes { RecordsBox }
+import ./folder { Folder }
 import ./outline { Layout }
 
 const dim = Style { dim: true }
@@ -19,8 +25,14 @@ pub fn show(edit state: App) {
   })
 
   header(state)
-  outline_screen(edit state)
-  if ui.is_pressed(:char('u')) { state.undo() }
+  match copy state.screen {
+    :outline => outline_screen(edit state)
+    :targets(item, choices) => target_screen(edit state, choices, item)
+    :suggestions => suggestion_screen(edit state)
+  }
+
+  // The list of targets would be out of date after an undo.
+  if state.screen is not :targets(_, _) and ui.is_pressed(:char('u')) { state.undo() }
   if ui.is_pressed(:char('q')) { ui.quit() }
 }
 
@@ -49,8 +61,17 @@ fn header(state: App) {
       text: "{mark}{dollars(net)}",
       style: Style { bold: true, color: if net < 0 { :red } else { :green } },
     },
-    Run { text: " after {dollars(bill.fees)} in fees." },
+    Run { text: " after {dollars(bill.fees)} in fees. " },
+    Run { text: prospect(state), style: Style { color: :green } },
   ])
+}
+
+fn prospect(state: App) -> Text {
+  found = state.overview.suggestions
+  if found.is_empty() { return "" }
+  mark = if found.any(suggestion => move_mark(state, suggestion.move) != "") { "~" } else { "" }
+  total = found.sum(suggestion => suggestion.quote.net())
+  "{found.size.with_noun("move", "moves")} could save {mark}{dollars(total)} more."
 }
 
 // Shows the notice if there is one, or else the summary, and then the keys.
@@ -75,7 +96,14 @@ fn key_line(keys: [(Str, Str)]) {
   ui.styled_text(runs)
 }
 
-const outline_keys: [(Str, Str)] = [("←→", "fold"), ("z", "fold all"), ("u", "undo"), ("q", "quit")]
+const outline_keys: [(Str, Str)] = [
+  ("m", "move"),
+  ("s", "suggestions"),
+  ("←→", "fold"),
+  ("z", "fold all"),
+  ("u", "undo"),
+  ("q", "quit"),
+]
 
 fn outline_screen(edit state: App) {
   ui.with_size((columns, _) => {
@@ -89,6 +117,8 @@ fn outline_screen(edit state: App) {
   if ui.is_pressed(:left) { state.fold(true) }
   if ui.is_pressed(:right) { state.fold(false) }
   if ui.is_pressed(:char('z')) { state.fold_all() }
+  if ui.is_pressed(:char('m')) { state.choose_target() }
+  if ui.is_pressed(:char('s')) { state.show(:suggestions) }
   footer(state, summary(state), outline_keys)
 }
 

@@ -2,6 +2,7 @@
 import ./samples { contents, day, kept, shelved, today }
 
 const down = "\x1b[B"
+const escape = "\x1b"
 const right = "\x1b[C"
 const left = "\x1b[D"
 
@@ -48,4 +49,35 @@ test "a screen of any size can be drawn" (columns: u8, rows: u8) {
   var clerk = desk()
   clerk.session.resize((Int(columns), Int(rows)))
   _ = clerk.press("")
+}
+
+test "a folder is moved by hand, after a look at what each box would save" {
+  var clerk = desk()
+  expect clerk.press("m").contains("Select a folder to move.")
+  targets = clerk.press(down + down + "m")
+  expect targets.contains("A: 2050-01-15 → 2028-01-15   B stays 2050-01-15")
+  expect targets.contains("$146.90") and targets.contains("doesn't fit")
+
+  screen = clerk.press("\r")
+  expect contents(clerk.state.records) == "A: A1; B: B1 A2; C: C1"
+  expect screen.contains("$331.20 as shelved, $172.80 as planned")
+  expect screen.contains("The plan saves $146.90 after $11.50 in fees.")
+  expect clerk.state.current_row() == Row { box: 1, slot: 1 }
+
+  expect clerk.press("u").contains("Undone: Moved A2 from A to B.")
+  expect clerk.state.records == desk().state.records
+}
+
+test "a move that doesn't fit is refused" {
+  var clerk = desk()
+  expect clerk.press(down + down + "m" + down + "\r").contains("That's 5 mm more than fits in C.")
+  expect clerk.press(escape).contains("Box and folder") and clerk.state.revision == 0
+}
+
+test "a suggestion is accepted, alone or with all the rest" {
+  var clerk = desk()
+  screen = clerk.press("s")
+  expect screen.contains("1 move could save $146.90 more.") and screen.contains("A → B  A2")
+  expect clerk.press(each("\r", "A")).contains("No move was found")
+  expect contents(clerk.state.records) == "A: A1; B: B1 A2; C: C1"
 }

@@ -1,0 +1,92 @@
+// Choosing a box for a folder by hand, and the list of suggested moves.
+part of view
+
+fn signed_dollars(amount: Money, mark: Str) -> Run {
+  color: tui.Color = if amount > 0 { :green } else if amount < 0 { :red } else { :usual }
+  Run { text: (mark + dollars(amount)).pad_start(12), style: Style { color } }
+}
+
+fn move_mark(state: App, move: Move) -> Str {
+  is_estimate = [move.from, move.to].any(
+    at => outline.estimate_mark(state.records.boxes[at].folders, state.today) != ""
+  )
+  if is_estimate { "~" } else { "" }
+}
+
+// Says what the move would do to both boxes' dates, and how its saving comes about.
+fn move_summary(state: App, move: Move, quote: Quote) -> Text {
+  source = state.records.boxes[move.from]
+  target = state.records.boxes[move.to]
+  staying = source.folders.filter(item => not move.ids.has(item.id))
+  filled = target.folders + state.records.moving_folders(move)
+  dates = "{date_change(source, staying, state.today)}   {date_change(target, filled, state.today)}"
+  "{dates}\nStorage saved: {move_mark(state, move)}{dollars(quote.storage_saved)}   Fees: {dollars(quote.fees)}"
+}
+
+fn date_change(box: RecordsBox, folders: [Folder], today: Date) -> Text {
+  before = outline.disposal_text(boxes.disposal(box.folders, today))
+  after = outline.disposal_text(boxes.disposal(folders, today))
+  if before == after { "{box.label} stays {before}" } else { "{box.label}: {before} → {after}" }
+}
+
+fn target_screen(edit state: App, choices: List<Move>, item: Folder) {
+  ui.label("Move {item.id} {item.title} ({item.thickness} mm) to which box?", style: bold)
+  ui.label("{outline.fitted("Box", 24)}    Room  Disposal    Net saving", style: dim)
+  state.choice = ui.list("targets", choices.size, state.choice, at => {
+    move = choices[at]
+    target = state.records.boxes[move.to]
+    room = "{target.room()} mm".pad_start(8)
+    date = outline.disposal_text(boxes.disposal(target.folders, state.today)).pad_end(10)
+    verdict = match state.records.quote(move, state.today) {
+      some(quote) => signed_dollars(quote.net(), move_mark(state, move))
+      none => Run { text: " doesn't fit", style: dim }
+    }
+
+    ui.styled_text(
+      [Run { text: "{outline.fitted(target.label, 24)}{room}  {date}" }, verdict],
+      wraps: false,
+    )
+  })
+
+  move = choices[state.choice]
+  about = if state.records.quote(move, state.today) is some(quote) {
+    move_summary(state, move, quote)
+  } else {
+    ""
+  }
+
+  footer(state, about, [("↑↓", "choose"), ("Enter", "move"), ("Esc", "back")])
+  if ui.is_pressed(:enter) { state.make_move(move) }
+  if ui.is_pressed(:escape) { state.show(:outline) }
+}
+
+fn suggestion_screen(edit state: App) {
+  overview = copy state.overview
+  found = overview.suggestions
+  ui.label("{outline.fitted("Suggested move", 63)}  Net saving", style: dim)
+  state.choice = ui.list("suggestions", found.size, state.choice, at => {
+    move = found[at].move
+    folders = state.records.moving_folders(move)
+    what = if folders.size == 1 {
+      "{folders[0].id} {folders[0].title}"
+    } else {
+      folders.map(item => item.id).join(", ")
+    }
+
+    route = "{state.records.boxes[move.from].label} → {state.records.boxes[move.to].label}"
+    saving = signed_dollars(found[at].quote.net(), move_mark(state, move))
+    ui.styled_text([Run { text: outline.fitted("{route}  {what}", 63) }, saving], wraps: false)
+  })
+
+  if found.get(state.choice) is some(suggestion) {
+    keys = [("Enter", "accept"), ("A", "accept all"), ("u", "undo"), ("Esc", "back")]
+    footer(state, move_summary(state, suggestion.move, suggestion.quote), keys)
+    if ui.is_pressed(:enter) { state.make_move(suggestion.move) }
+    if ui.is_pressed(:char('A')) { state.accept_all() }
+  } else {
+    ui.label("No move was found that fits and saves more than its fees.")
+    footer(state, "", [("u", "undo"), ("Esc", "back")])
+  }
+
+  if ui.is_pressed(:escape) { state.show(:outline) }
+}
