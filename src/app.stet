@@ -4,7 +4,9 @@ import time { Date }
 import ./advice { Suggestion }
 import ./archive { Archive, Move }
 import ./billing { Money }
+import ./entry
 import ./folder { Folder }
+import ./forms { Form, Subject }
 
 // A line of the outline: a box, or the folder in one of its slots.
 pub data Row { box: Size, slot: Size? = none }
@@ -36,6 +38,7 @@ pub type App {
   // The selected row of the outline, and of any other screen's list.
   pub selected: Size = 0,
   pub choice: Size = 0,
+  pub form: Form? = none,
   pub notice: Notice = :nothing,
   folded: Frozen<Set<Text>> = Frozen.of(Set<Text>()),
   history: List<Frozen<Version>> = [],
@@ -181,4 +184,38 @@ pub fn App.accept_all(edit self) {
   var changed = copy @records.value
   count = advice.accept_all(edit changed, @overview.suggestions, @today)
   @commit(changed, "Accepted {count.with_noun("suggestion", "suggestions")}")
+}
+
+pub fn App.open_form(edit self, subject: Subject) { @form = Form.new(subject, @records) }
+
+pub fn App.add_folder(edit self) {
+  row = @current_row() else return @refuse("A folder needs a box. Press b to add one.")
+  @open_form(:new_folder(row.box))
+}
+
+pub fn App.edit_selected(edit self) {
+  row = @current_row() else return
+  @open_form(if row.slot is some(slot) { :folder(row.box, slot) } else { :box(row.box) })
+}
+
+// A form that's refused stays open, to be corrected.
+pub fn App.submit_form(edit self) {
+  var form = @form.take() else return
+  var changed = copy @records.value
+  change = form.apply(edit changed) catch e {
+    form.problem = match e {
+      entry.Invalid(invalid) => invalid.message
+      archive.Refusal(refusal) => "{refusal}"
+    }
+
+    @form = form
+    return
+  }
+
+  @commit(changed, change)
+  match form.subject {
+    :new_folder(box) => @go_to(Row { box, slot: @records.boxes[box].folders.size - 1 })
+    :new_box => @go_to(Row { box: @records.boxes.size - 1 })
+    :folder(_, _) | :box(_) | :rates => {}
+  }
 }

@@ -1,5 +1,5 @@
 // What the screen shows, and what each key does.
-part move_views
+part move_views, dialogs
 
 import time { Date }
 import extra/term_ui as ui
@@ -34,6 +34,7 @@ pub fn show(edit state: App) {
   // The list of targets would be out of date after an undo.
   if state.screen is not :targets(_, _) and ui.is_pressed(:char('u')) { state.undo() }
   if ui.is_pressed(:char('q')) { ui.quit() }
+  form_dialog(edit state)
 }
 
 fn header(state: App) {
@@ -99,6 +100,10 @@ fn key_line(keys: [(Str, Str)]) {
 const outline_keys: [(Str, Str)] = [
   ("m", "move"),
   ("s", "suggestions"),
+  ("a", "add folder"),
+  ("b", "add box"),
+  ("e", "edit"),
+  ("r", "rates"),
   ("←→", "fold"),
   ("z", "fold all"),
   ("u", "undo"),
@@ -119,6 +124,10 @@ fn outline_screen(edit state: App) {
   if ui.is_pressed(:char('z')) { state.fold_all() }
   if ui.is_pressed(:char('m')) { state.choose_target() }
   if ui.is_pressed(:char('s')) { state.show(:suggestions) }
+  if ui.is_pressed(:char('a')) { state.add_folder() }
+  if ui.is_pressed(:char('b')) { state.open_form(:new_box) }
+  if ui.is_pressed(:char('e')) or ui.is_pressed(:enter) { state.edit_selected() }
+  if ui.is_pressed(:char('r')) { state.open_form(:rates) }
   footer(state, summary(state), outline_keys)
 }
 

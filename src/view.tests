@@ -3,6 +3,7 @@ import ./samples { contents, day, kept, shelved, today }
 
 const down = "\x1b[B"
 const escape = "\x1b"
+const clear = "\x15"
 const right = "\x1b[C"
 const left = "\x1b[D"
 
@@ -80,4 +81,40 @@ test "a suggestion is accepted, alone or with all the rest" {
   expect screen.contains("1 move could save $146.90 more.") and screen.contains("A → B  A2")
   expect clerk.press(each("\r", "A")).contains("No move was found")
   expect contents(clerk.state.records) == "A: A1; B: B1 A2; C: C1"
+}
+
+test "a box and a folder are entered by hand" {
+  var clerk = desk()
+  expect clerk.press("bD\r").contains("Added box D.")
+  expect clerk.press("aD1\tquarterly\t25\t18m\tpaid off\t2026-08-31\r").contains("Added D1 to D.")
+  screen = clerk.press(right)
+  expect screen.contains("D1: Keep 18 months from paid off (2026-08-31).")
+  expect screen.contains("25/100  2028-03-01") and not clerk.session.has_quit()
+}
+
+test "a form that's refused stays open, and Esc drops it" {
+  var clerk = desk()
+  expect clerk.press("aA3\r").contains("The thickness has to be")
+  expect clerk.press(down + down + "11\t7\r").contains("That's 1 mm more than fits in A.")
+  expect not clerk.press(escape).contains("New folder") and clerk.state.revision == 0
+}
+
+test "a hold takes away the box's date, and lifting it brings it back" {
+  var clerk = desk()
+  screen = clerk.press(down + "e\t\t\t\t\t\taudit\r")
+  expect screen.contains("Put A1 on legal hold.") and screen.contains("90/100  on hold")
+  expect clerk.press("e\t\t\t\t\t\t{clear}\r").contains("Lifted the legal hold on A1.")
+  expect clerk.state.records == desk().state.records
+}
+
+test "new rates change the bill and the suggestions" {
+  var clerk = desk()
+  screen = clerk.press("r{clear}1\t{clear}200\r")
+  expect screen.contains("$552.00 as shelved") and not screen.contains("could save")
+}
+
+test "a box can be made larger, but not smaller than its folders" {
+  var clerk = desk()
+  expect clerk.press("e{clear}89\r").contains("That's 1 mm more than fits in A.")
+  expect clerk.press("{clear}120\r").contains("90/120")
 }

@@ -1,0 +1,25 @@
+// The dialogs, which take every key while they're open.
+part of view
+
+fn form_dialog(edit state: App) {
+  edit form = state.form else return
+  var is_submitted = false, is_canceled = false
+  name_width = form.fields.map(field => field.name.size).max() else 0
+  ui.dialog("form", copy form.title, width: :fixed(64), children: () => {
+    for edit field in form.fields {
+      ui.row(gap: 2, () => {
+        ui.label(field.name, style: bold, width: :fixed(name_width))
+        if ui.text_input(field.name, edit field.value, placeholder: field.hint) {
+          is_submitted = true
+        }
+      })
+    }
+
+    ui.text(if form.problem.is_empty() { " " } else { form.problem }, style: alarm)
+    key_line([("Tab ↑↓", "field"), ("Enter", "save"), ("Esc", "cancel")])
+    is_canceled = ui.is_pressed(:escape)
+  })
+
+  if is_submitted { state.submit_form() }
+  if is_canceled { state.form = none }
+}
