@@ -7,6 +7,7 @@ import ./billing { Money }
 import ./entry
 import ./folder { Folder }
 import ./forms { Form, Subject }
+import ./slips
 
 // A line of the outline: a box, or the folder in one of its slots.
 pub data Row { box: Size, slot: Size? = none }
@@ -23,6 +24,10 @@ pub type Screen =
   // The boxes that this folder could be moved to.
   | targets(Folder, Frozen<List<Move>>)
   | suggestions
+  | slips(Frozen<List<Text>>)
+
+// A change that the clerk has to confirm.
+pub type Question = | finish_repacking
 
 type Version { records: Frozen<Archive>, change: Text }
 
@@ -39,6 +44,7 @@ pub type App {
   pub selected: Size = 0,
   pub choice: Size = 0,
   pub form: Form? = none,
+  pub question: Question? = none,
   pub notice: Notice = :nothing,
   folded: Frozen<Set<Text>> = Frozen.of(Set<Text>()),
   history: List<Frozen<Version>> = [],
@@ -217,5 +223,32 @@ pub fn App.submit_form(edit self) {
     :new_folder(box) => @go_to(Row { box, slot: @records.boxes[box].folders.size - 1 })
     :new_box => @go_to(Row { box: @records.boxes.size - 1 })
     :folder(_, _) | :box(_) | :rates => {}
+  }
+}
+
+pub fn App.show_slips(edit self) {
+  lines = slips.all(@records, @today)
+  if lines.is_empty() {
+    return @refuse("No moves are planned, so there are no slips.")
+  }
+
+  @show(:slips(Frozen.of(lines)))
+}
+
+pub fn App.wording(self, question: Question) -> Text {
+  match question {
+    :finish_repacking => "Has every move on these slips been made? The boxes will count as repacked, and those that are due can then be destroyed."
+  }
+}
+
+pub fn App.confirm(edit self, question: Question) {
+  @question = none
+  var changed = copy @records.value
+  match question {
+    :finish_repacking => {
+      changed.finish_repacking()
+      @commit(changed, "Recorded the repacking as done")
+      @show(:outline)
+    }
   }
 }

@@ -23,3 +23,14 @@ fn form_dialog(edit state: App) {
   if is_submitted { state.submit_form() }
   if is_canceled { state.form = none }
 }
+
+// Only y says yes, so that a stray Enter can't.
+fn question_dialog(edit state: App) {
+  question = copy state.question else return
+  ui.dialog("question", "Are you sure?", width: :fixed(60), gap: 1, children: () => {
+    ui.text(state.wording(question))
+    key_line([("y", "yes"), ("n", "no")])
+    if ui.is_pressed(:char('y')) { state.confirm(question) }
+    if ui.is_pressed(:char('n')) or ui.is_pressed(:escape) { state.question = none }
+  })
+}

@@ -1,4 +1,4 @@
-// repacker ARCHIVE [--import CSV]
+// repacker ARCHIVE [--import CSV] [--slips FILE]
 //
 // Shows the archive on the terminal until the clerk quits, and saves it as it changes.
 import cli
@@ -10,7 +10,7 @@ import time { Date }
 import zone { Zone }
 import extra/term_ui as ui
 import extra/tui { Style }
-import ./app { App }
+import ./app { App, Notice }
 import ./archive_file { ArchiveFile }
 import ./importing
 import ./view
@@ -20,9 +20,12 @@ import ./view
 data Options {
   archive: cli.File,
   spreadsheet: cli.File?,  // first add the folders in this CSV file
+  slips: cli.File?,        // print slips to this file, and not to slips.txt
 }
 
-Options is cli.Cli { archive as "ARCHIVE", spreadsheet as "--import CSV" }
+Options is cli.Cli {
+  archive as "ARCHIVE", spreadsheet as "--import CSV", slips as "--slips FILE"
+}
 
 // How long the program has to finish after a signal such as SIGTERM.
 const time_to_stop = 5s
@@ -63,12 +66,35 @@ fn State.save_changes(edit self) {
   (@saved_revision, @save_problem) = (@app.revision, none)
 }
 
-fn show(edit state: State, local: Zone) {
+fn print_slips(options: Options, lines: [Text]) -> Notice {
+  path: Path = options.slips?.path() else "slips.txt"
+  {
+    is_input = io.is_same_file(path, options.archive.path())
+      or options.spreadsheet is some(spreadsheet) and io.is_same_file(path, spreadsheet.path())
+    if is_input {
+      return :refused("The slips would overwrite your records. Choose another --slips.")
+    }
+
+    io.save(path, lines.join("\n") + "\n")
+  } catch e {
+    return :refused("Can't print the slips: {e}")
+  }
+
+  :done("Printed the slips to {path.display()}.")
+}
+
+fn show(edit state: State, options: Options, local: Zone) {
   if state.save_problem is some(problem) {
     ui.label("NOT SAVED: {problem}", style: Style { color: :red, bold: true, reverse: true })
   }
 
   view.show(edit state.app)
+  if copy state.app.screen is :slips(lines) and ui.is_pressed(:char('p')) {
+    // This comes first so that the archive's file exists, and can be told from the slips'.
+    state.save_changes()
+    state.app.notice = print_slips(options, lines)
+  }
+
   if ui.every("save", save_interval) {
     state.save_changes()
     today = today_in(local)
@@ -86,7 +112,9 @@ fn run(options: Options) -> ui.Ending {
     ui.run(
       edit state,
       ui.Options { uses_alt: false },
-      (edit draft, edit provider) => with ui.View = edit provider { show(edit draft, local) },
+      (edit draft, edit provider) => with ui.View = edit provider {
+        show(edit draft, options, local)
+      },
     )
   }) catch e {
     fail Failure { message: "can't use the terminal: {e}" }

@@ -75,3 +75,19 @@ test "it says so if there's no terminal, and imports nothing" {
   Terminal.attached = false
   expect main() == 1 and has_logged("can't use the terminal") and not Fs.files.has("a.json")
 }
+
+test "a suggestion is accepted and its slips are printed" {
+  run_as_written()
+  Stdin.after(1s, "s\r\x1bppq")
+  expect main() == 0 and saved() == "A: A1; B: B1 A2"
+  expect Fs.files["slips.txt"].contains("[ ] A2 for B")
+}
+
+test "slips are never printed over the records" {
+  run_as_written()
+  Env.arguments.append(["--slips", each("a.json", "in.csv")])
+  Stdin.after(100ms, "s\r\x1bpp")
+  Stdin.after(1s, "q")
+  expect main() == 0 and Stdout.out.contains("would overwrite")
+  expect saved() == "A: A1; B: B1 A2" and Fs.files["in.csv"] == spreadsheet
+}

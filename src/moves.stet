@@ -109,3 +109,14 @@ pub proof fn quote_is_exact(before: Archive, move: Move, today: Date) {
       and after.handling_fees() - before.handling_fees() == quote.fees
   }
 }
+
+// Records that the planned moves have been made.
+pub fn Archive.finish_repacking(edit self) {
+  for edit box in @boxes {
+    if not box.needs_repacking() { continue }
+    folders = box.folders.map(item => Folder { ..item, home: box.label })
+    settled = RecordsBox.new(box.label, box.capacity, folders, folders.size)
+      else panic("they're as thick as before")
+    box = Frozen.of(settled)
+  }
+}

@@ -29,12 +29,14 @@ pub fn show(edit state: App) {
     :outline => outline_screen(edit state)
     :targets(item, choices) => target_screen(edit state, choices, item)
     :suggestions => suggestion_screen(edit state)
+    :slips(lines) => slip_screen(edit state, lines)
   }
 
-  // The list of targets would be out of date after an undo.
-  if state.screen is not :targets(_, _) and ui.is_pressed(:char('u')) { state.undo() }
+  // The other screens would be out of date after an undo.
+  if state.screen is :outline | :suggestions and ui.is_pressed(:char('u')) { state.undo() }
   if ui.is_pressed(:char('q')) { ui.quit() }
   form_dialog(edit state)
+  question_dialog(edit state)
 }
 
 fn header(state: App) {
@@ -100,6 +102,7 @@ fn key_line(keys: [(Str, Str)]) {
 const outline_keys: [(Str, Str)] = [
   ("m", "move"),
   ("s", "suggestions"),
+  ("p", "slips"),
   ("a", "add folder"),
   ("b", "add box"),
   ("e", "edit"),
@@ -128,6 +131,7 @@ fn outline_screen(edit state: App) {
   if ui.is_pressed(:char('b')) { state.open_form(:new_box) }
   if ui.is_pressed(:char('e')) or ui.is_pressed(:enter) { state.edit_selected() }
   if ui.is_pressed(:char('r')) { state.open_form(:rates) }
+  if ui.is_pressed(:char('p')) { state.show_slips() }
   footer(state, summary(state), outline_keys)
 }
 
@@ -147,4 +151,22 @@ fn summary(state: App) -> Text {
   about_box = outline.box_summary(box, state.records.rates, state.today)
   slot = row.slot else return about_box
   "{outline.folder_summary(box.folders[slot], state.today)}\n{about_box}"
+}
+
+// The key that prints is handled in main, which has the file.
+fn slip_screen(edit state: App, lines: [Text]) {
+  ui.separator()
+  ui.scroll_list(
+    "slips",
+    lines.size,
+    item: at => ui.text(if lines[at].is_empty() { " " } else { lines[at] }),
+  )
+  footer(state, "", [
+    ("↑↓", "scroll"),
+    ("p", "print to a file"),
+    ("f", "finished repacking"),
+    ("Esc", "back"),
+  ])
+  if ui.is_pressed(:char('f')) { state.question = :finish_repacking }
+  if ui.is_pressed(:escape) { state.show(:outline) }
 }

@@ -118,3 +118,12 @@ test "a box can be made larger, but not smaller than its folders" {
   expect clerk.press("e{clear}89\r").contains("That's 1 mm more than fits in A.")
   expect clerk.press("{clear}120\r").contains("90/120")
 }
+
+test "the slips are shown, and the repacking counts as done only after y" {
+  var clerk = desk()
+  expect clerk.press("p").contains("No moves are planned")
+  expect clerk.press("s\r{escape}p").contains("[ ] A2 for B")
+  expect clerk.press("f\rn").contains("after $11.50 in fees")
+  screen = clerk.press("fy")
+  expect screen.contains("$172.80 as shelved") and not screen.contains("to repack")
+}
