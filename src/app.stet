@@ -27,7 +27,7 @@ pub type Screen =
   | slips(Frozen<List<Text>>)
 
 // A change that the clerk has to confirm.
-pub type Question = | finish_repacking
+pub type Question = finish_repacking | destroy_box(Size) | remove_folder(box: Size, slot: Size)
 
 type Version { records: Frozen<Archive>, change: Text }
 
@@ -235,20 +235,47 @@ pub fn App.show_slips(edit self) {
   @show(:slips(Frozen.of(lines)))
 }
 
-pub fn App.wording(self, question: Question) -> Text {
-  match question {
-    :finish_repacking => "Has every move on these slips been made? The boxes will count as repacked, and those that are due can then be destroyed."
+// Returns the archive as it would be after a yes, and a description of the change.
+fn App.outcome(self, question: Question) -> (Archive, Text) {
+  var changed = copy @records.value
+  change = match question {
+    :finish_repacking => {
+      changed.finish_repacking()
+      "Recorded the repacking as done"
+    }
+    :destroy_box(at) => {
+      changed.destroy_box(at, @today)
+      "Recorded box {@records.boxes[at].label} as destroyed"
+    }
+    :remove_folder(at, slot) => {
+      changed.remove_folder(at, slot)
+      "Removed {@records.boxes[at].folders[slot].id} from the records"
+    }
   }
+
+  (changed, change)
+}
+
+// Asks only if a yes would be accepted.
+pub fn App.ask(edit self, question: Question) {
+  _ = @outcome(question) catch refusal { return @refuse("{refusal}") }
+  @question = question
+}
+
+pub fn App.destroy_selected(edit self) {
+  row = @current_row() else return
+  @ask(:destroy_box(row.box))
+}
+
+pub fn App.remove_selected(edit self) {
+  some(Row { box, slot: some(slot) }) =
+    @current_row() else return @refuse("Select a folder to remove.")
+  @ask(:remove_folder(box, slot))
 }
 
 pub fn App.confirm(edit self, question: Question) {
   @question = none
-  var changed = copy @records.value
-  match question {
-    :finish_repacking => {
-      changed.finish_repacking()
-      @commit(changed, "Recorded the repacking as done")
-      @show(:outline)
-    }
-  }
+  (changed, change) = @outcome(question) catch refusal { return @refuse("{refusal}") }
+  @commit(changed, change)
+  @show(:outline)
 }

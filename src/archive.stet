@@ -1,6 +1,6 @@
 // All of the boxes, and the changes that a clerk can make to them. A change that's refused leaves
 // the archive as it was.
-part moves
+part moves, destruction
 
 import time { Date }
 import ./billing { Money, Rates }
@@ -21,6 +21,8 @@ pub type Refusal =
   | too_full(label: Text, excess: Int)
   | on_hold(Text)
   | being_moved(Text)
+  | awaiting_event(Text)
+  | not_expired(id: Text, expiry: Date)
 
 pub Refusal is Shown {
   fn text(self) -> Text {
@@ -32,6 +34,8 @@ pub Refusal is Shown {
       :too_full(label, excess) => "That's {excess} mm more than fits in {label}."
       :on_hold(id) => "{id} is on legal hold."
       :being_moved(id) => "{id} has a planned move. Finish it or take it back first."
+      :awaiting_event(id) => "{id} is awaiting its starting event."
+      :not_expired(id, expiry) => "{id} has to be kept until {expiry}."
     }
   }
 }

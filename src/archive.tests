@@ -83,3 +83,27 @@ test "a folder that doesn't fit stays where it is" {
   expect records.make_move(move_of("1", 0, 1)) fails :too_full("B", 1)
   expect contents(records) == "A: 1; B: 2"
 }
+
+test "a box is destroyed on its disposal date, and not the day before" {
+  var records = two_boxes()
+  expect records.destroy_box(0, samples.day("2050-01-14")) fails :not_expired("2", _)
+  records.destroy_box(0, samples.day("2050-01-15"))
+  expect contents(records) == "B: 3"
+}
+
+test "a hold or an awaited event stops destruction, however old the folder is" {
+  var held = one_box([kept("1", "A", 0), Folder { ..kept("2", "A", 0), hold: "audit" }])
+  expect held.destroy_box(0, samples.day("9000-01-01")) fails :on_hold("2")
+  var awaiting = one_box([Folder { ..kept("1", "A", 0), event_date: none }])
+  expect awaiting.destroy_box(0, samples.day("9000-01-01")) fails :awaiting_event("1")
+}
+
+test "a held folder that has left only on paper still protects its box" {
+  var records =
+    shelved(["A", "B"], [kept("1", "A", 1), Folder { ..kept("2", "A", 1), hold: "audit" }])
+  records.make_move(move_of("2", 0, 1))
+  expect records.destroy_box(0, today) fails :being_moved("2")
+  records.finish_repacking()
+  records.destroy_box(0, today)
+  expect contents(records) == "B: 2"
+}

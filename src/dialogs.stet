@@ -24,11 +24,22 @@ fn form_dialog(edit state: App) {
   if is_canceled { state.form = none }
 }
 
+fn wording(question: Question, records: Archive) -> Text {
+  match question {
+    :finish_repacking => "Has every move on these slips been made? The boxes will count as repacked, and those that are due can then be destroyed."
+    :destroy_box(at) => {
+      box = records.boxes[at]
+      "Record box {box.label} as destroyed, with its {box.folders.size.with_noun("expired folder", "expired folders")}?"
+    }
+    :remove_folder(at, slot) => "Remove {records.boxes[at].folders[slot].id} from the records? This is only for a folder that isn't really in the box."
+  }
+}
+
 // Only y says yes, so that a stray Enter can't.
 fn question_dialog(edit state: App) {
   question = copy state.question else return
   ui.dialog("question", "Are you sure?", width: :fixed(60), gap: 1, children: () => {
-    ui.text(state.wording(question))
+    ui.text(wording(question, state.records))
     key_line([("y", "yes"), ("n", "no")])
     if ui.is_pressed(:char('y')) { state.confirm(question) }
     if ui.is_pressed(:char('n')) or ui.is_pressed(:escape) { state.question = none }

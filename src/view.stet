@@ -4,8 +4,8 @@ part move_views, dialogs
 import time { Date }
 import extra/term_ui as ui
 import extra/tui { Run, Style }
-import ./app { App, Row }
-import ./archive { Move, Quote }
+import ./app { App, Question, Row }
+import ./archive { Archive, Move, Quote }
 import ./billing { Money, dollars }
 import ./boxes { RecordsBox }
 import ./folder { Folder }
@@ -106,6 +106,8 @@ const outline_keys: [(Str, Str)] = [
   ("a", "add folder"),
   ("b", "add box"),
   ("e", "edit"),
+  ("d", "destroy box"),
+  ("x", "remove folder"),
   ("r", "rates"),
   ("←→", "fold"),
   ("z", "fold all"),
@@ -132,6 +134,8 @@ fn outline_screen(edit state: App) {
   if ui.is_pressed(:char('e')) or ui.is_pressed(:enter) { state.edit_selected() }
   if ui.is_pressed(:char('r')) { state.open_form(:rates) }
   if ui.is_pressed(:char('p')) { state.show_slips() }
+  if ui.is_pressed(:char('d')) { state.destroy_selected() }
+  if ui.is_pressed(:char('x')) { state.remove_selected() }
   footer(state, summary(state), outline_keys)
 }
 
@@ -167,6 +171,6 @@ fn slip_screen(edit state: App, lines: [Text]) {
     ("f", "finished repacking"),
     ("Esc", "back"),
   ])
-  if ui.is_pressed(:char('f')) { state.question = :finish_repacking }
+  if ui.is_pressed(:char('f')) { state.ask(:finish_repacking) }
   if ui.is_pressed(:escape) { state.show(:outline) }
 }

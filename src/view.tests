@@ -127,3 +127,18 @@ test "the slips are shown, and the repacking counts as done only after y" {
   screen = clerk.press("fy")
   expect screen.contains("$172.80 as shelved") and not screen.contains("to repack")
 }
+
+test "only a box that's due can be destroyed" {
+  var clerk = desk()
+  expect clerk.press("d").contains("A1 has to be kept until 2028-01-15.")
+  expect clerk.press("\x1b[Fd").contains("Record box C as destroyed")
+  expect clerk.press("y").contains("2 boxes")
+  expect contents(clerk.state.records) == "A: A1 A2; B: B1"
+}
+
+test "a folder that was entered by mistake is removed" {
+  var clerk = desk()
+  expect clerk.press("x").contains("Select a folder to remove.")
+  expect clerk.press(down + "xy").contains("Removed A1")
+  expect contents(clerk.state.records) == "A: A2; B: B1; C: C1"
+}
