@@ -1,9 +1,11 @@
 // The state of the interface, and what the clerk can do to it. There are no ports here, so the
 // caller says what day it is.
 import time { Date }
+import unicode
 import ./advice { Suggestion }
 import ./archive { Archive, Move }
 import ./billing { Money }
+import ./boxes { RecordsBox }
 import ./entry
 import ./folder { Folder }
 import ./forms { Form, Subject }
@@ -12,7 +14,13 @@ import ./slips
 // A line of the outline: a box, or the folder in one of its slots.
 pub data Row { box: Size, slot: Size? = none }
 
-pub data Bill { shelved: Money, planned: Money, fees: Money, is_estimate: Bool }
+pub data Bill {
+  shelved: Money,
+  planned: Money,
+  fees: Money,
+  is_estimate: Bool,
+  is_saving_estimate: Bool,
+}
 
 // What's worked out from the whole archive, once for each change and not for each frame.
 pub data Overview { bill: Bill, scale_months: Int, suggestions: List<Suggestion> }
@@ -45,9 +53,16 @@ pub type App {
   pub choice: Size = 0,
   pub form: Form? = none,
   pub question: Question? = none,
+  pub query: Text = "",
+  pub is_searching: Bool = false,
+  pub is_showing_legend: Bool = false,
   pub notice: Notice = :nothing,
   folded: Frozen<Set<Text>> = Frozen.of(Set<Text>()),
   history: List<Frozen<Version>> = [],
+}
+
+fn is_undated(box: RecordsBox, today: Date) -> Bool {
+  box.folders.any(item => item.expiry(today) is none)
 }
 
 fn overview_of(records: Archive, today: Date) -> Overview {
@@ -56,7 +71,10 @@ fn overview_of(records: Archive, today: Date) -> Overview {
       shelved: records.shelved_storage_cost(today),
       planned: records.storage_cost(today),
       fees: records.handling_fees(),
-      is_estimate: records.boxes.any(box => box.folders.any(item => item.expiry(today) is none)),
+      is_estimate: records.boxes.any(box => is_undated(box, today)),
+      is_saving_estimate: records.boxes.any(
+        box => box.needs_repacking() and is_undated(box, today)
+      ),
     },
     suggestions: advice.suggestions(records, today),
     scale_months: records.boxes
@@ -278,4 +296,51 @@ pub fn App.confirm(edit self, question: Question) {
   (changed, change) = @outcome(question) catch refusal { return @refuse("{refusal}") }
   @commit(changed, change)
   @show(:outline)
+}
+
+pub fn App.start_search(edit self) { (@query, @is_searching) = ("", true) }
+
+// Returns the first position after `current` that passes the test, going round to the start.
+fn next_where(count: Size, current: Size, is_match: fn(Size) -> Bool) -> Size? {
+  for at in current + 1..count {
+    if is_match(at) { return at }
+  }
+
+  for at in 0..min(current + 1, count) {
+    if is_match(at) { return at }
+  }
+
+  none
+}
+
+fn name_of(records: Archive, row: Row) -> Text {
+  box = records.boxes[row.box]
+  slot = row.slot else return unicode.lower(box.label)
+  unicode.lower("{box.folders[slot].id} {box.folders[slot].title}")
+}
+
+// Selects the next box or folder that matches the query, even in a box that's folded.
+pub fn App.find_next(edit self) {
+  @is_searching = false
+  wanted = unicode.lower(@query.trim())
+  if wanted.is_empty() { return @refuse("Press / and type what to find.") }
+  if copy @screen is :targets(_, moves) {
+    @choice = next_where(
+      moves.value.size,
+      @choice,
+      at => name_of(@records, Row { box: moves.value[at].to }).contains(wanted),
+    ) else return @refuse("No box matches {@query}.")
+    return
+  }
+
+  rows = rows_of(@records, Set())
+  current = if @current_row() is some(row) {
+    rows.find(row) else panic("every row is listed")
+  } else {
+    0
+  }
+
+  found = next_where(rows.size, current, at => name_of(@records, rows[at]).contains(wanted))
+    else return @refuse("Nothing matches {@query}.")
+  @go_to(rows[found])
 }

@@ -45,3 +45,39 @@ fn question_dialog(edit state: App) {
     if ui.is_pressed(:char('n')) or ui.is_pressed(:escape) { state.question = none }
   })
 }
+
+fn search_dialog(edit state: App) {
+  if not state.is_searching { return }
+  ui.dialog("search", "Find", () => {
+    if ui.text_input("query", edit state.query, placeholder: "part of a label, an id or a title") {
+      state.find_next()
+    }
+
+    key_line([("Enter", "find"), ("Esc", "cancel")])
+    if ui.is_pressed(:escape) { state.is_searching = false }
+  })
+}
+
+fn legend_dialog(edit state: App) {
+  if not state.is_showing_legend { return }
+  wait = state.records.rates.wait_years.with_noun("year", "years")
+  entries: List<(Text, tui.Color, Text)> = [
+    ("━━━", :cyan, "Time left in storage."),
+    ("◆ ══", :red, "A straggler, and the time that its box is kept only for stragglers."),
+    ("━━?", :yellow, "No disposal date, because of a legal hold or an awaited event."),
+    ("~", :usual, "An estimate, as if holds and waits ended in {wait}."),
+    ("←B-1", :usual, "The folder is still in box B-1, until the slips have been followed."),
+  ]
+  ui.dialog("legend", "Legend", width: :fixed(78), children: () => {
+    for (mark, color, meaning) in entries {
+      ui.row(() => {
+        ui.label(mark, style: Style { color }, width: :fixed(6))
+        ui.text(meaning, width: :fill)
+      })
+    }
+
+    ui.text(" ")
+    key_line([("Esc", "close")])
+    if ui.is_pressed(:escape) or ui.is_pressed(:char('?')) { state.is_showing_legend = false }
+  })
+}

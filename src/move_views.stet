@@ -55,7 +55,7 @@ fn target_screen(edit state: App, choices: List<Move>, item: Folder) {
     ""
   }
 
-  footer(state, about, [("↑↓", "choose"), ("Enter", "move"), ("Esc", "back")])
+  footer(state, about, [("↑↓", "choose"), ("/ n", "find"), ("Enter", "move"), ("Esc", "back")])
   if ui.is_pressed(:enter) { state.make_move(move) }
   if ui.is_pressed(:escape) { state.show(:outline) }
 }
@@ -64,6 +64,10 @@ fn suggestion_screen(edit state: App) {
   overview = copy state.overview
   found = overview.suggestions
   ui.label("{outline.fitted("Suggested move", 63)}  Net saving", style: dim)
+  if found.is_empty() {
+    ui.text("No move was found that fits and saves more than its fees.")
+  }
+
   state.choice = ui.list("suggestions", found.size, state.choice, at => {
     move = found[at].move
     folders = state.records.moving_folders(move)
@@ -84,7 +88,6 @@ fn suggestion_screen(edit state: App) {
     if ui.is_pressed(:enter) { state.make_move(suggestion.move) }
     if ui.is_pressed(:char('A')) { state.accept_all() }
   } else {
-    ui.label("No move was found that fits and saves more than its fees.")
     footer(state, "", [("u", "undo"), ("Esc", "back")])
   }
 

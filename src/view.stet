@@ -34,9 +34,17 @@ pub fn show(edit state: App) {
 
   // The other screens would be out of date after an undo.
   if state.screen is :outline | :suggestions and ui.is_pressed(:char('u')) { state.undo() }
+  if state.screen is :outline | :targets(_, _) {
+    if ui.is_pressed(:char('/')) { state.start_search() }
+    if ui.is_pressed(:char('n')) { state.find_next() }
+  }
+
+  if ui.is_pressed(:char('?')) { state.is_showing_legend = true }
   if ui.is_pressed(:char('q')) { ui.quit() }
   form_dialog(edit state)
   question_dialog(edit state)
+  search_dialog(edit state)
+  legend_dialog(edit state)
 }
 
 fn header(state: App) {
@@ -61,7 +69,7 @@ fn header(state: App) {
   ui.styled_text([
     Run { text: "The plan saves " },
     Run {
-      text: "{mark}{dollars(net)}",
+      text: "{if bill.is_saving_estimate { "~" } else { "" }}{dollars(net)}",
       style: Style { bold: true, color: if net < 0 { :red } else { :green } },
     },
     Run { text: " after {dollars(bill.fees)} in fees. " },
@@ -107,11 +115,13 @@ const outline_keys: [(Str, Str)] = [
   ("b", "add box"),
   ("e", "edit"),
   ("d", "destroy box"),
-  ("x", "remove folder"),
+  ("x", "remove"),
   ("r", "rates"),
   ("←→", "fold"),
   ("z", "fold all"),
+  ("/ n", "find"),
   ("u", "undo"),
+  ("?", "legend"),
   ("q", "quit"),
 ]
 

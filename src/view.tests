@@ -142,3 +142,74 @@ test "a folder that was entered by mistake is removed" {
   expect clerk.press(down + "xy").contains("Removed A1")
   expect contents(clerk.state.records) == "A: A2; B: B1; C: C1"
 }
+
+test "a search looks inside folded boxes, and goes round" {
+  var clerk = desk()
+  _ = clerk.press("z/1\r")
+  expect clerk.state.current_row() == Row { box: 0, slot: 0 }
+  _ = clerk.press("n")
+  expect clerk.state.current_row() == Row { box: 1, slot: 0 }
+  _ = clerk.press("nn")
+  expect clerk.state.current_row() == Row { box: 0, slot: 0 }
+  expect clerk.press("/quilt\r").contains("Nothing matches quilt.")
+}
+
+test "a search picks the box to move to" {
+  var clerk = desk()
+  expect clerk.press("/a2\rm/c\r\r").contains("more than fits in C")
+}
+
+test "the legend says what an estimate assumes" {
+  var clerk = desk()
+  expect clerk.press("?").contains("ended in 5 years")
+  expect not clerk.press(escape).contains("Legend")
+}
+
+const phrases: [Str] = [
+  "m",
+  "m\r",
+  "s",
+  "s\r",
+  "sA",
+  "p",
+  "pfy",
+  "dy",
+  "xy",
+  "d",
+  "u",
+  "z",
+  "n",
+  "?",
+  "/1\r",
+  "e",
+  "\r",
+  "y",
+  "bD\r",
+  "aN\t\t5\t1\t\t2001-01-01\r",
+  "e\t\t\t\t\t\theld\r",
+  "r\x150\r",
+  down,
+  down,
+  down,
+  "\x1b[A",
+  "\x1b[F",
+  left,
+  right,
+  escape,
+  escape,
+  escape,
+]
+
+test "whatever is typed, the books stay sound, and it can all be undone" (choices: List<u8>) {
+  var clerk = desk()
+  for choice in choices.first_items(40) {
+    _ = clerk.press(phrases[choice % phrases.size])
+    records = clerk.state.records.value
+    expect Archive.new(records.listings(), records.rates) == records
+    expect clerk.state.current_row() is not none or records.boxes.is_empty()
+  }
+
+  for _ in 0..3 { _ = clerk.press(escape) }
+  while not clerk.press("u").contains("nothing to undo") {}
+  expect clerk.state.records == desk().state.records
+}
