@@ -1,0 +1,99 @@
+#!/usr/bin/env python3
+"""Imports a large archive into the built program, $PROGRAM, on a pseudo-terminal. It accepts every
+suggestion and prints the slips, and then checks the saved plan against its own arithmetic."""
+import csv
+import datetime
+import fcntl
+import json
+import os
+import pty
+import random
+import select
+import struct
+import subprocess
+import sys
+import termios
+import time
+
+BOXES = int(sys.argv[1]) if len(sys.argv) > 1 else 5000
+CAPACITY = 380
+OUTLINE = "▾".encode()
+
+random.seed(1)
+today = datetime.date.today()
+with open("in.csv", "w", newline="") as file:
+    out = csv.writer(file)
+    out.writerow("box capacity_mm folder title thickness_mm retention event event_date hold".split())
+    for box in range(BOXES):
+        for slot in range(10):
+            start = f"{today.year - random.randint(1, 8)}-{random.randint(1, 12):02}-15"
+            years = 30 if random.random() < 0.08 else random.choice([3, 5, 7])
+            start = "" if random.random() < 0.01 else start
+            hold = "audit" if random.random() < 0.01 else ""
+            size = random.randint(20, 38)
+            out.writerow([f"B{box}", CAPACITY, f"F{box}-{slot}", "Loans", size, years, "repaid", start, hold])
+
+keyboard, terminal = pty.openpty()
+fcntl.ioctl(terminal, termios.TIOCSWINSZ, struct.pack("4H", 24, 80, 0, 0))
+command = [os.environ["PROGRAM"], "archive.json", "--import", "in.csv"]
+program = subprocess.Popen(command, stdin=terminal, stdout=terminal)
+os.close(terminal)
+
+
+def press(keys, expected):
+    started, shown = time.time(), b""
+    os.write(keyboard, keys)
+    while expected not in shown:
+        assert select.select([keyboard], [], [], 60)[0], f"it never showed {expected}"
+        shown += os.read(keyboard, 65536)
+    print(f"{keys}: {time.time() - started:.2f} s")
+
+
+try:
+    press(b"", OUTLINE)
+    press(b"\x1b[Bm", b"which")
+    press(b"\x1b", OUTLINE)
+    press(b"s", b"Suggested")
+    press(b"A", b"Accepted")
+    press(b"\x1b", OUTLINE)
+    press(b"p", b"BOX")
+    press(b"p", b"Printed")
+    os.write(keyboard, b"q")
+    try:
+        while os.read(keyboard, 65536):
+            pass
+    except OSError:
+        pass  # On Linux, this is how a read says that the program has closed the terminal.
+    assert program.wait() == 0
+finally:
+    program.kill()
+
+
+def months_left(folder):
+    if "event_date" not in folder:
+        return 60 + folder["retention"]
+    year, month, _ = map(int, folder["event_date"].split("-"))
+    left = (year - today.year) * 12 + month - today.month + folder["retention"]
+    return max(left, 60 if "hold" in folder else 0)
+
+
+with open("archive.json") as file:
+    boxes = json.load(file)["boxes"]
+before, after, moved, opened, ids = {}, 0, 0, set(), []
+for box in boxes:
+    assert sum(folder["thickness"] for folder in box["folders"]) <= CAPACITY
+    after += max(map(months_left, box["folders"]), default=0)
+    for folder in box["folders"]:
+        ids.append(folder["id"])
+        before[folder["home"]] = max(before.get(folder["home"], 0), months_left(folder))
+        if folder["home"] != box["label"]:
+            moved += 1
+            opened |= {folder["home"], box["label"]}
+
+assert len(ids) == len(set(ids)) == BOXES * 10
+saved_cents = 60 * (sum(before.values()) - after) - 500 * len(opened) - 150 * moved
+print(f"{moved} folders moved, saving {saved_cents} of {60 * sum(before.values())} cents")
+assert saved_cents > 0
+with open("slips.txt") as file:
+    slips = file.read()
+assert slips.count("[ ]") == 2 * moved and slips.count("\nBOX ") == len(opened)
