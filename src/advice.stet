@@ -108,7 +108,10 @@ fn worthwhile_quote(records: Archive, move: Move, today: Date) -> Quote? {
 // Returns worthwhile moves, with the largest saving first.
 pub fn suggestions(records: Archive, today: Date) -> List<Suggestion> {
   claim every suggestion in result {
-    archive.fits(records, suggestion.move)
+    suggestion.move.from < records.boxes.size
+      and suggestion.move.to < records.boxes.size
+      and suggestion.move.from != suggestion.move.to
+      and archive.fits(records, suggestion.move)
       and records.quote(suggestion.move, today) == suggestion.quote
       and suggestion.quote.storage_saved > suggestion.quote.fees
   }
@@ -135,4 +138,17 @@ pub fn accept_all(edit records: Archive, accepted: [Suggestion], today: Date) ->
   }
 
   count
+}
+
+// The harm that mustn't happen: taking the program's advice leaves the bank no better off.
+pub proof fn advice_always_pays(before: Archive, today: Date, at: Size) {
+  claim if suggestions(before, today).get(at) is some(suggestion)
+      and archive.moved(before, suggestion.move) returns after {
+    after.storage_cost(today) + after.handling_fees()
+      < before.storage_cost(today) + before.handling_fees()
+  }
+
+  if suggestions(before, today).get(at) is some(suggestion) {
+    archive.quote_is_exact(before, suggestion.move, today)
+  }
 }

@@ -23,6 +23,8 @@ pub data Folder {
 
 pub fn month_number(date: Date) -> Int { date.year * 12 + date.month }
 
+spec fn days_in(month: Int) -> Int { time.days_in_month((month - 1) / 12, (month - 1) % 12 + 1) }
+
 // Returns the first day on which a whole retention period has passed.
 pub fn period_end(start: EventDate, retention: Retention) -> Date {
   // It's the same day of the month. If the month is too short for that, it's the day after the
@@ -31,7 +33,7 @@ pub fn period_end(start: EventDate, retention: Retention) -> Date {
     month_number(result) == month_number(start) + retention
   } else {
     result.day == 1
-      and start.day > 28
+      and start.day > days_in(month_number(start) + retention)
       and month_number(result) == month_number(start) + retention + 1
   }
 

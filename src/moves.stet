@@ -96,7 +96,8 @@ pub fn Archive.make_move(edit self, move: Move) {
   @boxes[move.to] = Frozen.of(target)
 }
 
-fn moved(take records: Archive, move: Move) -> Archive {
+// This is `make_move` in a form that claims can use.
+pub fn moved(take records: Archive, move: Move) -> Archive {
   records.make_move(move)
   records
 }
