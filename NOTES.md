@@ -14,3 +14,18 @@
 5. A move is suggested only if it fits and the savings exceed the fees.
 6. The saving that I'm quoted for a move is just what my bill falls by.
 7. Following the slips leaves every folder where the screen says it is.
+
+## Other rules
+- A folder expires on the anniversary of its event, and may be destroyed from that day. If that month is too short, it's the first of the next. Today is the computer's local date.
+- Storage is charged on the first of each month, from next month through the month of the disposal date. A box that's due or empty costs nothing more. There's no charge for destruction, and no discounting.
+- The rates start at $0.60 a box a month, $5.00 a box opened and $1.50 a folder moved. They're placeholders for the bank's own.
+- Fees are for where folders end up. A box is opened once for the whole plan, and a move that's taken back costs nothing.
+- A folder on hold may be moved. By hand, a clerk may make any move that fits, even at a loss.
+- Suggestions don't compete for room, so any of them can be accepted in any order. Each is priced by itself, so together they may save more, and new ones may appear afterwards.
+- Swaps aren't suggested, and nor is a first move into an empty box, which can't pay by itself. The clerk can plan those by hand.
+- A `hold` of no, n, none or false means that there's no hold. Any other text is a hold.
+- Box labels are unique, and so are folder ids, by their exact spelling. A box can't be renamed. An empty one is removed with `d`.
+- A destroyed box leaves the archive, and no log of it is kept. Undo reaches back to the start of the run.
+- If someone else has changed the archive's file, it isn't overwritten, and the screen says NOT SAVED. Whatever is unsaved at the end is printed as JSON, and the exit code is 1.
+- Printing replaces the last slips file.
+- Thicknesses and capacities are 1 to 99,999 mm, rates at most $10,000, periods at most 999 years, and events no later than the year 9000. These keep dates and sums in range.
