@@ -107,3 +107,14 @@ test "a held folder that has left only on paper still protects its box" {
   records.destroy_box(0, today)
   expect contents(records) == "B: 2"
 }
+
+test "recording a repacking keeps the holds, on folders that moved and on those that stayed" {
+  moving = Folder { ..kept("1", "A", 1), title: "Harlow", event: "closed", hold: "audit" }
+  staying = Folder { ..kept("2", "A", 1), hold: "subpoena" }
+  var records = shelved(["A", "B"], [moving, staying])
+  records.make_move(move_of("1", 0, 1))
+  records.finish_repacking()
+  expect records == shelved(["A", "B"], [Folder { ..moving, home: "B" }, staying])
+  expect records.destroy_box(0, today) fails :on_hold("2")
+  expect records.destroy_box(1, today) fails :on_hold("1")
+}

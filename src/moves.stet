@@ -111,8 +111,23 @@ pub proof fn quote_is_exact(before: Archive, move: Move, today: Date) {
   }
 }
 
+// The box holds just what was planned, and nothing about a folder has changed but its home.
+spec fn is_settled(box: RecordsBox, planned: RecordsBox) -> Bool {
+  box.label == planned.label
+    and box.capacity == planned.capacity
+    and box.folders.size == planned.folders.size
+    and box.shelved_count == planned.folders.size
+    and every slot, item in planned.folders {
+      box.folders[slot] == Folder { ..item, home: planned.label }
+    }
+}
+
 // Records that the planned moves have been made.
 pub fn Archive.finish_repacking(edit self) {
+  // No folder is lost, no hold is lifted and no date changes.
+  claim @boxes.size == (old @boxes).size and @rates == old @rates
+  claim every at, planned in old @boxes { is_settled(@boxes[at], planned) }
+
   for edit box in @boxes {
     if not box.needs_repacking() { continue }
     folders = box.folders.map(item => Folder { ..item, home: box.label })
