@@ -47,7 +47,17 @@ fn packed(label: Str, capacity: Millimetres, folders: [Folder], shelved_count: S
 
 pub fn Archive.empty() -> Archive { Archive {} }
 
+spec fn is_as_listed(box: RecordsBox, listing: Listing) -> Bool {
+  box.label == listing.label and box.capacity == listing.capacity and box.folders == listing.folders
+}
+
 pub fn Archive.new(listings: [Listing], rates: Rates) -> Archive {
+  claim if succeeds {
+    result.rates == rates
+      and result.boxes.size == listings.size
+      and every at, listing in listings { is_as_listed(result.boxes[at], listing) }
+  }
+
   var shelved_counts = Map<Text, Size>(), ids = Set<Text>()
   for listing in listings {
     if listing.label.is_blank() { fail Refusal.blank_name }
@@ -75,6 +85,8 @@ pub fn Archive.new(listings: [Listing], rates: Rates) -> Archive {
 }
 
 pub fn Archive.listings(self) -> List<Listing> {
+  claim result.size == @boxes.size and every at, box in @boxes { is_as_listed(box, result[at]) }
+
   @boxes.map(box => Listing { label: box.label, capacity: box.capacity, folders: box.folders })
 }
 
@@ -83,19 +95,52 @@ fn Archive.check_new_id(self, id: Str) {
   if @boxes.any(box => box.folders.any(item => item.id == id)) { fail Refusal.folder_exists(id) }
 }
 
+// The rates, the other boxes and this box's label are all as they were.
+spec fn changes_only(at: Int, before: Archive, after: Archive) -> Bool {
+  after.rates == before.rates
+    and after.boxes.size == before.boxes.size
+    and every other_at, box in before.boxes {
+      if other_at == at { after.boxes[at].label == box.label } else { after.boxes[other_at] == box }
+    }
+}
+
 pub fn Archive.add_box(edit self, label: Str, capacity: Millimetres) {
+  claim if fails { self == old self }
+  claim if succeeds {
+    @rates == old @rates
+      and @boxes.last() is some(added)
+      and @boxes[..@boxes.size - 1] == old @boxes
+      and added.label == label
+      and added.capacity == capacity
+      and added.folders.is_empty()
+  }
+
   if label.is_blank() { fail Refusal.blank_name }
   if @boxes.any(box => box.label == label) { fail Refusal.box_exists(label) }
   @boxes.push(Frozen.of(packed(label, capacity, [], 0)))
 }
 
 pub fn Archive.resize_box(edit self, at: Size, capacity: Millimetres) {
+  claim if fails { self == old self }
+  claim changes_only(at, old self, self) and @boxes[at].folders == (old @boxes)[at].folders
+  claim if succeeds { @boxes[at].capacity == capacity }
+
   box = @boxes[at]
   @boxes[at] = Frozen.of(packed(box.label, capacity, box.folders, box.shelved_count))
 }
 
 // Adds a folder to the box that's its home.
 pub fn Archive.add_folder(edit self, item: Folder) {
+  claim if fails { self == old self }
+  claim if succeeds {
+    any at, box in old @boxes {
+      box.label == item.home
+        and changes_only(at, old self, self)
+        and @boxes[at].capacity == box.capacity
+        and @boxes[at].folders == box.folders + [item]
+    }
+  }
+
   @check_new_id(item.id)
   at = @boxes.find_where(box => box.label == item.home) else fail Refusal.unknown_box(item.home)
   box = @boxes[at]
@@ -106,6 +151,15 @@ pub fn Archive.add_folder(edit self, item: Folder) {
 
 // Replaces all of a folder's details but its home.
 pub fn Archive.edit_folder(edit self, at: Size, slot: Size, details: Folder) {
+  require at < @boxes.size and slot < @boxes[at].folders.size
+  spec before = (old @boxes)[at]
+  claim if fails { self == old self }
+  claim changes_only(at, old self, self) and @boxes[at].capacity == before.capacity
+  claim if succeeds {
+    @boxes[at].folders
+      == before.folders.with_item_at(slot, Folder { ..details, home: before.folders[slot].home })
+  }
+
   box = @boxes[at]
   if details.id != box.folders[slot].id { @check_new_id(details.id) }
   var folders = copy box.folders
@@ -115,7 +169,15 @@ pub fn Archive.edit_folder(edit self, at: Size, slot: Size, details: Folder) {
 
 // Removes a folder that was entered by mistake.
 pub fn Archive.remove_folder(edit self, at: Size, slot: Size) {
-  claim if (old @boxes)[at].folders[slot].hold is not none { fails }
+  require at < @boxes.size and slot < @boxes[at].folders.size
+  spec before = (old @boxes)[at]
+  claim succeeds
+    == (before.folders[slot].hold is none and before.folders[slot].home == before.label)
+  claim if fails { self == old self }
+
+  // No other folder goes with it, or in its place.
+  claim changes_only(at, old self, self) and @boxes[at].capacity == before.capacity
+  claim if succeeds { @boxes[at].folders == before.folders.without(slot) }
 
   box = @boxes[at]
   item = box.folders[slot]

@@ -63,6 +63,7 @@ pub fn Archive.destroy_box(edit self, at: Size, today: Date) {
   }
 
   claim @boxes == if succeeds { (old @boxes)[..at] + (old @boxes)[at + 1..] } else { old @boxes }
+  claim @rates == old @rates
 
   if @obstacle(at, today) is some(refusal) { fail refusal }
   _ = @boxes.remove(at)

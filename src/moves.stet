@@ -76,9 +76,17 @@ pub fn Archive.make_move(edit self, move: Move) {
   // The folders do arrive, and no other box changes.
   claim if succeeds {
     @boxes[move.to].folders == (old @boxes)[move.to].folders + (old self).moving_folders(move)
+      and @boxes[move.from].folders
+        == (old @boxes)[move.from].folders.filter(item => not move.ids.has(item.id))
   }
 
-  claim @boxes.size == (old @boxes).size
+  claim @boxes.size == (old @boxes).size and @rates == old @rates
+  claim every at, box in old @boxes {
+    @boxes[at].label == box.label
+      and @boxes[at].capacity == box.capacity
+      and @boxes[at].shelved_count == box.shelved_count
+  }
+
   claim every at in 0..@boxes.size {
     at == move.from or at == move.to or @boxes[at] == (old @boxes)[at]
   }
