@@ -16,9 +16,24 @@ pub data Rates {
   wait_years: WaitYears = 5,
 }
 
+// Counts the firsts of the month that are after today, and no later than this day.
+spec fn charges_through(day: Date, today: Date) -> Int {
+  max(12 * (day.year - today.year) + day.month - today.month, 0)
+}
+
 // Returns how many more monthly charges there will be before this folder may be destroyed.
 pub fn months_left(item: Folder, rates: Rates, today: Date) -> Int {
   claim result >= 0
+
+  // It's paid for through the month of the date that the clerk is shown.
+  claim if item.expiry(today) is some(day) { result == charges_through(day, today) }
+
+  // A folder with no such date is priced by the wait that the clerk has set.
+  spec hold_months = if item.hold is none { 0 } else { 12 * rates.wait_years }
+  claim result == match item.event_date {
+    some(day) => max(charges_through(period_end(day, item.retention), today), hold_months)
+    none => 12 * rates.wait_years + item.retention
+  }
 
   wait = rates.wait_years * 12
   start = item.event_date else return wait + item.retention
@@ -38,6 +53,11 @@ pub fn box_months(folders: [Folder], rates: Rates, today: Date) -> Int {
 }
 
 pub fn storage_cost(box: RecordsBox, rates: Rates, today: Date) -> Money {
+  // The bank isn't billed for a month after the box's disposal date, and no month before is missed.
+  claim if boxes.disposal(box.folders, today) is :on(day) {
+    result == rates.monthly * charges_through(day, today)
+  }
+
   rates.monthly * box_months(box.folders, rates, today)
 }
 

@@ -21,6 +21,14 @@ test "holds and undated events are assumed to last for the wait" {
     == 24
 }
 
+test "the wait is the one that the clerk has set" {
+  years = each(1, 6, 999)
+  chosen = Rates { wait_years: years }
+  expired = kept("F", "A", 1)
+  expect months_left(Folder { ..expired, hold: "audit" }, chosen, today) == years * 12
+  expect months_left(Folder { ..expired, event_date: none }, chosen, today) == years * 12 + 12
+}
+
 test "a hold never makes a folder look cheaper" (item: Folder, any_rates: Rates, now: Date) {
   expect months_left(Folder { ..item, hold: "audit" }, any_rates, now)
     >= months_left(Folder { ..item, hold: none }, any_rates, now)
