@@ -1,4 +1,5 @@
-import ./samples { day, kept, today }
+import ./model
+import ./samples { Occasion, day, kept, today }
 
 const rates = Rates {}
 
@@ -27,6 +28,21 @@ test "the wait is the one that the clerk has set" {
   expired = kept("F", "A", 1)
   expect months_left(Folder { ..expired, hold: "audit" }, chosen, today) == years * 12
   expect months_left(Folder { ..expired, event_date: none }, chosen, today) == years * 12 + 12
+}
+
+test "a folder's charges agree with the model, at the ends of months and years" {
+  hold: Text? = each(none, "audit")
+  now = each(Occasion.all).date()
+  var starts: List<folder.EventDate?> = [none]
+  for occasion in Occasion.all { starts.push(occasion.date()) }
+  for event_date in starts {
+    for retention in 0..=25 {
+      var records =
+        samples.shelved(["A"], [Folder { ..kept("F", "A", 0), retention, event_date, hold }])
+      records.rates.wait_years = 1
+      expect records.storage_cost(now) == model.bill(records, now)
+    }
+  }
 }
 
 test "a hold never makes a folder look cheaper" (item: Folder, any_rates: Rates, now: Date) {

@@ -1,7 +1,7 @@
 // Helpers that the tests share.
 import time { Date }
 import ./archive { Archive, Listing, Move }
-import ./billing { Price, Rates }
+import ./billing { Price, Rates, WaitYears }
 import ./folder { EventDate, Folder, Millimetres, Retention }
 
 pub const today = Date { year: 2027, month: 1, day: 6 }
@@ -39,9 +39,39 @@ pub fn contents(records: Archive) -> Text {
 pub type BoxNumber = Int where 0 <= it <= 3
 pub type Standing = dated | also_dated | held | awaiting
 pub type Span = Int where 0 <= it <= 4
-pub data Sketch { box: BoxNumber, decades: Span, width: Span, standing: Standing }
+pub type OddMonths = Int where 0 <= it <= 13
+
+pub table Occasion | text: Str {
+  long_ago         | "2020-01-15"
+  leap_day         | "2020-02-29"
+  year_end         | "2026-12-31"
+  usual_day        | "2027-01-06"
+  next_day         | "2027-01-07"
+  month_end        | "2027-01-31"
+  month_start      | "2027-03-01"
+  later_leap_day   | "2040-02-29"
+}
+
+pub fn Occasion.date(self) -> EventDate { day(@text) }
+
+pub data Sketch {
+  box: BoxNumber,
+  start: Occasion,
+  decades: Span,
+  months: OddMonths,
+  width: Span,
+  standing: Standing,
+}
+
 pub type SmallPrice = Price where it <= 8
-pub data SmallRates { monthly: SmallPrice, box_fee: SmallPrice, folder_fee: SmallPrice }
+pub type ShortWait = WaitYears where it <= 50
+
+pub data SmallRates {
+  monthly: SmallPrice,
+  box_fee: SmallPrice,
+  folder_fee: SmallPrice,
+  wait_years: ShortWait,
+}
 
 // Returns four boxes, with as many of the folders as fit.
 pub fn sketched(sketches: [Sketch], prices: SmallRates) -> Archive {
@@ -51,10 +81,18 @@ pub fn sketched(sketches: [Sketch], prices: SmallRates) -> Archive {
     monthly: prices.monthly,
     box_fee: prices.box_fee,
     folder_fee: prices.folder_fee,
+    wait_years: prices.wait_years,
   }
 
   for number, sketch in sketches {
-    var item = kept("{number}", labels[sketch.box], sketch.decades * 10, 10 + sketch.width * 10)
+    var item = Folder {
+      id: "{number}",
+      home: labels[sketch.box],
+      thickness: 10 + sketch.width * 10,
+      retention: sketch.decades * 120 + sketch.months,
+      event_date: sketch.start.date(),
+    }
+
     if sketch.standing is :held { item.hold = "audit" }
     if sketch.standing is :awaiting { item.event_date = none }
     if item.thickness <= records.boxes[sketch.box].room() {
