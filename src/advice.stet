@@ -1,8 +1,9 @@
 // Suggests moves. A quick search proposes them, and the archive's own quote decides.
 import time { Date }
-import ./archive { Archive, Move, Quote }
+import ./archive { Archive, Move, Quote, whole_bill }
 import ./billing { Money, Rates }
 import ./boxes { RecordsBox }
+import ./folder { Folder }
 
 pub data Suggestion { move: Move, quote: Quote }
 
@@ -130,9 +131,21 @@ pub fn suggestions(records: Archive, today: Date) -> List<Suggestion> {
 // Makes the suggested moves, and returns how many it made. Each is quoted again first, since a box
 // that one move closes up would cost a later move an opening fee.
 pub fn accept_all(edit records: Archive, accepted: [Suggestion], today: Date) -> Size {
+  // However stale the list is, the bill falls by at least a cent for each move that's made.
+  claim whole_bill(records, today) + Money.units(1) * result <= whole_bill(old records, today)
+  claim every item: Folder {
+    archive.copies(records, item) == archive.copies(old records, item)
+  }
+
   var count = 0
   for suggestion in accepted {
+    invariant whole_bill(records, today) + Money.units(1) * count <= whole_bill(old records, today)
+    invariant every item: Folder {
+      archive.copies(records, item) == archive.copies(old records, item)
+    }
+
     if worthwhile_quote(records, suggestion.move, today) is none { continue }
+    proof archive.net_is_exact(records, suggestion.move, today)
     records.make_move(suggestion.move) catch _ { panic("a move that has a quote fits") }
     count += 1
   }

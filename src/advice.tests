@@ -42,6 +42,24 @@ test "of two equally cheap boxes, a dated folder goes to the dated one" {
   expect repacked(shelved(["A", "B", "C"], folders)) == "A: 1; B: 3; C: 4 2"
 }
 
+test "a suggestion that still fits, but no longer pays, is passed over" {
+  var records = shelved(
+    ["A", "B", "C"],
+    [
+      kept("1", "A", 3, 90),
+      kept("2", "A", 30),
+      kept("3", "B", 3, 90),
+      kept("4", "B", 20),
+      kept("5", "C", 30, 80),
+    ],
+  )
+  found = suggestions(records, today)
+  expect found.map(suggestion => suggestion.move.from) == [0, 1]
+  records.edit_folder(0, 0, kept("1", "A", 30, 90))
+  expect accept_all(edit records, found, today) == 1
+  expect contents(records) == "A: 1 2; B: 3; C: 5 4"
+}
+
 test "an archive with no boxes has no suggestions" {
   expect suggestions(shelved([], []), today).is_empty()
 }

@@ -19,7 +19,7 @@ pub spec fn fits(records: Archive, move: Move) -> Bool {
   target.folders.sum(item => item.thickness) + moving.sum(item => item.thickness) <= target.capacity
 }
 
-spec fn copies(records: Archive, wanted: Folder) -> Int {
+pub spec fn copies(records: Archive, wanted: Folder) -> Int {
   records.boxes.sum(box => box.folders.count(item => item == wanted))
 }
 
@@ -110,12 +110,25 @@ pub fn moved(take records: Archive, move: Move) -> Archive {
   records
 }
 
+// This is `storage_cost` plus `handling_fees`, in sums that can't overflow.
+pub spec fn whole_bill(records: Archive, today: Date) -> Money {
+  records.boxes.sum(box => billing.storage_cost(box, records.rates, today))
+    + records.boxes.sum(box => billing.handling_fees(box, records.rates))
+}
+
 // A quote is exactly what the move does to the whole bill.
 pub proof fn quote_is_exact(before: Archive, move: Move, today: Date) {
   require move.from < before.boxes.size and move.to < before.boxes.size and move.from != move.to
   claim if before.quote(move, today) is some(quote) and moved(before, move) returns after {
     before.storage_cost(today) - after.storage_cost(today) == quote.storage_saved
       and after.handling_fees() - before.handling_fees() == quote.fees
+  }
+}
+
+pub proof fn net_is_exact(before: Archive, move: Move, today: Date) {
+  require move.from < before.boxes.size and move.to < before.boxes.size and move.from != move.to
+  claim if before.quote(move, today) is some(quote) and moved(before, move) returns after {
+    whole_bill(before, today) - whole_bill(after, today) == quote.storage_saved - quote.fees
   }
 }
 
