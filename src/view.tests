@@ -1,4 +1,6 @@
 // A Session runs the view with no terminal.
+import ./billing { Rates }
+import ./model
 import ./samples { contents, day, kept, shelved, today }
 
 const down = "\x1b[B"
@@ -9,13 +11,40 @@ const left = "\x1b[D"
 
 type Desk { state: App, session: ui.Session }
 
+fn desk_with(take records: Archive) -> Desk {
+  Desk { state: App.new(records, today), session: ui.Session.new((80, 24)) }
+}
+
 // A is kept by one folder, B is long-lived and has room for it, and C is due.
 fn desk() -> Desk {
   records = shelved(
     ["A", "B", "C"],
     [kept("A1", "A", 8, 80), kept("A2", "A", 30), kept("B1", "B", 30, 90), kept("C1", "C", 3, 95)],
   )
-  Desk { state: App.new(records, today), session: ui.Session.new((80, 24)) }
+  desk_with(records)
+}
+
+// A, B and C are full, and each is kept by one folder. D outlasts them all, and E only some.
+fn busy_desk() -> Desk {
+  folders = [
+    kept("A1", "A", 3, 90),
+    kept("A2", "A", 30),
+    kept("B1", "B", 3, 90),
+    kept("B2", "B", 20),
+    kept("C1", "C", 3, 90),
+    kept("C2", "C", 10),
+    kept("D1", "D", 40, 70),
+    kept("E1", "E", 15, 70),
+  ]
+  desk_with(shelved(["A", "B", "C", "D", "E"], folders))
+}
+
+fn Desk.bill(self) -> Money { model.bill(@state.records, @state.today) }
+
+// Returns the words of the row that's highlighted.
+fn Desk.selected_words(edit self) -> Text {
+  frame = @session.render((edit provider) => with ui.View = edit provider { show(edit @state) })
+  ui.highlighted_text(frame).words().list().join(" ")
 }
 
 // Types the keys, and returns the text on the screen.
@@ -83,6 +112,51 @@ test "a suggestion is accepted, alone or with all the rest" {
   expect contents(clerk.state.records) == "A: A1; B: B1 A2; C: C1"
 }
 
+test "Enter accepts the highlighted suggestion, and the bill falls by what it shows" {
+  (row, route, saving, filled): (Int, Str, Money, Str) = each(
+    (0, "A → D A2", 154.10, "D: D1 A2;"),
+    (1, "B → D B2", 82.10, "D: D1 B2;"),
+    (2, "C → D C2", 10.10, "D: D1 C2;"),
+  )
+  var clerk = busy_desk()
+  before = clerk.bill()
+  expect clerk.press("s" + down.repeat(row))
+    .contains("Storage saved: {dollars(saving + 11.50)}   Fees: $11.50")
+  expect clerk.selected_words() == "{route} {dollars(saving)}"
+  expect clerk.press("\r").contains("The plan saves {dollars(saving)} after")
+  expect contents(clerk.state.records).contains(filled) and before - clerk.bill() == saving
+}
+
+test "A accepts every suggestion, whichever is highlighted, and one undo takes them back" {
+  var clerk = busy_desk()
+  expect clerk.press("s" + down).contains("3 moves could save $246.30 more.")
+  expect clerk.press("A").contains("Accepted 3 suggestions.")
+  expect contents(clerk.state.records) == "A: A1; B: B1; C: C1; D: D1 A2 B2 C2; E: E1"
+  expect clerk.press("u").contains("3 moves could save $246.30 more.")
+  expect clerk.state.records == busy_desk().state.records
+}
+
+test "Enter moves a folder to the highlighted box, and the bill falls by what it shows" {
+  (row, words, saving, filled): (Int, Str, Money, Str) = each(
+    (0, "D 30 mm 2060-01-15", 82.10, "D: D1 B2;"),
+    (1, "E 30 mm 2035-01-15", 46.10, "E: E1 B2"),
+  )
+  var clerk = busy_desk()
+  before = clerk.bill()
+  _ = clerk.press("/B2\rm" + down.repeat(row))
+  expect clerk.selected_words() == "{words} {dollars(saving)}"
+  _ = clerk.press("\r")
+  expect contents(clerk.state.records).contains(filled) and before - clerk.bill() == saving
+}
+
+test "d, x and e act on the highlighted line" {
+  var clerk = busy_desk()
+  expect clerk.press("/B2\rx").contains("Remove B2 from")
+  expect clerk.press("y/C2\rxy/C1\rd").contains("Record box C as destroyed")
+  _ = clerk.press("y/A2\re{clear}A3\r")
+  expect contents(clerk.state.records) == "A: A1 A3; B: B1; D: D1; E: E1"
+}
+
 test "a box and a folder are entered by hand" {
   var clerk = desk()
   expect clerk.press("bD\r").contains("Added box D.")
@@ -111,6 +185,25 @@ test "new rates change the bill and the suggestions" {
   var clerk = desk()
   screen = clerk.press("r{clear}1\t{clear}200\r")
   expect screen.contains("$552.00 as shelved") and not screen.contains("could save")
+}
+
+test "each rate is set by its own field, and the wait prices a hold" {
+  var clerk = desk_with(shelved(["A"], [Folder { ..kept("A1", "A", 1), hold: "audit" }]))
+  expected = Rates { monthly: 1, box_fee: 2, folder_fee: 3, wait_years: 40 }
+  expect clerk.press("r{clear}1\t{clear}2\t{clear}3\t{clear}40\r")
+    .contains("~$480.00 as shelved, ~$480.00 as planned")
+  expect clerk.state.records.rates == expected
+  expect clerk.press("r\r?").contains("ended in 40 years") and clerk.state.records.rates == expected
+}
+
+test "a saving that rests on the assumed wait is marked wherever it's shown" {
+  var clerk = desk()
+  _ = clerk.press("/{each("A2", "B1")}\re\t\t\t\t\t\taudit\r")
+  expect clerk.press("/A2\rm").contains("Storage saved: ~$158.40")
+  expect clerk.selected_words().ends_with(" ~$146.90")
+  expect clerk.press("{escape}s").contains("could save ~$146.90")
+  expect clerk.selected_words() == "A → B A2 ~$146.90"
+  expect clerk.press("\r").contains("The plan saves ~$146.90")
 }
 
 test "a box can be made larger, but not smaller than its folders" {
