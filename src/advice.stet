@@ -11,7 +11,13 @@ pub data Suggestion { move: Move, quote: Quote }
 // counts everything but what it costs at the other box.
 type Cut { months_after: Int, thickness: Int, gain: Money }
 
-type Role = unused | giving | receiving
+// A box is restored if it gets back all that has left it, and so needn't be opened after all.
+table Role  | can_receive: Bool {
+  unused    | true
+  receiving | true
+  giving    | false
+  restored  | false
+}
 
 // What the search needs to know about a box.
 type Profile { months: Int, room: Int, opening_fee: Money, is_undated: Bool, role: Role = :unused }
@@ -56,7 +62,7 @@ fn best_target(from: Size, options: [Cut], profiles: [Profile], rates: Rates) ->
   // Only a move that saves something outranks this.
   var best: (Size, Cut)? = none, best_rank = (Money.units(0), true, true, 0)
   for to, target in profiles {
-    if target.room < options[0].thickness or to == from or target.role is :giving { continue }
+    if target.room < options[0].thickness or to == from or not target.role.can_receive { continue }
     cut = options.last_where(option => option.thickness <= target.room) else panic("the first fits")
     net = cut.gain - target.opening_fee - rates.monthly * max(source.months - target.months, 0)
     rank = (
@@ -71,8 +77,31 @@ fn best_target(from: Size, options: [Cut], profiles: [Profile], rates: Rates) ->
   best
 }
 
-// The boxes with the most to gain choose first. No box both gives and receives, and no room is
-// promised twice, so any of the moves can be made, in any order.
+// Returns true if this many of the box's own folders would leave it just as it's shelved.
+fn is_restored_by(box: RecordsBox, returning_count: Size) -> Bool {
+  box.folders.size + returning_count == box.shelved_count and box.arrival_count() == 0
+}
+
+// Sets two boxes aside for a move. No box both gives and receives, no room is promised twice, and
+// nothing else goes in a box that's restored. So the moves can be made in any order, and each still
+// saves what it was quoted. Returns none if this one would have to wait for the others.
+fn reserve(
+  edit profiles: [Profile],
+  records: Archive,
+  from: Size,
+  to: Size,
+  leaving: [Folder],
+) -> Move? {
+  target = records.boxes[to]
+  restores = leaving.all(item => item.home == target.label) and is_restored_by(target, leaving.size)
+  if restores and profiles[to].role is :receiving { return none }
+  profiles[from].role = :giving
+  profiles[to].role = if restores { :restored } else { :receiving }
+  profiles[to].room -= boxes.thickness(leaving)
+  Move { from, to, ids: Set.of(leaving.map(item => item.id)) }
+}
+
+// The boxes with the most to gain choose first.
 fn proposals(records: Archive, today: Date) -> List<Move> {
   rates = records.rates
   var profiles = records.boxes.map(box => profile(box, rates, today))
@@ -86,15 +115,12 @@ fn proposals(records: Archive, today: Date) -> List<Move> {
 
   var moves = List<Move>()
   for (from, options) in sources {
-    if profiles[from].role is :receiving { continue }
+    if profiles[from].role is not :unused { continue }
     (to, cut) = best_target(from, options, profiles, rates) else continue
-    profiles[from].role = :giving
-    profiles[to].role = :receiving
-    profiles[to].room -= cut.thickness
     leaving = records.boxes[from].folders.filter(
       item => billing.months_left(item, rates, today) > cut.months_after
     )
-    moves.push(Move { from, to, ids: Set.of(leaving.map(item => item.id)) })
+    if reserve(edit profiles, records, from, to, leaving) is some(move) { moves.push(move) }
   }
 
   moves
@@ -128,8 +154,8 @@ pub fn suggestions(records: Archive, today: Date) -> List<Suggestion> {
   found
 }
 
-// Makes the suggested moves, and returns how many it made. Each is quoted again first, since a box
-// that one move closes up would cost a later move an opening fee.
+// Makes the suggested moves, and returns how many it made. Each is quoted again first, so that
+// nothing rests on the search having kept them apart.
 pub fn accept_all(edit records: Archive, accepted: [Suggestion], today: Date) -> Size {
   // However stale the list is, the bill falls by at least a cent for each move that's made.
   claim whole_bill(records, today) + Money.units(1) * result <= whole_bill(old records, today)

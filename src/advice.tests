@@ -1,3 +1,4 @@
+import random
 import ./folder { Folder }
 import ./model { Model, bill }
 import ./samples {
@@ -100,6 +101,38 @@ test "suggestions can all be taken, in either order" (
   if is_reversed { found.reverse() }
   expect accept_all(edit records, found, now) == found.size
   expect before - bill(records, now) >= found.sum(suggestion => suggestion.quote.net())
+}
+
+test "a box isn't both spared its opening fee and given another folder" {
+  // Folder 2 would save more by going home to A than folder 5 would by joining it, or else less.
+  (years, expected): (Int, Str) = each((20, "A: 1 2; B: 3; C: 4 5"), (40, "A: 1 5; B: 3 2; C: 4"))
+  var records = shelved(
+    ["A", "B", "C"],
+    [
+      kept("1", "A", 40, 80),
+      kept("2", "A", 30),
+      kept("3", "B", 3, 90),
+      kept("4", "C", 3, 90),
+      kept("5", "C", years),
+    ],
+  )
+  samples.shuffle(edit records, [(0, 1, 1)])
+  expect repacked(records) == expected
+}
+
+test "with a plan under way, no suggestion spoils another" {
+  var rng = random.new(1)
+  for _ in 0..2000 {
+    var records = samples.tangled(edit rng)
+    var found = suggestions(records, today)
+    expect found.size == proposals(records, today).size
+    rng.shuffle(edit found)
+    for suggestion in found {
+      expect records.quote(suggestion.move, today) is some(quote)
+        and quote.net() >= suggestion.quote.net()
+      records.make_move(suggestion.move)
+    }
+  }
 }
 
 test "if moving any set of folders would pay, something is suggested" (

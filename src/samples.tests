@@ -1,4 +1,5 @@
 // Helpers that the tests share.
+import random { Rng }
 import time { Date }
 import ./archive { Archive, Listing, Move }
 import ./billing { Price, Rates, WaitYears }
@@ -110,4 +111,38 @@ pub fn shuffle(edit records: Archive, steps: [(BoxNumber, Span, BoxNumber)]) {
     move = Move { from, to, ids: Set.of([records.boxes[from].folders[slot].id]) }
     records.make_move(move) catch :too_full(_, _) {}
   }
+}
+
+fn pick<T: Copy>(edit rng: Rng, choices: [T]) -> T {
+  rng.choice(choices) else panic("there's a choice")
+}
+
+// Returns an archive with a plan under way. Generated arguments lean toward short lists and free
+// handling, so this is for the tests that need thousands of close decisions.
+pub fn tangled(edit rng: Rng) -> Archive {
+  prices = SmallRates {
+    monthly: pick<SmallPrice>(edit rng, [0, 0.01, 0.05, 0.60]),
+    box_fee: pick<SmallPrice>(edit rng, [0, 0.50, 5, 8]),
+    folder_fee: pick<SmallPrice>(edit rng, [0, 0.50, 1.50, 8]),
+    wait_years: pick<ShortWait>(edit rng, [1, 5, 30]),
+  }
+
+  most_decades = rng.below(5)
+  most_width = rng.below(5)
+  var sketches = List<Sketch>(), steps = List<(BoxNumber, Span, BoxNumber)>()
+  for _ in 0..rng.below(20) {
+    sketches.push(Sketch {
+      box: rng.below(4),
+      start: pick(edit rng, Occasion.all),
+      decades: rng.between(0, most_decades),
+      months: rng.below(2),
+      width: rng.between(0, most_width),
+      standing: pick(edit rng, Standing.all),
+    })
+  }
+
+  for _ in 0..rng.below(24) { steps.push((rng.below(4), rng.below(5), rng.below(4))) }
+  var records = sketched(sketches, prices)
+  shuffle(edit records, steps)
+  records
 }
