@@ -22,6 +22,7 @@
 - Fees are for where folders end up. A box is opened once for the whole plan, and a move that's taken back costs nothing.
 - A folder on hold may be moved. By hand, a clerk may make any move that fits, even at a loss.
 - Suggestions don't compete for room or spoil each other's savings, so any of them can be accepted in any order. Each is priced by itself, so together they may save more but never less, and new ones may appear afterwards.
+- A fee that's no longer needed counts as a saving. So a planned move that achieves nothing is suggested for taking back, even if it was made by hand, and `A` accepts that with the rest. Moves that save storage get the first choice of boxes.
 - Swaps aren't suggested, and nor is a first move into an empty box, which can't pay by itself. The clerk can plan those by hand.
 - A `hold` of no, n, none or false means that there's no hold. Any other text is a hold.
 - Box labels are unique, and so are folder ids, by their exact spelling. A box can't be renamed. An empty one is removed with `d`.

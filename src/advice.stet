@@ -1,4 +1,6 @@
 // Suggests moves. A quick search proposes them, and the archive's own quote decides.
+part refunds
+
 import time { Date }
 import ./archive { Archive, Move, Quote, whole_bill }
 import ./billing { Money, Rates }
@@ -31,22 +33,42 @@ fn profile(box: RecordsBox, rates: Rates, today: Date) -> Profile {
   }
 }
 
+// Returns what it adds to this box's cost to put in folders that are kept for this long.
+fn Profile.cost_to_keep(self, months: Int, rates: Rates) -> Money {
+  @opening_fee + rates.monthly * max(months - @months, 0)
+}
+
+// What the search needs to know about a folder.
+type Entry { slot: Size, months: Int, thickness: Int, is_at_home: Bool }
+
+fn longest_first(box: RecordsBox, rates: Rates, today: Date) -> List<Entry> {
+  var entries = List<Entry>()
+  for slot, item in box.folders {
+    months = billing.months_left(item, rates, today)
+    entries.push(Entry {
+      slot,
+      months,
+      thickness: item.thickness,
+      is_at_home: item.home == box.label,
+    })
+  }
+
+  entries.sort_by(entry => -entry.months)
+  entries
+}
+
 // Returns the cuts that could pay. Each is thicker than the one before, and gains more.
 fn cuts(box: RecordsBox, opening_fee: Money, rates: Rates, today: Date) -> List<Cut> {
-  var longest_first = box.folders.map(
-    item => (billing.months_left(item, rates, today), item.thickness, item.home == box.label)
-  )
-  longest_first.sort_by(entry => -entry.0)
-
+  entries = longest_first(box, rates, today)
   var found = List<Cut>(), thickness = 0, fees = opening_fee
-  for at, (months, size, is_at_home) in longest_first {
-    thickness += size
+  for at, entry in entries {
+    thickness += entry.thickness
 
     // A folder that's already being moved has had its fee counted.
-    if is_at_home { fees += rates.folder_fee }
-    months_after = if longest_first.get(at + 1) is some(next) { next.0 } else { 0 }
-    gain = rates.monthly * (longest_first[0].0 - months_after) - fees
-    if months_after < months and gain > (found.last()?.gain else 0) {
+    if entry.is_at_home { fees += rates.folder_fee }
+    months_after = entries.get(at + 1)?.months else 0
+    gain = rates.monthly * (entries[0].months - months_after) - fees
+    if months_after < entry.months and gain > (found.last()?.gain else 0) {
       found.push(Cut { months_after, thickness, gain })
     }
   }
@@ -61,10 +83,13 @@ fn best_target(from: Size, options: [Cut], profiles: [Profile], rates: Rates) ->
 
   // Only a move that saves something outranks this.
   var best: (Size, Cut)? = none, best_rank = (Money.units(0), true, true, 0)
+  most_gain = options[options.size - 1].gain
   for to, target in profiles {
+    cost = target.cost_to_keep(source.months, rates)
+    if most_gain - cost < best_rank.0 { continue }
     if target.room < options[0].thickness or to == from or not target.role.can_receive { continue }
     cut = options.last_where(option => option.thickness <= target.room) else panic("the first fits")
-    net = cut.gain - target.opening_fee - rates.monthly * max(source.months - target.months, 0)
+    net = cut.gain - cost
     rank = (
       net,
       target.role is :receiving,
@@ -123,7 +148,8 @@ fn proposals(records: Archive, today: Date) -> List<Move> {
     if reserve(edit profiles, records, from, to, leaving) is some(move) { moves.push(move) }
   }
 
-  moves
+  // These come last, so that a move that the clerk began by hand is built on before it's undone.
+  moves + refund_proposals(records, edit profiles, today)
 }
 
 // Returns the move's quote if the folders fit and the savings exceed the fees.

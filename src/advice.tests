@@ -135,14 +135,8 @@ test "with a plan under way, no suggestion spoils another" {
   }
 }
 
-test "if moving any set of folders would pay, something is suggested" (
-  sketches: List<Sketch>,
-  prices: SmallRates,
-  occasion: Occasion,
-) {
-  now = occasion.date()
-  records = sketched(sketches, prices)
-  if not suggestions(records, now).is_empty() { return }
+// Tries every set of folders in every other box.
+fn expect_no_move_pays(records: Archive, now: Date) {
   plain = Model.new(records, now)
   current = bill(records, now)
   for from, source in records.boxes {
@@ -160,4 +154,68 @@ test "if moving any set of folders would pay, something is suggested" (
       }
     }
   }
+}
+
+test "if moving any set of folders would pay, something is suggested" (
+  sketches: List<Sketch>,
+  prices: SmallRates,
+  steps: List<(BoxNumber, Span, BoxNumber)>,
+  occasion: Occasion,
+) {
+  now = occasion.date()
+  var records = sketched(sketches, prices)
+  if suggestions(records, now).is_empty() { expect_no_move_pays(records, now) }
+  samples.shuffle(edit records, steps)
+  if suggestions(records, now).is_empty() { expect_no_move_pays(records, now) }
+}
+
+test "whatever has been planned, the suggestions run out only when no move pays" {
+  set_time_limit(120s)
+  var rng = random.new(2)
+  for _ in 0..2000 {
+    var records = samples.tangled(edit rng)
+    loop {
+      found = suggestions(records, today)
+      expect found.size == proposals(records, today).size
+      suggestion = rng.choice(found) else break
+      records.make_move(suggestion.move)
+    }
+
+    expect_no_move_pays(records, today)
+  }
+}
+
+test "a move that achieved nothing is suggested for taking back" {
+  var records =
+    shelved(["A", "B"], [kept("1", "A", 30, 80), kept("2", "A", 30), kept("3", "B", 30, 80)])
+  samples.shuffle(edit records, [(0, 1, 1)])
+  expect suggestions(records, today).map(found => found.quote)
+    == [Quote { storage_saved: 0, fees: -11.50 }]
+  expect repacked(records) == "A: 1 2; B: 3"
+}
+
+test "a folder is sent on to a box that's open anyway, to spare another from being opened" {
+  var records = shelved(
+    ["A", "B", "C"],
+    [
+      kept("1", "A", 3, 80),
+      kept("2", "A", 30),
+      kept("3", "A", 30),
+      kept("4", "B", 30, 90),
+      kept("5", "C", 30, 80),
+    ],
+  )
+  samples.shuffle(edit records, [(0, 1, 1), (0, 1, 2)])
+  expect suggestions(records, today).map(found => found.quote)
+    == [Quote { storage_saved: 0, fees: -5.00 }]
+  expect repacked(records) == "A: 1; B: 4; C: 5 3 2"
+}
+
+test "a first move into an empty box is built on, and not taken back" {
+  var records = shelved(
+    ["A", "B", "C"],
+    [kept("1", "A", 3, 90), kept("2", "A", 30), kept("3", "B", 3, 90), kept("4", "B", 9)],
+  )
+  samples.shuffle(edit records, [(0, 1, 2)])
+  expect repacked(records) == "A: 1; B: 3; C: 2 4"
 }
