@@ -118,6 +118,7 @@ fn App.refresh(edit self) {
 pub fn App.set_today(edit self, today: Date) {
   @today = today
   @refresh()
+  if @screen is :slips(_) { @show_slips() }
 }
 
 // Selects a row, and unfolds its box if it's a folder's.

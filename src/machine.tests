@@ -1,0 +1,110 @@
+// These tests run main on a simulated machine, whose clock starts at 09:00 UTC on 2027-03-01.
+import extra/tui
+import server/scenarios { HostProcess, move_clock, read_file, start_command, wait, write_file }
+import ./archive_file
+import ./folder { Folder }
+import ./main
+import ./samples { day, kept, shelved }
+
+fn screen_of(clerk: HostProcess) -> Text {
+  var pane = tui.Pane.new(80, 24, 0)
+  _ = pane.push(clerk.terminal_output().bytes)
+  pane.frame(0).text()
+}
+
+fn press(clerk: HostProcess, keys: Str, expected: Str) {
+  clerk.type_text(keys)
+  wait(1s)
+  expect screen_of(clerk).contains(expected)
+}
+
+fn sit_down() -> HostProcess {
+  clerk = start_command("a.json", has_terminal: true)
+  press(clerk, "", "Box and folder")
+  clerk
+}
+
+fn write_archive(folders: [Folder]) {
+  write_file("a.json", archive_file.encode(shelved(["A", "B"], folders)))
+}
+
+test "a box falls due at local midnight, while the program is open" with scenarios {
+  run_as_written()
+  (setting, until_midnight): (Str, Duration) =
+    each(("TZ=UTC", 15h), ("TZ=JST-9", 6h), ("TZ=EST5", 20h))
+  scenarios.run(main.main, autostart: false, settings: [setting], () => {
+    write_archive([Folder { ..kept("A1", "A", 7), event_date: day("2020-03-02") }])
+    clerk = sit_down()
+    move_clock(until_midnight - 1m)
+    press(clerk, "", "2 boxes on 2027-03-01")
+    press(clerk, "d", "A1 has to be kept until 2027-03-02.")
+    move_clock(1m)
+    press(clerk, "", "2 boxes on 2027-03-02")
+    press(clerk, "dy", "Recorded box A as destroyed.")
+  })
+}
+
+test "a clock that's put back stops a destruction that was already being confirmed" with scenarios {
+  run_as_written()
+  scenarios.run(main.main, autostart: false, () => {
+    write_archive([Folder { ..kept("A1", "A", 7), event_date: day("2020-03-01") }])
+    clerk = sit_down()
+    press(clerk, "d", "Record box A as destroyed")
+    move_clock(-24h)
+    press(clerk, "", "2 boxes on 2027-02-28")
+    press(clerk, "y", "A1 has to be kept until 2027-03-01.")
+  })
+}
+
+test "slips that were left on the screen overnight are printed as of the new day" with scenarios {
+  run_as_written()
+  scenarios.run(main.main, autostart: false, () => {
+    write_archive([
+      Folder { ..kept("A1", "A", 7), event_date: day("2027-03-02") },
+      kept("B1", "B", 30, 90),
+    ])
+    clerk = sit_down()
+    press(clerk, "/A1\rm\rp", "awaiting an event")
+    move_clock(24h)
+    press(clerk, "", "2 boxes on 2027-03-02")
+    press(clerk, "p", "Printed the slips")
+    printed = read_file("slips.txt") else ""
+    expect printed.starts_with("Repacking slips, 2027-03-02.")
+    expect printed.contains("New disposal date: 2050-01-15")
+  })
+}
+
+test "a hold isn't lost to a second clerk who has yet to see it" with scenarios {
+  run_as_written()
+  scenarios.run(main.main, autostart: false, () => {
+    write_archive([kept("A1", "A", 1)])
+    (first, second) = (sit_down(), sit_down())
+    press(first, "/A1\re\t\t\t\t\t\taudit\r", "Put A1 on legal hold.")
+    press(second, "dy", "NOT SAVED: someone else has changed the file")
+    second.type_text("q")
+    expect second.wait_for_exit(5s) == 1
+    press(sit_down(), "d", "A1 is on legal hold.")
+  })
+}
+
+test "whatever fails, the archive is the old one or the new, and a clean exit means the new"
+    with scenarios {
+  scenarios.run(main.main, autostart: false, () => {
+    write_archive([kept("A1", "A", 1)])
+    before = read_file("a.json")
+    after =
+      archive_file.encode(shelved(["A", "B"], [Folder { ..kept("A1", "A", 1), hold: "audit" }]))
+    clerk = sit_down()
+    press(clerk, "/A1\re\t\t\t\t\t\taudit", "audit")
+    simulate(() => {
+      clerk.type_text("\r")
+      wait(1s)
+      clerk.type_text("q")
+      _ = clerk.wait_for_exit(10s)
+    })
+
+    is_clean = clerk.exit_code() == 0
+    scenarios.power_loss()
+    expect read_file("a.json") == after or read_file("a.json") == before and not is_clean
+  })
+}
