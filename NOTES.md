@@ -9,7 +9,7 @@
 ## What must always hold
 1. A box has no disposal date while any folder in it is on hold or awaiting its starting event. Otherwise its date is that of its latest folder.
 2. No folder is destroyed while it's on hold or before its time is up, even if it has been moved out of the box only on paper.
-3. A box never holds more than fits in it.
+3. A box never holds more than fits in it, either now or as planned.
 4. Moving never loses, copies or alters a folder.
 5. A move is suggested only if it fits and the savings exceed the fees.
 6. The saving that I'm quoted for a move is just what my bill falls by.
@@ -20,6 +20,7 @@
 - Storage is charged on the first of each month, from next month through the month of the disposal date. A box that's due or empty costs nothing more. There's no charge for destruction, and no discounting.
 - The rates start at $0.60 a box a month, $5.00 a box opened and $1.50 a folder moved. They're placeholders for the bank's own.
 - Fees are for where folders end up. A box is opened once for the whole plan, and a move that's taken back costs nothing.
+- A folder that has left only on paper still takes up its room, so a new or thicker folder can't have that room, and the box can't be shrunk by it, until the repacking is finished. Another planned move can have it. A saved file that already breaks this still opens, so that it can be repacked.
 - A folder on hold may be moved. By hand, a clerk may make any move that fits, even at a loss.
 - Suggestions don't compete for room or spoil each other's savings, so any of them can be accepted in any order. Each is priced by itself, so together they may save more but never less, and new ones may appear afterwards.
 - A fee that's no longer needed counts as a saving. So a planned move that achieves nothing is suggested for taking back, even if it was made by hand, and `A` accepts that with the rest. Moves that save storage get the first choice of boxes.

@@ -19,6 +19,7 @@ pub type Refusal =
   | folder_exists(Text)
   | unknown_box(Text)
   | too_full(label: Text, excess: Int)
+  | too_full_now(label: Text, excess: Int)
   | on_hold(Text)
   | being_moved(Text)
   | awaiting_event(Text)
@@ -32,6 +33,8 @@ pub Refusal is Shown {
       :folder_exists(id) => "There's already a folder {id}."
       :unknown_box(label) => "There's no box {label}."
       :too_full(label, excess) => "That's {excess} mm more than fits in {label}."
+      :too_full_now(label, excess) =>
+        "That's {excess} mm more than fits in {label} until it's repacked."
       :on_hold(id) => "{id} is on legal hold."
       :being_moved(id) => "{id} has a planned move. Finish it or take it back first."
       :awaiting_event(id) => "{id} is awaiting its starting event."
@@ -95,6 +98,17 @@ fn Archive.check_new_id(self, id: Str) {
   if @boxes.any(box => box.folders.any(item => item.id == id)) { fail Refusal.folder_exists(id) }
 }
 
+// Returns how much paper is in this box now, wherever the plan would put it.
+fn Archive.shelved_thickness(self, label: Str) -> Int {
+  @boxes.sum(box => box.folders.sum(item => if item.home == label { item.thickness } else { 0 }))
+}
+
+// A folder that has left only on paper still takes up its room.
+fn Archive.check_room_now(self, label: Str, capacity: Millimetres, added: Int) {
+  excess = @shelved_thickness(label) + added - capacity
+  if excess > 0 { fail Refusal.too_full_now(label, excess) }
+}
+
 // The rates, the other boxes and this box's label are all as they were.
 spec fn changes_only(at: Int, before: Archive, after: Archive) -> Bool {
   after.rates == before.rates
@@ -124,9 +138,14 @@ pub fn Archive.resize_box(edit self, at: Size, capacity: Millimetres) {
   claim if fails { self == old self }
   claim changes_only(at, old self, self) and @boxes[at].folders == (old @boxes)[at].folders
   claim if succeeds { @boxes[at].capacity == capacity }
+  claim if succeeds and capacity < (old @boxes)[at].capacity {
+    (old self).shelved_thickness(@boxes[at].label) <= capacity
+  }
 
   box = @boxes[at]
-  @boxes[at] = Frozen.of(packed(box.label, capacity, box.folders, box.shelved_count))
+  resized = packed(box.label, capacity, box.folders, box.shelved_count)
+  if capacity < box.capacity { @check_room_now(box.label, capacity, 0) }
+  @boxes[at] = Frozen.of(resized)
 }
 
 // Adds a folder to the box that's its home.
@@ -138,6 +157,7 @@ pub fn Archive.add_folder(edit self, item: Folder) {
         and changes_only(at, old self, self)
         and @boxes[at].capacity == box.capacity
         and @boxes[at].folders == box.folders + [item]
+        and (old self).shelved_thickness(item.home) + item.thickness <= box.capacity
     }
   }
 
@@ -146,7 +166,9 @@ pub fn Archive.add_folder(edit self, item: Folder) {
   box = @boxes[at]
   var folders = copy box.folders
   folders.push(item)
-  @boxes[at] = Frozen.of(packed(box.label, box.capacity, folders, box.shelved_count + 1))
+  filled = packed(box.label, box.capacity, folders, box.shelved_count + 1)
+  @check_room_now(item.home, box.capacity, item.thickness)
+  @boxes[at] = Frozen.of(filled)
 }
 
 // Replaces all of a folder's details but its home.
@@ -164,7 +186,15 @@ pub fn Archive.edit_folder(edit self, at: Size, slot: Size, details: Folder) {
   if details.id != box.folders[slot].id { @check_new_id(details.id) }
   var folders = copy box.folders
   folders[slot] = Folder { ..details, home: box.folders[slot].home }
-  @boxes[at] = Frozen.of(packed(box.label, box.capacity, folders, box.shelved_count))
+  edited = packed(box.label, box.capacity, folders, box.shelved_count)
+  growth = details.thickness - box.folders[slot].thickness
+  if growth > 0 {
+    home = @boxes.first_where(other => other.label == folders[slot].home)
+      else panic("a box is kept while it's a folder's home")
+    @check_room_now(home.label, home.capacity, growth)
+  }
+
+  @boxes[at] = Frozen.of(edited)
 }
 
 // Removes a folder that was entered by mistake.

@@ -118,3 +118,32 @@ test "recording a repacking keeps the holds, on folders that moved and on those 
   expect records.destroy_box(0, today) fails :on_hold("2")
   expect records.destroy_box(1, today) fails :on_hold("1")
 }
+
+test "a folder that has left only on paper still takes up its room" {
+  var records = shelved(["A", "B"], [kept("1", "A", 8, 40), kept("2", "A", 8, 50)])
+  records.make_move(move_of("2", 0, 1))
+  expect records.add_folder(kept("3", "A", 8, 11)) fails :too_full_now("A", 1)
+  expect records.edit_folder(0, 0, kept("1", "A", 8, 51)) fails :too_full_now("A", 1)
+  expect records.edit_folder(1, 0, kept("2", "A", 8, 61)) fails :too_full_now("A", 1)
+  expect records.resize_box(0, 89) fails :too_full_now("A", 1)
+  match each(0..4) {
+    0 => records.add_folder(kept("3", "A", 8, 10))
+    1 => records.edit_folder(0, 0, kept("1", "A", 8, 50))
+    2 => records.edit_folder(1, 0, kept("2", "A", 8, 60))
+    else => records.resize_box(0, 90)
+  }
+}
+
+test "a box that an older file has overfilled can still have a hold put on it, and be repacked" {
+  var records = Archive.new(
+    [
+      Listing { label: "A", capacity: 100, folders: [kept("1", "A", 8, 60)] },
+      Listing { label: "B", capacity: 100, folders: [kept("2", "A", 8, 60)] },
+    ],
+    Rates {},
+  )
+  held = Folder { ..kept("1", "A", 8, 60), hold: "audit" }
+  records.edit_folder(0, 0, held)
+  records.finish_repacking()
+  expect records == shelved(["A", "B"], [held, kept("2", "B", 8, 60)])
+}

@@ -1,6 +1,6 @@
 // Loads folders from a spreadsheet that was saved as CSV.
 import csv
-import ./archive { Archive, Listing }
+import ./archive { Archive, Listing, Refusal }
 import ./entry { FolderFields, Invalid }
 
 // Every column is required, so that a misspelled heading can't lose the holds.
@@ -51,6 +51,30 @@ fn Shelf.add_row(edit self, reader: csv.Reader) {
   @listings[at].folders.push(fields.read(label))
 }
 
+// Returns how much paper is in each box now, wherever the plan would put it.
+fn thickness_by_home(records: Archive) -> Map<Text, Int> {
+  var totals = Map<Text, Int>()
+  for box in records.boxes {
+    for item in box.folders { totals.get_or_insert(item.home, 0) += item.thickness }
+  }
+
+  totals
+}
+
+// The new rows can't have the room of a folder that has left only on paper.
+fn enlarged(records: Archive, listings: [Listing]) -> Archive {
+  after = Archive.new(listings, records.rates)
+  (old_totals, new_totals) = (thickness_by_home(records), thickness_by_home(after))
+  for box in after.boxes {
+    total = new_totals.get(box.label) else continue
+    if total > box.capacity and old_totals.get(box.label) != total {
+      fail Refusal.too_full_now(box.label, total - box.capacity)
+    }
+  }
+
+  after
+}
+
 // Returns the archive with every row added. One bad row refuses them all.
 pub fn with_rows(records: Archive, text: Str) -> Archive {
   var shelf = Shelf { listings: records.listings(), positions: Map() }
@@ -72,5 +96,5 @@ pub fn with_rows(records: Archive, text: Str) -> Archive {
     fail Invalid { message: "{e}" }
   }
 
-  Archive.new(shelf.listings, records.rates) catch e { fail Invalid { message: "{e}" } }
+  enlarged(records, shelf.listings) catch e { fail Invalid { message: "{e}" } }
 }

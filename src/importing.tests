@@ -47,4 +47,24 @@ test "a misspelled heading doesn't lose the holds" {
   }
 }
 
+test "a second hold column doesn't hide a hold" {
+  text = headings.replace("hold", each("hold,hold", "hold, Hold"))
+    + "A,9,1,,5,7,,,"
+    + each("audit,", ",audit")
+  expect with_rows(shelved([], []), text) fails Invalid { .. }
+}
+
+test "an import keeps the plan, the holds and the rates, and needs room now" {
+  var records = shelved(["A", "B"], [Folder { ..kept("1", "A", 7, 60), hold: "audit" }])
+  records.rates.wait_years = 9
+  samples.shuffle(edit records, [(0, 0, 1)])
+  expect with_rows(records, headings + "A,,2,,41,7,,2020-01-15,") fails Invalid {
+    message: "That's 1 mm more than fits in A until it's repacked.",
+  }
+
+  after = with_rows(records, headings + "A,,2,,40,7,,2020-01-15,")
+  records.add_folder(kept("2", "A", 7, 40))
+  expect after == records
+}
+
 test "no text makes it panic" (rows: Text) { _ = problem(rows) }
