@@ -45,3 +45,18 @@ test "a box isn't due while a folder has left it only on paper" {
   unfinished = RecordsBox.new("A", 100, expired, 2) else panic("it fits")
   expect not plain(box_line(unfinished, true, layout, rates, today)).contains("due now")
 }
+
+test "nothing is shown as due or expired before its day, even when no more charges are left" {
+  box = box_with_years([7])
+  (now, is_due) = each((samples.day("2027-01-14"), false), (samples.day("2027-01-15"), true))
+  expect plain(box_line(box, false, layout, rates, now)).contains("due now") == is_due
+  expect plain(folder_line(box, 0, layout, rates, now)).contains("expired") == is_due
+}
+
+test "a box that awaits an event shows no date, even if the event has one" {
+  awaiting = Folder { ..kept("F", "A", 0), event_date: samples.day("2027-01-07") }
+  expect plain(box_line(box_of([kept("E", "A", 1), awaiting]), true, layout, rates, today))
+    == "▸ A            20/100  awaiting                  ~$0.00"
+  expect folder_summary(awaiting, today)
+    == "F: Keep 0 years from its event (awaited on 2027-01-07)."
+}

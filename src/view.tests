@@ -229,6 +229,27 @@ test "only a box that's due can be destroyed" {
   expect contents(clerk.state.records) == "A: A1 A2; B: B1"
 }
 
+test "no key but y confirms a destruction" {
+  var clerk = desk()
+  expect clerk.press("/C1\rd").contains("Record box C as destroyed")
+  _ = clerk.press(each("n", escape, "\r", " ", "d"))
+  expect clerk.state.records == desk().state.records
+}
+
+test "the plan can't be undone from under the slips or the list of boxes" {
+  var clerk = desk()
+  _ = clerk.press("s\r{escape}{each("p", "m")}u")
+  expect contents(clerk.state.records) == "A: A1; B: B1 A2; C: C1"
+}
+
+test "a move shows that a folder awaiting its event would take away its new box's date" {
+  awaiting = Folder { ..kept("A1", "A", 1), event_date: none }
+  var clerk = desk_with(shelved(["A", "B"], [awaiting, kept("B1", "B", 8)]))
+  screen = clerk.press("/A1\rm")
+  expect screen.contains("A: awaiting → empty   B: 2028-01-15 → awaiting")
+  expect screen.contains("~$50.40 as shelved")
+}
+
 test "a folder that was entered by mistake is removed" {
   var clerk = desk()
   expect clerk.press("x").contains("Select a folder to remove.")
