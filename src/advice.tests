@@ -211,6 +211,22 @@ test "a folder is sent on to a box that's open anyway, to spare another from bei
   expect repacked(records) == "A: 1; B: 4; C: 5 3 2"
 }
 
+test "folders are sent home along with the longest-lived, where neither would pay alone" {
+  crowded: List<Folder> = [
+    kept("1", "C", 30),
+    kept("2", "A", 30),
+    kept("3", "B", 8),
+    kept("4", "A", 8),
+    kept("5", "C", 1),
+  ]
+  listings = [
+    archive.Listing { label: "A", capacity: 30 },
+    archive.Listing { label: "B", capacity: 50, folders: crowded },
+    archive.Listing { label: "C", capacity: 40, folders: [kept("6", "B", 1, 40)] },
+  ]
+  expect repacked(Archive.new(listings, Rates { monthly: 0.20 })) == "A: 1 2 4; B: 3 5; C: 6"
+}
+
 test "a first move into an empty box is built on, and not taken back" {
   var records = shelved(
     ["A", "B", "C"],

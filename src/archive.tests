@@ -37,6 +37,8 @@ test "a change that's refused changes nothing" {
   expect records.add_box("A", 10) fails :box_exists("A")
   expect records.add_box("", 10) fails :blank_name
   expect records.resize_box(0, 19) fails :too_full("A", 1)
+  expect records.add_folder(kept(" ", "A", 1)) fails :blank_name
+  expect records.edit_folder(0, 0, kept("", "A", 1)) fails :blank_name
   expect records.add_folder(kept("3", "A", 1)) fails :folder_exists("3")
   expect records.add_folder(kept("4", "A", 1, 81)) fails :too_full("A", 1)
   expect records.edit_folder(0, 0, kept("2", "A", 1)) fails :folder_exists("2")

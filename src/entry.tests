@@ -17,6 +17,7 @@ test "numbers and dates are checked" {
 test "a doubtful hold is a hold" {
   expect hold(each("", " ", "No", "FALSE")) is none
   expect hold("no idea") == "no idea" and hold("?") == "?"
+  expect hold(each("yes", "Y", "TRUE", "1", "x")) is not none
 }
 
 test "a folder's fields read back as they were" (

@@ -67,4 +67,13 @@ test "an import keeps the plan, the holds and the rates, and needs room now" {
   expect after == records
 }
 
+test "a box that an older file has overfilled doesn't stop an import into another" {
+  listings = [
+    Listing { label: "A", capacity: 100, folders: [kept("1", "A", 8, 60)] },
+    Listing { label: "B", capacity: 100, folders: [kept("2", "A", 8, 60)] },
+  ]
+  records = Archive.new(listings, Archive.empty().rates)
+  expect contents(with_rows(records, headings + "B,,3,,5,7,,,")) == "A: 1; B: 2 3"
+}
+
 test "no text makes it panic" (rows: Text) { _ = problem(rows) }
