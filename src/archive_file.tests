@@ -57,3 +57,24 @@ test "a save that fails leaves the file, and can be tried again" {
   Fs.free_bytes = 1_000_000
   expect is_saved(edit file, "B") and saved_contents() == "B:"
 }
+
+test "a save that got through, though it reported a failure, isn't taken for someone else's" {
+  var file = open("a.json").0
+  expect is_saved(edit file, "A")
+  Fs.syncs_before_failure = 1  // The new file is synced, and its folder isn't.
+  expect not is_saved(edit file, "B") and saved_contents() == "B:"
+  Fs.syncs_before_failure = none
+  expect is_saved(edit file, "C") and saved_contents() == "C:"
+}
+
+test "a file that someone else has put back as it once was isn't overwritten" {
+  var file = open("a.json").0
+  expect is_saved(edit file, "A") and is_saved(edit file, "B") and opens_and_saves("A")
+  expect not is_saved(edit file, "C") and saved_contents() == "A:"
+}
+
+test "a file that can't be read isn't taken for an empty archive" {
+  expect opens_and_saves("A")
+  Fs.denied.push("a.json")
+  expect open("a.json") fails Problem { .. }
+}

@@ -87,6 +87,22 @@ test "a hold isn't lost to a second clerk who has yet to see it" with scenarios 
   })
 }
 
+test "a full disk is reported, and the work is saved by itself once there's room" with scenarios {
+  run_as_written()
+  scenarios.run(main.main, autostart: false, () => {
+    write_archive([kept("A1", "A", 30)])
+    clerk = sit_down()
+    scenarios.set_disk_fault(:full)
+    press(clerk, "/A1\rm\r", "NOT SAVED")
+    press(clerk, "pp", "Can't print the slips")
+    scenarios.set_disk_fault(:ok)
+    wait(1s)
+    expect not screen_of(clerk).contains("NOT SAVED")
+    scenarios.power_loss()
+    press(sit_down(), "p", "[ ] A1 for B")
+  })
+}
+
 test "whatever fails, the archive is the old one or the new, and a clean exit means the new"
     with scenarios {
   scenarios.run(main.main, autostart: false, () => {
