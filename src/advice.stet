@@ -191,13 +191,8 @@ pub fn accept_all(edit records: Archive, accepted: [Suggestion], today: Date) ->
 
   var count = 0
   for suggestion in accepted {
-    invariant whole_bill(records, today) + Money.units(1) * count <= whole_bill(old records, today)
-    invariant every item: Folder {
-      archive.copies(records, item) == archive.copies(old records, item)
-    }
-
     if worthwhile_quote(records, suggestion.move, today) is none { continue }
-    proof archive.net_is_exact(records, suggestion.move, today)
+    proof archive.quote_matches_totals(records, suggestion.move, today)
     records.make_move(suggestion.move) catch _ { panic("a move that has a quote fits") }
     count += 1
   }

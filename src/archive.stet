@@ -218,11 +218,28 @@ pub fn Archive.remove_folder(edit self, at: Size, slot: Size) {
   @boxes[at] = Frozen.of(packed(box.label, box.capacity, folders, box.shelved_count - 1))
 }
 
+// These are the bill's two parts, in sums that can't overflow.
+pub spec fn storage_total(records: Archive, today: Date) -> Money {
+  records.boxes.sum(box => billing.storage_cost(box, records.rates, today))
+}
+
+pub spec fn fee_total(records: Archive) -> Money {
+  records.boxes.sum(box => billing.handling_fees(box, records.rates))
+}
+
+pub spec fn whole_bill(records: Archive, today: Date) -> Money {
+  storage_total(records, today) + fee_total(records)
+}
+
 pub fn Archive.storage_cost(self, today: Date) -> Money {
+  claim result == storage_total(self, today)
+
   @boxes.sum(box => billing.storage_cost(box, @rates, today))
 }
 
 pub fn Archive.handling_fees(self) -> Money {
+  claim result == fee_total(self)
+
   @boxes.sum(box => billing.handling_fees(box, @rates))
 }
 

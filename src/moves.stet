@@ -110,10 +110,12 @@ pub fn moved(take records: Archive, move: Move) -> Archive {
   records
 }
 
-// This is `storage_cost` plus `handling_fees`, in sums that can't overflow.
-pub spec fn whole_bill(records: Archive, today: Date) -> Money {
-  records.boxes.sum(box => billing.storage_cost(box, records.rates, today))
-    + records.boxes.sum(box => billing.handling_fees(box, records.rates))
+pub proof fn quote_matches_totals(before: Archive, move: Move, today: Date) {
+  require move.from < before.boxes.size and move.to < before.boxes.size and move.from != move.to
+  claim if before.quote(move, today) is some(quote) and moved(before, move) returns after {
+    storage_total(before, today) - storage_total(after, today) == quote.storage_saved
+      and fee_total(after) - fee_total(before) == quote.fees
+  }
 }
 
 // A quote is exactly what the move does to the whole bill.
@@ -123,13 +125,8 @@ pub proof fn quote_is_exact(before: Archive, move: Move, today: Date) {
     before.storage_cost(today) - after.storage_cost(today) == quote.storage_saved
       and after.handling_fees() - before.handling_fees() == quote.fees
   }
-}
 
-pub proof fn net_is_exact(before: Archive, move: Move, today: Date) {
-  require move.from < before.boxes.size and move.to < before.boxes.size and move.from != move.to
-  claim if before.quote(move, today) is some(quote) and moved(before, move) returns after {
-    whole_bill(before, today) - whole_bill(after, today) == quote.storage_saved - quote.fees
-  }
+  quote_matches_totals(before, move, today)
 }
 
 // The box holds just what was planned, and nothing about a folder has changed but its home.
