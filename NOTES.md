@@ -5,6 +5,7 @@
 - **Can a move be of several folders?** If two folders are equally long-lived, moving either one saves nothing. So we take a move to be one or more folders, from one box to one other, and it has to fit and pay as a whole.
 - **What are the handling fees?** We charge one fee for each box that's opened, and one for each folder that ends up in another box.
 - **Has an event with a future date happened?** We say no: the folder awaits it until that day. The bill does use the date.
+- **Is a fee that's no longer needed a saving?** We say yes. So a planned move that achieves nothing is suggested for taking back, even if the clerk made it by hand for another reason, and `A` accepts that with the rest.
 
 ## What must always hold
 1. A box has no disposal date while any folder in it is on hold or awaiting its starting event. Otherwise its date is that of its latest folder.
@@ -16,14 +17,14 @@
 7. Following the slips leaves every folder where the screen says it is.
 
 ## Other rules
-- A folder expires on the anniversary of its event, and may be destroyed from that day. If that month is too short, it's the first of the next. Today is the computer's local date.
+- A folder expires on the anniversary of its event, and may be destroyed from that day. If that month is too short, it's the first of the next. Today is the computer's local date, and moves on while the program is open.
 - Storage is charged on the first of each month, from next month through the month of the disposal date. A box that's due or empty costs nothing more. There's no charge for destruction, and no discounting.
 - The rates start at $0.60 a box a month, $5.00 a box opened and $1.50 a folder moved. They're placeholders for the bank's own.
 - Fees are for where folders end up. A box is opened once for the whole plan, and a move that's taken back costs nothing.
 - A folder that has left only on paper still takes up its room, so a new or thicker folder can't have that room, and the box can't be shrunk by it, until the repacking is finished. Another planned move can have it. A saved file that already breaks this still opens, so that it can be repacked.
 - A folder on hold may be moved. By hand, a clerk may make any move that fits, even at a loss.
 - Suggestions don't compete for room or spoil each other's savings, so any of them can be accepted in any order. Each is priced by itself, so together they may save more but never less, and new ones may appear afterwards.
-- A fee that's no longer needed counts as a saving. So a planned move that achieves nothing is suggested for taking back, even if it was made by hand, and `A` accepts that with the rest. Moves that save storage get the first choice of boxes.
+- Moves that save storage get the first choice of boxes, before those that only undo part of the plan.
 - Swaps aren't suggested, and nor is a first move into an empty box, which can't pay by itself. The clerk can plan those by hand.
 - A `hold` of no, n, none or false means that there's no hold. Any other text is a hold.
 - Box labels are unique, and so are folder ids, by their exact spelling. A box can't be renamed. An empty one is removed with `d`.
