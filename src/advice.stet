@@ -22,7 +22,17 @@ table Role  | can_receive: Bool {
 }
 
 // What the search needs to know about a box.
-type Profile { months: Int, room: Int, opening_fee: Money, is_undated: Bool, role: Role = :unused }
+type Profile {
+  months: Int,
+  room: Int,
+  opening_fee: Money,
+  is_undated: Bool,
+  role: Role = :unused,
+  // How many folders it's been promised by moves that bring only its own,
+  returning_count: Size = 0,
+  // and whether any other move counts on its being opened.
+  must_stay_open: Bool = false,
+}
 
 fn profile(box: RecordsBox, rates: Rates, today: Date) -> Profile {
   Profile {
@@ -118,8 +128,16 @@ fn reserve(
   leaving: [Folder],
 ) -> Move? {
   target = records.boxes[to]
-  restores = leaving.all(item => item.home == target.label) and is_restored_by(target, leaving.size)
-  if restores and profiles[to].role is :receiving { return none }
+  is_homecoming = leaving.all(item => item.home == target.label)
+  restores = is_homecoming and is_restored_by(target, profiles[to].returning_count + leaving.size)
+  if restores and profiles[to].must_stay_open { return none }
+
+  if is_homecoming {
+    profiles[to].returning_count += leaving.size
+  } else {
+    profiles[to].must_stay_open = true
+  }
+
   profiles[from].role = :giving
   profiles[to].role = if restores { :restored } else { :receiving }
   profiles[to].room -= boxes.thickness(leaving)

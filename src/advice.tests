@@ -120,9 +120,25 @@ test "a box isn't both spared its opening fee and given another folder" {
   expect repacked(records) == expected
 }
 
+test "nor is a box that two suggestions would restore between them" {
+  folders = [
+    kept("1", "A", 40, 70),
+    kept("2", "A", 30),
+    kept("3", "A", 30),
+    kept("4", "B", 3, 90),
+    kept("5", "C", 3, 90),
+    kept("6", "D", 3, 90),
+    kept("7", "D", 20),
+  ]
+  var records = shelved(["A", "B", "C", "D"], folders)
+  samples.shuffle(edit records, [(0, 1, 1), (0, 1, 2)])
+  expect suggestions(records, today).map(found => found.move.from) == [1, 2]
+}
+
 test "with a plan under way, no suggestion spoils another" {
-  var rng = random.new(1)
-  for _ in 0..2000 {
+  set_time_limit(120s)
+  var rng = random.new(71)
+  for _ in 0..10_000 {
     var records = samples.tangled(edit rng)
     var found = suggestions(records, today)
     expect found.size == proposals(records, today).size
