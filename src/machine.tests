@@ -124,3 +124,20 @@ test "whatever fails, the archive is the old one or the new, and a clean exit me
     expect read_file("a.json") == after or read_file("a.json") == before and not is_clean
   })
 }
+
+test "a clerk whose save was refused doesn't later wipe out the same holds set by another"
+    with scenarios {
+  run_as_written()
+  scenarios.run(main.main, autostart: false, () => {
+    write_archive([kept("A1", "A", 1), kept("B1", "B", 1)])
+    (first, second) = (sit_down(), sit_down())
+    press(first, "/A1\re\t\t\t\t\t\taudit\r", "Put A1 on legal hold.")
+
+    // The second clerk sets both holds, sees the warning, and takes them back.
+    press(second, "/B1\re\t\t\t\t\t\taudit\r/A1\re\t\t\t\t\t\taudit\r", "NOT SAVED")
+    press(second, "uu", "NOT SAVED")
+    press(first, "/B1\re\t\t\t\t\t\taudit\r", "Put B1 on legal hold.")
+    wait(1s)
+    press(sit_down(), "d", "A1 is on legal hold.")
+  })
+}
