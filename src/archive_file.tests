@@ -1,3 +1,4 @@
+import random
 import system { FakeDisk, FakeLog }
 import tasks
 import ./samples { BoxNumber, Sketch, SmallRates, Span, contents, kept, shelved, today }
@@ -77,4 +78,45 @@ test "a file that can't be read isn't taken for an empty archive" {
   expect opens_and_saves("A")
   Fs.denied.push("a.json")
   expect open("a.json") fails Problem { .. }
+}
+
+type Trouble = no_trouble | full_disk | late_failure | locked_out
+
+fn with_trouble(trouble: Trouble, work: fn() -> Bool) -> Bool {
+  match trouble {
+    :no_trouble => {}
+    :full_disk => Fs.free_bytes = 0
+    :late_failure => Fs.syncs_before_failure = 1
+    :locked_out => Fs.denied.push("a.json")
+  }
+
+  answer = work()
+  (Fs.free_bytes, Fs.syncs_before_failure, Fs.denied) = (1_000_000, none, [])
+  answer
+}
+
+// A clerk's file, and the version that they last read from it or got into it.
+type Window { file: ArchiveFile, known: Text }
+
+fn new_window() -> Window { Window { file: open("a.json").0, known: saved_contents() } }
+
+test "whatever was tried before, a save replaces only what that clerk last read or wrote" {
+  var rng = random.new(8), windows = [new_window(), new_window(), new_window()]
+  for _ in 0..3000 {
+    edit window = windows[rng.below(3)]
+    if rng.below(6) == 0 { window = new_window() }
+
+    // There are few versions, so that clerks often arrive at the same one.
+    label = ["A", "B", "C"][rng.below(3)]
+    trouble: Trouble = if rng.below(2) == 0 { :no_trouble } else { Trouble.all[rng.below(4)] }
+    (before, wanted) = (saved_contents(), "{label}:")
+    was_saved = with_trouble(trouble, () => is_saved(edit window.file, label))
+    after = saved_contents()
+
+    may_save = before == window.known or before == wanted
+    expect after == before or may_save and after == wanted
+    if was_saved { expect after == wanted }
+    if trouble is :no_trouble { expect was_saved == may_save }
+    if after == wanted and trouble is not :locked_out { window.known = wanted }
+  }
 }
