@@ -13,8 +13,8 @@ pub data Problem { message: Text }
 
 pub type ArchiveFile {
   path: Path,
-  // Digests of what the file may hold if nobody else has changed it. There can be several, since a
-  // save that reports a failure may still have got through.
+  // Digests of what the file may hold if nobody else has changed it. There are several only if a
+  // save failed partway, and the file couldn't be read to see whether it got through.
   expected: List<[u8; 32]> = [],
 }
 
@@ -38,16 +38,32 @@ pub fn open(path: Path) -> (ArchiveFile, Archive) {
 pub fn ArchiveFile.save(edit self, records: Archive) {
   bytes = encode(records).into_bytes()
   digest = sha256.sha256(bytes)
-  @expected.push_unique(digest)
+  var has_begun_writing = false
   io.update(@path, wait: 2s, f: found => {
-    if found is some(current) and not @expected.has(sha256.sha256(current)) {
-      fail Problem { message: "someone else has changed the file" }
-    }
-
+    if found is some(current) and current != bytes { @check_unchanged(current) }
+    has_begun_writing = true
     copy bytes
   }) catch io.Error(e) {
+    if has_begun_writing { @note_failed_write(digest) }
     fail Problem { message: "{e}" }
   }
 
   @expected = [digest]
+}
+
+fn ArchiveFile.check_unchanged(self, current: [u8]) {
+  if not @expected.has(sha256.sha256(current)) {
+    fail Problem { message: "someone else has changed the file" }
+  }
+}
+
+// A write that reports a failure may still have got through. One that didn't mustn't be expected,
+// or the same work by another clerk would pass for ours.
+fn ArchiveFile.note_failed_write(edit self, digest: [u8; 32]) {
+  current = io.read(@path) catch e {
+    if e.reason is not :missing { @expected.push_unique(digest) }
+    return
+  }
+
+  if sha256.sha256(current) == digest { @expected = [digest] }
 }

@@ -120,3 +120,13 @@ test "whatever was tried before, a save replaces only what that clerk last read 
     if after == wanted and trouble is not :locked_out { window.known = wanted }
   }
 }
+
+test "a save that got through unseen, since the file couldn't be read back, is still ours" {
+  var file = open("a.json").0
+  expect is_saved(edit file, "A")
+  Fs.files["a.json"] = encode(shelved(["B"], [])).into_bytes()
+  Fs.denied.push("a.json")
+  file.note_failed_write(sha256.sha256(Fs.files["a.json"]))
+  Fs.denied.clear()
+  expect is_saved(edit file, "C") and saved_contents() == "C:"
+}
