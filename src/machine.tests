@@ -141,3 +141,20 @@ test "a clerk whose save was refused doesn't later wipe out the same holds set b
     press(sit_down(), "d", "A1 is on legal hold.")
   })
 }
+
+test "a box isn't shown as due, with no warning, after another clerk has put it on hold"
+    with scenarios {
+  run_as_written()
+  scenarios.run(main.main, autostart: false, () => {
+    write_archive([kept("A1", "A", 1)])
+    (first, second) = (sit_down(), sit_down())
+    press(second, "", "due now")
+    press(first, "/A1\re\t\t\t\t\t\taudit\r", "Put A1 on legal hold.")
+    press(second, "", "OUT OF DATE: someone else has changed the file")
+    expect not screen_of(first).contains("OUT OF DATE")
+
+    // Nothing of theirs is unsaved.
+    second.type_text("q")
+    expect second.wait_for_exit(5s) == 0
+  })
+}
