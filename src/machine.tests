@@ -158,3 +158,29 @@ test "a box isn't shown as due, with no warning, after another clerk has put it 
     expect second.wait_for_exit(5s) == 0
   })
 }
+
+test "on any screen, there's a warning just while the file differs from what's shown"
+    with scenarios {
+  run_as_written()
+  keys = each("", "s", "/B1\rm", "/B1\rm\rp", "d", "e", "bC\ru")
+  scenarios.run(main.main, autostart: false, () => {
+    write_archive([kept("A1", "A", 1), kept("B1", "B", 30)])
+    clerk = sit_down()
+    clerk.type_text(keys)
+    wait(1s)
+    shown = read_file("a.json") else panic("it was just written")
+    versions: List<Text> = [
+      shown,
+      shown.replace(`"home"`, `"hold": "audit", "home"`),
+      shown.replace("2020-01-15", "2026-01-15"),  // This one is the same size.
+      shown,
+      "",
+      shown,
+    ]
+    for version in versions {
+      write_file("a.json", version)
+      wait(1s)
+      expect screen_of(clerk).contains("OUT OF DATE") == (version != shown)
+    }
+  })
+}
