@@ -2,6 +2,7 @@
 import io
 import json { Json }
 import sha256
+import system
 import ./archive { Archive, Listing }
 import ./billing { Rates }
 
@@ -16,6 +17,8 @@ pub type ArchiveFile {
   // Digests of what the file may hold if nobody else has changed it. There are several only if a
   // save failed partway, and the file couldn't be read to see whether it got through.
   expected: List<[u8; 32]> = [],
+  // How the file looked when it was last found unchanged, so that it needn't be read every time.
+  checked: system.Stat? = none,
 }
 
 pub fn encode(records: Archive) -> Text {
@@ -49,6 +52,18 @@ pub fn ArchiveFile.save(edit self, records: Archive) {
   }
 
   @expected = [digest]
+}
+
+// Fails if someone else has changed the file, or if there's no telling.
+pub fn ArchiveFile.check_current(edit self) {
+  {
+    stat = io.stat(@path) else return
+    if stat == @checked { return }
+    @check_unchanged(io.read(@path))
+    @checked = stat
+  } catch io.Error(e) {
+    fail Problem { message: "{e}" }
+  }
 }
 
 fn ArchiveFile.check_unchanged(self, current: [u8]) {

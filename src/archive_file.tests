@@ -130,3 +130,12 @@ test "a save that got through unseen, since the file couldn't be read back, is s
   Fs.denied.clear()
   expect is_saved(edit file, "C") and saved_contents() == "C:"
 }
+
+test "a changed file that can't be read isn't taken for unchanged" {
+  expect opens_and_saves("A")
+  var file = open("a.json").0
+  file.check_current()
+  expect opens_and_saves("B")
+  Fs.denied.push("a.json")
+  expect file.check_current() fails Problem { .. }
+}

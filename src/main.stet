@@ -30,10 +30,14 @@ Options is cli.Cli {
 // How long the program has to finish after a signal such as SIGTERM.
 const time_to_stop = 5s
 const save_interval = 250ms
+const warning = Style { color: :red, bold: true, reverse: true }
 
 type Failure { message: Text }
 
-type State { app: App, file: ArchiveFile, saved_revision: Int = 0, save_problem: Text? = none }
+// How what's on the screen compares with what's in the file.
+type Standing = in_step | not_saved(Text) | out_of_date(Text)
+
+type State { app: App, file: ArchiveFile, saved_revision: Int = 0, standing: Standing = :in_step }
 
 fn today_in(local: Zone) -> Date { local.to_local(Clock.now()).date }
 
@@ -56,14 +60,20 @@ fn load(options: Options, today: Date) -> State {
   state
 }
 
-fn State.save_changes(edit self) {
-  if @app.revision == @saved_revision { return }
-  @file.save(@app.records) catch e {
-    @save_problem = e.message
+// Saves the clerk's changes. If there are none, it looks for someone else's.
+fn State.sync(edit self) {
+  @standing = :in_step
+  if @app.revision == @saved_revision {
+    @file.check_current() catch e { @standing = :out_of_date(e.message) }
     return
   }
 
-  (@saved_revision, @save_problem) = (@app.revision, none)
+  @file.save(@app.records) catch e {
+    @standing = :not_saved(e.message)
+    return
+  }
+
+  @saved_revision = @app.revision
 }
 
 fn print_slips(options: Options, lines: [Text]) -> Notice {
@@ -84,19 +94,22 @@ fn print_slips(options: Options, lines: [Text]) -> Notice {
 }
 
 fn show(edit state: State, options: Options, local: Zone) {
-  if state.save_problem is some(problem) {
-    ui.label("NOT SAVED: {problem}", style: Style { color: :red, bold: true, reverse: true })
+  match state.standing {
+    :in_step => {}
+    :not_saved(problem) => ui.label("NOT SAVED: {problem}", style: warning)
+    :out_of_date(problem) =>
+      ui.label("OUT OF DATE: {problem}. Quit and start again.", style: warning)
   }
 
   view.show(edit state.app)
   if copy state.app.screen is :slips(lines) and ui.is_pressed(:char('p')) {
     // This comes first so that the archive's file exists, and can be told from the slips'.
-    state.save_changes()
+    state.sync()
     state.app.notice = print_slips(options, lines)
   }
 
   if ui.every("save", save_interval) {
-    state.save_changes()
+    state.sync()
     today = today_in(local)
     if today != state.app.today { state.app.set_today(today) }
   }
@@ -123,8 +136,8 @@ fn run(options: Options) -> ui.Ending {
   // If a signal stopped the program, it exits by that signal once main has returned.
   if received is some(signal) { Signals.exit_with_signal(signal) }
 
-  state.save_changes()
-  if state.save_problem is some(problem) {
+  state.sync()
+  if state.standing is :not_saved(problem) {
     Console.print(archive_file.encode(state.app.records))
     fail Failure { message: "can't save the archive, so it's printed above: {problem}" }
   }
