@@ -184,3 +184,27 @@ test "on any screen, there's a warning just while the file differs from what's s
     }
   })
 }
+
+test "slips aren't printed for a plan that the archive will never have" with scenarios {
+  run_as_written()
+  scenarios.run(main.main, autostart: false, () => {
+    write_archive([kept("A1", "A", 30)])
+    (first, second) = (sit_down(), sit_down())
+    press(first, "/A1\re\t\t\t\t\t\taudit\r", "Put A1 on legal hold.")
+    press(second, "/A1\rm\rpp", "NOT SAVED")
+    expect read_file("slips.txt") is none
+    expect screen_of(second).contains("Can't print the slips")
+  })
+}
+
+test "slips aren't printed for a plan that another clerk has since taken back" with scenarios {
+  run_as_written()
+  scenarios.run(main.main, autostart: false, () => {
+    write_archive([kept("A1", "A", 30)])
+    first = sit_down()
+    press(first, "/A1\rm\rp", "[ ] A1 for B")
+    press(sit_down(), "/A1\rm\r", "Moved A1 from B to A.")
+    press(first, "p", "OUT OF DATE")
+    expect read_file("slips.txt") is none
+  })
+}
