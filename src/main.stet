@@ -76,7 +76,14 @@ fn State.sync(edit self) {
   @saved_revision = @app.revision
 }
 
-fn print_slips(options: Options, lines: [Text]) -> Notice {
+fn State.print_slips(edit self, options: Options, lines: [Text]) -> Notice {
+  // No paper is moved for a plan that the archive's file doesn't have.
+  claim before io.save(_, _) {
+    last ArchiveFile.save returned _ or last ArchiveFile.check_current returned _
+  }
+
+  // This comes first so that the archive's file exists, and can be told from the slips'.
+  @sync()
   path: Path = options.slips?.path() else "slips.txt"
   {
     is_input = io.is_same_file(path, options.archive.path())
@@ -103,9 +110,7 @@ fn show(edit state: State, options: Options, local: Zone) {
 
   view.show(edit state.app)
   if copy state.app.screen is :slips(lines) and ui.is_pressed(:char('p')) {
-    // This comes first so that the archive's file exists, and can be told from the slips'.
-    state.sync()
-    state.app.notice = print_slips(options, lines)
+    state.app.notice = state.print_slips(options, lines)
   }
 
   if ui.every("save", save_interval) {
