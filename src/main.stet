@@ -82,8 +82,11 @@ fn State.print_slips(edit self, options: Options, lines: [Text]) -> Notice {
     last ArchiveFile.save returned _ or last ArchiveFile.check_current returned _
   }
 
-  // This comes first so that the archive's file exists, and can be told from the slips'.
   @sync()
+  if @standing is :not_saved(problem) | :out_of_date(problem) {
+    return :refused("Can't print the slips, since the archive may not have this plan: {problem}")
+  }
+
   path: Path = options.slips?.path() else "slips.txt"
   {
     is_input = io.is_same_file(path, options.archive.path())

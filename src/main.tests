@@ -91,3 +91,12 @@ test "slips are never printed over the records" {
   expect main() == 0 and Stdout.out.contains("would overwrite")
   expect saved() == "A: A1; B: B1 A2" and Fs.files["in.csv"] == spreadsheet
 }
+
+test "slips that can't be written are reported, though the plan is saved" {
+  run_as_written()
+  Env.arguments.append(["--slips", "nowhere/slips.txt"])
+  Stdin.after(100ms, "s\r\x1bpp")
+  Stdin.after(1s, "q")
+  expect main() == 0 and saved() == "A: A1; B: B1 A2"
+  expect Stdout.out.contains("nowhere/slips.txt") and not Stdout.out.contains("Printed")
+}
