@@ -77,3 +77,7 @@ test "a box that an older file has overfilled doesn't stop an import into anothe
 }
 
 test "no text makes it panic" (rows: Text) { _ = problem(rows) }
+
+test "a row with no folder adds its box, even with a space after each comma" {
+  expect contents(imported("B, 50, , , , , , , \n")) == "A: 1; B:"
+}
