@@ -81,3 +81,11 @@ test "no text makes it panic" (rows: Text) { _ = problem(rows) }
 test "a row with no folder adds its box, even with a space after each comma" {
   expect contents(imported("B, 50, , , , , , , \n")) == "A: 1; B:"
 }
+
+test "spaces around any one cell make no difference" {
+  row = each("B,50,2,Loans,5,7,repaid,2020-01-15,audit", "A,,2,,5,7,,,", "B,50,,,,,,,", ",,,,,,,,")
+  var cells: List<Text> = row.split(',').map(text => "{text}")
+  (at, space) = (each(0..9), each(" ", "\t", "\u{a0}"))
+  cells[at] = "{space}{cells[at]}{space}"
+  expect imported(cells.join(",")) == imported(row)
+}
