@@ -1,5 +1,6 @@
 // Loads folders from a spreadsheet that was saved as CSV.
 import csv
+import unicode
 import ./archive { Archive, Listing, Refusal }
 import ./entry { FolderFields, Invalid }
 
@@ -12,7 +13,7 @@ const columns = [
 type Shelf { listings: List<Listing>, positions: Map<Text, Size> }
 
 fn cell(reader: csv.Reader, column: Str) -> Str {
-  reader.get(column) else panic("the headings were checked")
+  unicode.trim(reader.get(column) else panic("the headings were checked"))
 }
 
 // Returns the position of the box, which is added if it's new.
@@ -32,7 +33,7 @@ fn Shelf.find_or_add(edit self, label: Str, capacity_text: Str) -> Size {
 }
 
 fn Shelf.add_row(edit self, reader: csv.Reader) {
-  if reader.row.all(text => text.is_blank()) { return }
+  if reader.row.all(text => unicode.trim(text).is_empty()) { return }
   label = entry.name(cell(reader, "box"))
   at = @find_or_add(label, cell(reader, "capacity_mm"))
   fields = FolderFields {
