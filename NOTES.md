@@ -5,7 +5,13 @@
 - **Can a move be of several folders?** If two folders are equally long-lived, moving either one saves nothing. So we take a move to be one or more folders, from one box to one other, and it has to fit and pay as a whole.
 - **What are the handling fees?** We charge one fee for each box that's opened, and one for each folder that ends up in another box.
 - **Has an event with a future date happened?** We say no: the folder awaits it until that day. The bill does use the date.
-- **Is a fee that's no longer needed a saving?** We say yes. So a planned move that achieves nothing is suggested for taking back, even if the clerk made it by hand for another reason, and `A` accepts that with the rest.
+- **Is a fee that's no longer needed a saving?** We say yes. So a planned move that achieves nothing is suggested for taking back, even if the clerk made it by hand for another reason, and `A` accepts that with the rest. That includes putting a held folder back in a box that was given a date by taking it out. The alternative is to leave moves made by hand alone.
+- **Should `f` record only the moves that were printed?** It records the whole plan as it stands, and the plan can still change after printing. A clerk who prints, accepts more moves and then answers yes has recorded moves that nobody made, and a box that still holds a held folder can then be destroyed. The alternative is to freeze the plan from printing until `f`, or to record each slip by itself.
+- **Is a very old date a real event?** We say yes. So 1900-01-01, which some systems export for "no date", or a slip such as 0024-03-31, makes the folder expired at once. The alternative is to refuse dates before a year that the bank chooses.
+- **Who may remove a folder, and is that recorded?** Any clerk may remove one that isn't on hold or being moved, even if it has years to run, and its box may then be due. Neither that nor a destruction is logged. The alternative is a log, or a second person's approval.
+- **Should swaps, or filling an empty box, be suggested?** We say no, since each move has to fit and pay by itself. So two full boxes that would save $152.60 by trading folders get no suggestion. The alternative is to suggest several moves as one.
+- **Where should work go that can't be saved?** It's printed on the terminal at the end, where a large archive scrolls away, and it's lost if the window is closed. The alternative is a rescue file beside the archive.
+- **How many boxes are there?** We assume up to about 20,000. The search for suggestions runs after every change, and its time grows with the square of the number of boxes. The alternative is an indexed search, or searching only when `s` is pressed.
 
 ## What must always hold
 1. A box has no disposal date while any folder in it is on hold or awaiting its starting event. Otherwise its date is that of its latest folder.
