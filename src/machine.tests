@@ -208,3 +208,17 @@ test "slips aren't printed for a plan that another clerk has since taken back" w
     expect read_file("slips.txt") is none
   })
 }
+
+test "an archive that's removed while it's open is missed, until the next change" with scenarios {
+  run_as_written()
+  scenarios.run(main.main, autostart: false, () => {
+    clerk = sit_down()
+    expect not screen_of(clerk).contains("OUT OF DATE")
+    press(clerk, "bA\t100\raA1\t\t5\t7\rbB\r/A1\rm\rp", "[ ] A1 for B")
+    scenarios.remove_file("a.json")
+    press(clerk, "p", "OUT OF DATE: the file has gone")
+    expect read_file("slips.txt") is none
+    press(clerk, "\x1bbC\rpp", "Printed the slips")
+    press(sit_down(), "p", "[ ] A1 for B")
+  })
+}
