@@ -36,5 +36,6 @@
 - Box labels are unique, and so are folder ids, by their exact spelling. A box can't be renamed. An empty one is removed with `d`.
 - A destroyed box leaves the archive, and no log of it is kept. Undo reaches back to the start of the run.
 - If someone else has changed the archive's file, or it can't be read, the screen says OUT OF DATE within a moment, and the clerk has to start again to see the change. That file isn't overwritten, so after a change of their own the screen says NOT SAVED. Whatever is unsaved at the end is printed as JSON, and the exit code is 1.
+- If the archive's file is removed or renamed while it's open, the screen says OUT OF DATE, and the next change makes it again.
 - Printing replaces the last slips file. It's refused while the screen says NOT SAVED or OUT OF DATE.
 - Thicknesses and capacities are 1 to 99,999 mm, rates at most $10,000, periods at most 999 years, and events no later than the year 9000. These keep dates and sums in range.

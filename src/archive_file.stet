@@ -57,7 +57,11 @@ pub fn ArchiveFile.save(edit self, records: Archive) {
 // Fails if someone else has changed the file, or if there's no telling.
 pub fn ArchiveFile.check_current(edit self) {
   {
-    stat = io.stat(@path) else return
+    stat = io.stat(@path) else {
+      if @expected.is_empty() { return }
+      fail Problem { message: "the file has gone, and your next change will make it again" }
+    }
+
     if stat == @checked { return }
     @check_unchanged(io.read(@path))
     @checked = stat

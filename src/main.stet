@@ -107,8 +107,7 @@ fn show(edit state: State, options: Options, local: Zone) {
   match state.standing {
     :in_step => {}
     :not_saved(problem) => ui.label("NOT SAVED: {problem}", style: warning)
-    :out_of_date(problem) =>
-      ui.label("OUT OF DATE: {problem}. Quit and start again.", style: warning)
+    :out_of_date(problem) => ui.label("OUT OF DATE: {problem}", style: warning)
   }
 
   view.show(edit state.app)
