@@ -6,25 +6,25 @@ import ./folder { Folder }
 import ./main
 import ./samples { day, kept, shelved }
 
-fn screen_of(clerk: HostProcess) -> Text {
+pub fn screen_of(clerk: HostProcess) -> Text {
   var pane = tui.Pane.new(80, 24, 0)
   _ = pane.push(clerk.terminal_output().bytes)
   pane.frame(0).text()
 }
 
-fn press(clerk: HostProcess, keys: Str, expected: Str) {
+pub fn press(clerk: HostProcess, keys: Str, expected: Str) {
   clerk.type_text(keys)
   wait(1s)
   expect screen_of(clerk).contains(expected)
 }
 
-fn sit_down() -> HostProcess {
-  clerk = start_command("a.json", has_terminal: true)
+pub fn sit_down(arguments: Str = "a.json") -> HostProcess {
+  clerk = start_command(arguments, has_terminal: true)
   press(clerk, "", "Box and folder")
   clerk
 }
 
-fn write_archive(folders: [Folder]) {
+pub fn write_archive(folders: [Folder]) {
   write_file("a.json", archive_file.encode(shelved(["A", "B"], folders)))
 }
 
