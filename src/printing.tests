@@ -1,9 +1,13 @@
 // What printing the slips does, through main on a simulated machine.
-import server/scenarios { HostProcess, move_clock, write_file }
+import json { Json }
+import random { Rng }
+import server/scenarios { HostProcess, move_clock, read_file, wait, write_file }
+import ./archive { Listing }
 import ./machine { press, screen_of, sit_down }
 import ./main
 
 const sample: [u8] = embed "../sample/folders.csv"
+const headings = "box,capacity_mm,folder,title,thickness_mm,retention,event,event_date,hold"
 
 // Imports the sample on 2027-01-06, accepts the first suggestion, and shows its slips.
 fn plan_one_move() -> HostProcess {
@@ -29,5 +33,83 @@ test "a held folder's box can't be destroyed on the strength of a move that was 
     press(clerk, "\x1bsA\x1bpfy", "Recorded the repacking as done.")
     press(clerk, "/B-103\rd", "F-1023 is on legal hold.")
     expect screen_of(clerk).contains("~$606.00 as shelved, ~$606.00 as planned")
+  })
+}
+
+data Books { boxes: List<Listing> }
+
+Books is Json
+
+fn saved_boxes() -> List<Listing> {
+  json.decode<Books>(read_file("a.json") else panic("the archive was saved")).boxes
+}
+
+// Returns lines such as "F-1003 B-101 B-102", for the paper that's in a different box afterwards.
+fn recorded_moves(before: [Listing], after: [Listing]) -> List<Text> {
+  homes = Map.of(before.flat_map(box => copy box.folders), item => (item.id, item.home))
+  moved = after.flat_map(box => box.folders.filter(item => homes[item.id] != item.home))
+  moved.map(item => "{item.id} {homes[item.id]} {item.home}").sorted()
+}
+
+// Returns the same kind of lines, for what slips.txt says to do.
+fn printed_moves() -> List<Text> {
+  var moves = List<Text>(), box = ""
+  for line in (read_file("slips.txt") else "").lines() {
+    match line.words().list() {
+      ["BOX", label, ..] => box = label
+      ["[", "]", id, "for", to, ..] => moves.push("{id} {box} {to}")
+      else => {}
+    }
+  }
+
+  moves.sorted()
+}
+
+// Returns the keys for a job, which starts from the outline.
+fn random_keys(edit rng: Rng, new_name: Str) -> Text {
+  ids = saved_boxes().flat_map(box => box.folders.map(item => item.id))
+  id = rng.choice(ids) else panic("not every folder can go")
+  match rng.below(16) {
+    0 | 1 => "/{id}\rm\r"
+    2 => "s\r"
+    3 => "sA"
+    4..=6 => "pp"
+    7 | 8 => "pfy"
+    9 => "pcy"
+    10 | 11 => "u"
+    12 => "/{id}\re\x15{new_name}\r"
+    13 => "/{id}\re\t\t\t\t\t\taudit\r"
+    14 => "/{id}\r{if rng.below(2) == 0 { "d" } else { "x" }}y"
+    else => "q"
+  }
+}
+
+test "whatever is pressed, f records just the moves on the slips that are out" with scenarios {
+  run_as_written()
+  set_time_limit(120s)
+  var rng = random.new(each(0..8))
+  scenarios.run(main.main, autostart: false, () => {
+    var clerk = print_one_move(), are_out = true
+    for step in 0..60 {
+      press(clerk, "\x1b", "Box and folder")
+      keys = random_keys(edit rng, "N{step}")
+      (before, at_warehouse) = (saved_boxes(), if are_out { printed_moves() } else { List<Text>() })
+      clerk.type_text(keys)
+      wait(1s)
+      screen = screen_of(clerk)
+      if keys == "pfy" { expect recorded_moves(before, saved_boxes()) == at_warehouse }
+      if keys == "pp" and are_out { expect printed_moves() == at_warehouse }
+      if keys == "pfy" or keys == "pcy" { are_out = false }
+      if ["Printed the slips", "Undone: Recorded the repacking", "Undone: Cancelled the slips"].any(
+        notice => screen.contains(notice)
+      ) {
+        are_out = true
+      }
+
+      if keys == "q" {
+        write_file("in.csv", "{headings}\nB-{step},50,N{step},,10,7,,2020-01-15,\n")
+        clerk = sit_down(if rng.below(2) == 0 { "a.json" } else { "a.json --import in.csv" })
+      }
+    }
   })
 }
