@@ -149,7 +149,7 @@ pub fn App.fold_all(edit self) {
   @go_to(Row { box: row.box })
 }
 
-// Every change to the archive comes through here. `change` says what was done.
+// Every change that can be undone comes through here. `change` says what was done.
 pub fn App.commit(edit self, take changed: Archive, change: Str) {
   @history.push(Frozen.of(Version { records: replace(edit @records, Frozen.of(changed)), change }))
   @revision += 1
@@ -157,8 +157,19 @@ pub fn App.commit(edit self, take changed: Archive, change: Str) {
   @refresh()
 }
 
+// Paper can't be called back, so undo stops here.
+pub fn App.mark_printed(edit self) {
+  @records.edit_value(records => records.mark_printed(@today))
+  @history.clear()
+  @revision += 1
+}
+
 pub fn App.undo(edit self) {
-  version = @history.pop() else return @refuse("There's nothing to undo.")
+  version = @history.pop() else {
+    limit = if @records.slips_out_since is none { "" } else { " since the slips were printed" }
+    return @refuse("There's nothing to undo{limit}.")
+  }
+
   @records = version.records
   @revision += 1
   @notice = :done("Undone: {version.change}.")

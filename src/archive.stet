@@ -8,7 +8,12 @@ import ./boxes { RecordsBox }
 import ./folder { Folder, Millimetres }
 
 // Versions of an archive share the boxes that haven't changed, which keeps undo cheap.
-pub type Archive { pub readonly boxes: List<Frozen<RecordsBox>> = [], pub rates: Rates = Rates {} }
+pub type Archive {
+  pub readonly boxes: List<Frozen<RecordsBox>> = [],
+  pub rates: Rates = Rates {},
+  // The day on which the plan's slips were first printed, if they're out.
+  pub readonly slips_out_since: Date? = none,
+}
 
 // A box and its planned contents, which nothing has checked yet.
 pub data Listing { label: Text, capacity: Millimetres, folders: List<Folder> = [] }
@@ -24,6 +29,7 @@ pub type Refusal =
   | being_moved(Text)
   | awaiting_event(Text)
   | not_expired(id: Text, expiry: Date)
+  | slips_without_moves
 
 pub Refusal is Shown {
   fn text(self) -> Text {
@@ -39,6 +45,7 @@ pub Refusal is Shown {
       :being_moved(id) => "{id} has a planned move. Finish it or take it back first."
       :awaiting_event(id) => "{id} is awaiting its starting event."
       :not_expired(id, expiry) => "{id} has to be kept until {expiry}."
+      :slips_without_moves => "Slips are out, but no moves are planned."
     }
   }
 }
@@ -54,9 +61,10 @@ spec fn is_as_listed(box: RecordsBox, listing: Listing) -> Bool {
   box.label == listing.label and box.capacity == listing.capacity and box.folders == listing.folders
 }
 
-pub fn Archive.new(listings: [Listing], rates: Rates) -> Archive {
+pub fn Archive.new(listings: [Listing], rates: Rates, slips_out_since: Date? = none) -> Archive {
   claim if succeeds {
     result.rates == rates
+      and result.slips_out_since == slips_out_since
       and result.boxes.size == listings.size
       and every at, listing in listings { is_as_listed(result.boxes[at], listing) }
   }
@@ -78,10 +86,14 @@ pub fn Archive.new(listings: [Listing], rates: Rates) -> Archive {
     }
   }
 
-  var archive = Archive { rates }
+  var archive = Archive { rates, slips_out_since }
   for listing in listings {
     box = packed(listing.label, listing.capacity, listing.folders, shelved_counts[listing.label])
     archive.boxes.push(Frozen.of(box))
+  }
+
+  if slips_out_since is not none and not archive.boxes.any(box => box.needs_repacking()) {
+    fail Refusal.slips_without_moves
   }
 
   archive

@@ -3,10 +3,11 @@ import io
 import json { Json }
 import sha256
 import system
+import time { Date }
 import ./archive { Archive, Listing }
 import ./billing { Rates }
 
-data Saved { rates: Rates, boxes: List<Listing> }
+data Saved { rates: Rates, slips_out_since: Date? = none, boxes: List<Listing> }
 
 Saved is Json { is_saved = true }
 
@@ -22,7 +23,13 @@ pub type ArchiveFile {
 }
 
 pub fn encode(records: Archive) -> Text {
-  json.pretty(json.encode(Saved { rates: records.rates, boxes: records.listings() }), " ") + "\n"
+  saved = Saved {
+    rates: records.rates,
+    slips_out_since: records.slips_out_since,
+    boxes: records.listings(),
+  }
+
+  json.pretty(json.encode(saved), " ") + "\n"
 }
 
 // A file that isn't there yet is an empty archive.
@@ -33,7 +40,10 @@ pub fn open(path: Path) -> (ArchiveFile, Archive) {
   }
 
   saved = json.decode_saved<Saved>(bytes) catch e { fail Problem { message: "{e}" } }
-  records = Archive.new(saved.boxes, saved.rates) catch e { fail Problem { message: "{e}" } }
+  records = Archive.new(saved.boxes, saved.rates, saved.slips_out_since) catch e {
+    fail Problem { message: "{e}" }
+  }
+
   (ArchiveFile { path, expected: [sha256.sha256(bytes)] }, records)
 }
 

@@ -11,12 +11,27 @@ test "an archive and its plan read back as they were" (
   sketches: List<Sketch>,
   prices: SmallRates,
   steps: List<(BoxNumber, Span, BoxNumber)>,
+  printed_on: Date?,
 ) {
   var records = samples.sketched(sketches, prices)
   samples.shuffle(edit records, steps)
+  if printed_on is some(day) and records.boxes.any(box => box.needs_repacking()) {
+    records.mark_printed(day)
+  }
+
   var file = open("a.json").0
   file.save(records)
   expect open("a.json").1 == records
+}
+
+test "an archive that was saved before printings were recorded has its plan, and no slips out" {
+  Fs.files["a.json"] = concat([
+    `{"rates": {"monthly": 0.60, "box_fee": 5.00, "folder_fee": 1.50, "wait_years": 5}, "boxes": [`,
+    `{"label": "A", "capacity": 100, "folders": []}, {"label": "B", "capacity": 100, "folders": [`,
+    `{"id": "1", "title": "", "thickness": 10, "retention": 84, "event": "", "home": "A"}]}]}`,
+  ])
+  records = open("a.json").1
+  expect records.handling_fees() == 11.50 and records.slips_out_since is none
 }
 
 test "a file that was edited into nonsense is refused" {
@@ -28,6 +43,7 @@ test "a file that was edited into nonsense is refused" {
     text.replace("2020-01-15", "2020-02-30"),
     text.replace(`"home": "A"`, `"home": "Z"`),
     text.replace(`"home"`, `"hodl": "audit", "home"`),
+    text.replace(`"boxes"`, `"slips_out_since": "2027-01-06", "boxes"`),
   ).into_bytes()
   expect open("a.json") fails Problem { .. }
 }

@@ -64,7 +64,7 @@ fn thickness_by_home(records: Archive) -> Map<Text, Int> {
 
 // The new rows can't have the room of a folder that has left only on paper.
 fn enlarged(records: Archive, listings: [Listing]) -> Archive {
-  after = Archive.new(listings, records.rates)
+  after = Archive.new(listings, records.rates, records.slips_out_since)
   (old_totals, new_totals) = (thickness_by_home(records), thickness_by_home(after))
   for box in after.boxes {
     total = new_totals.get(box.label) else continue

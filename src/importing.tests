@@ -67,6 +67,13 @@ test "an import keeps the plan, the holds and the rates, and needs room now" {
   expect after == records
 }
 
+test "an import leaves the slips out" {
+  var records = shelved(["A", "B"], [kept("1", "A", 7)])
+  samples.shuffle(edit records, [(0, 0, 1)])
+  records.mark_printed(samples.today)
+  expect with_rows(records, headings + "A,,2,,40,7,,,").slips_out_since == samples.today
+}
+
 test "a box that an older file has overfilled doesn't stop an import into another" {
   listings = [
     Listing { label: "A", capacity: 100, folders: [kept("1", "A", 8, 60)] },

@@ -13,6 +13,7 @@ import extra/tui { Style }
 import ./app { App, Notice }
 import ./archive_file { ArchiveFile }
 import ./importing
+import ./slips_file
 import ./view
 
 // Shows which folders keep boxes in storage, and plans their repacking.
@@ -37,7 +38,13 @@ type Failure { message: Text }
 // How what's on the screen compares with what's in the file.
 type Standing = in_step | not_saved(Text) | out_of_date(Text)
 
-type State { app: App, file: ArchiveFile, saved_revision: Int = 0, standing: Standing = :in_step }
+type State {
+  app: App,
+  file: ArchiveFile,
+  // This is none if the file has a printing that failed, and so has to be put back.
+  saved_revision: Int? = 0,
+  standing: Standing = :in_step,
+}
 
 fn today_in(local: Zone) -> Date { local.to_local(Clock.now()).date }
 
@@ -76,9 +83,32 @@ fn State.sync(edit self) {
   @saved_revision = @app.revision
 }
 
+// Saves that the slips are out, and then writes them. If either fails, they're out only if they
+// were before.
+fn State.hand_out(edit self, path: Path, lines: [Text]) -> Notice {
+  var printed = copy @app, earlier_file = copy @file
+  printed.mark_printed()
+  outcome = {
+    @file.save(printed.records)
+    slips_file.write(path, lines)
+  } catch e {
+    earlier_file.check_current() catch _ { @saved_revision = none }
+    @sync()
+    return :refused("Can't print the slips: {e.message}")
+  }
+
+  @saved_revision = printed.revision
+  @app = printed
+  match outcome {
+    :written => :done("Printed the slips to {path.display()}.")
+    :doubtful(problem) =>
+      :refused("The slips count as out, but may not be in the file, so print them again: {problem}")
+  }
+}
+
 fn State.print_slips(edit self, options: Options, lines: [Text]) -> Notice {
   // No paper is moved for a plan that the archive's file doesn't have.
-  claim before io.save(_, _) {
+  claim before slips_file.write(_, _) {
     last ArchiveFile.save returned _ or last ArchiveFile.check_current returned _
   }
 
@@ -94,13 +124,11 @@ fn State.print_slips(edit self, options: Options, lines: [Text]) -> Notice {
     if is_input {
       return :refused("The slips would overwrite your records. Choose another --slips.")
     }
-
-    io.save(path, lines.join("\n") + "\n")
   } catch e {
     return :refused("Can't print the slips: {e}")
   }
 
-  :done("Printed the slips to {path.display()}.")
+  @hand_out(path, lines)
 }
 
 fn show(edit state: State, options: Options, local: Zone) {

@@ -140,12 +140,21 @@ spec fn is_settled(box: RecordsBox, planned: RecordsBox) -> Bool {
     }
 }
 
+// Records that the plan's slips are out. Printing them again doesn't change the date.
+pub fn Archive.mark_printed(edit self, today: Date) {
+  claim @slips_out_since == ((old @slips_out_since) else today)
+  claim @boxes == old @boxes and @rates == old @rates
+
+  if @slips_out_since is none { @slips_out_since = today }
+}
+
 // Records that the planned moves have been made.
 pub fn Archive.finish_repacking(edit self) {
   // No folder is lost, no hold is lifted and no date changes.
   claim @boxes.size == (old @boxes).size and @rates == old @rates
   claim every at, planned in old @boxes { is_settled(@boxes[at], planned) }
 
+  @slips_out_since = none
   for edit box in @boxes {
     if not box.needs_repacking() { continue }
     folders = box.folders.map(item => Folder { ..item, home: box.label })

@@ -10,10 +10,10 @@ const sample: [u8] = embed "../sample/folders.csv"
 const headings = "box,capacity_mm,folder,title,thickness_mm,retention,event,event_date,hold"
 
 // Imports the sample on 2027-01-06, accepts the first suggestion, and shows its slips.
-fn plan_one_move() -> HostProcess {
+fn plan_one_move(options: Str = "") -> HostProcess {
   move_clock(-24h * 54)
   write_file("in.csv", sample)
-  clerk = sit_down("a.json --import in.csv")
+  clerk = sit_down("a.json --import in.csv {options}")
   press(clerk, "s\r", "Moved F-1003 from B-101 to B-102.")
   press(clerk, "\x1bp", "(slip 1 of 2)")
   clerk
@@ -35,6 +35,83 @@ test "a held folder's box can't be destroyed on the strength of a move that was 
     expect screen_of(clerk).contains("~$606.00 as shelved, ~$606.00 as planned")
   })
 }
+
+const out_notice = "Slips have been out since 2027-01-06."
+
+test "slips can be printed again, and undo stops at the latest printing" with scenarios {
+  run_as_written()
+  scenarios.run(main.main, autostart: false, () => {
+    clerk = print_one_move()
+    expect screen_of(clerk).contains(out_notice)
+    press(clerk, "\x1b/F-1003\re\t\t\t\t\t\taudit\r", "Put F-1003 on legal hold.")
+    move_clock(24h)
+    press(clerk, "pp", "Printed the slips")
+    expect read_file("slips.txt")?.count("35 mm)  LEGAL HOLD") == 2
+
+    press(clerk, "fy", "Recorded the repacking as done.")
+    expect saved_boxes()[1].folders.last() is some(item)
+      and item.id == "F-1003"
+      and item.home == "B-102"
+      and item.hold == "audit"
+    expect not screen_of(clerk).contains("Slips have been out")
+    press(clerk, "u", "F-1003 ←B-101")
+    expect screen_of(clerk).contains(out_notice)
+    press(clerk, "u", "There's nothing to undo since the slips were printed.")
+  })
+}
+
+test "a printing that fails leaves the archive, and undo, as they were" with scenarios {
+  run_as_written()
+  (options, fault): (Str, scenarios.DiskFault) =
+    each(("--slips nowhere/slips.txt", :ok), ("", :full))
+  scenarios.run(main.main, autostart: false, () => {
+    clerk = plan_one_move(options)
+    before = read_file("a.json")
+    scenarios.set_disk_fault(fault)
+    press(clerk, "p", "Can't print the slips")
+    expect read_file("a.json") == before and read_file("slips.txt") is none
+    expect not ["Slips have been out", "NOT SAVED", "OUT OF DATE"].any(
+      text => screen_of(clerk).contains(text)
+    )
+    press(clerk, "\x1bu", "Undone: Moved F-1003")
+  })
+}
+
+test "slips stay out if printing them again fails" with scenarios {
+  run_as_written()
+  scenarios.run(main.main, autostart: false, () => {
+    clerk = print_one_move()
+    before = read_file("a.json")
+    move_clock(24h)
+    scenarios.set_disk_fault(:full)
+    press(clerk, "", "on 2027-01-07")
+    press(clerk, "p", "Can't print the slips")
+    expect screen_of(clerk).contains(out_notice) and read_file("a.json") == before
+  })
+}
+
+test "whatever fails, there are slips only if the archive says that they're out" with scenarios {
+  scenarios.run(main.main, autostart: false, () => {
+    clerk = plan_one_move()
+    simulate(() => {
+      clerk.type_text("p")
+      wait(1s)
+      clerk.type_text("q")
+      _ = clerk.wait_for_exit(10s)
+    })
+
+    // A crash or a panic between the two writes leaves them out but unwritten, which is safe.
+    if read_file("slips.txt") is not none { expect are_saved_as_out() }
+    if clerk.terminal_output().contains("Can't print") and clerk.exit_code() == 0 {
+      expect not are_saved_as_out()
+    }
+
+    scenarios.power_loss()
+    if read_file("slips.txt") is not none { expect are_saved_as_out() }
+  })
+}
+
+fn are_saved_as_out() -> Bool { read_file("a.json")?.contains("slips_out_since") == true }
 
 data Books { boxes: List<Listing> }
 

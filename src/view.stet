@@ -75,6 +75,9 @@ fn header(state: App) {
     Run { text: " after {dollars(bill.fees)} in fees. " },
     Run { text: prospect(state), style: Style { color: :green } },
   ])
+  if state.records.slips_out_since is some(day) {
+    ui.label("Slips have been out since {day}.", style: Style { color: :yellow, bold: true })
+  }
 }
 
 fn prospect(state: App) -> Text {
