@@ -6,7 +6,7 @@
 - **What are the handling fees?** We charge one fee for each box that's opened, and one for each folder that ends up in another box.
 - **Has an event with a future date happened?** We say no: the folder awaits it until that day. The bill does use the date.
 - **Is a fee that's no longer needed a saving?** We say yes. So a planned move that achieves nothing is suggested for taking back, even if the clerk made it by hand for another reason, and `A` accepts that with the rest. That includes putting a held folder back in a box that was given a date by taking it out. The alternative is to leave moves made by hand alone.
-- **Should `f` record only the moves that were printed?** It records the whole plan as it stands, and the plan can still change after printing. A clerk who prints, accepts more moves and then answers yes has recorded moves that nobody made, and a box that still holds a held folder can then be destroyed. The alternative is to freeze the plan from printing until `f`, or to record each slip by itself.
+- **Can a folder's id be changed while it's on slips that are out?** We say no, though every other edit is allowed. The slips name folders by id, so after a change they could name one folder while `f` recorded another. The alternative is to allow it, and refuse `f` until they're printed again.
 - **Is a very old date a real event?** We say yes. So 1900-01-01, which some systems export for "no date", or a slip such as 0024-03-31, makes the folder expired at once. The alternative is to refuse dates before a year that the bank chooses.
 - **Who may remove a folder, and is that recorded?** Any clerk may remove one that isn't on hold or being moved, even if it has years to run, and its box may then be due. Neither that nor a destruction is logged. The alternative is a log, or a second person's approval.
 - **Should swaps, or filling an empty box, be suggested?** We say no, since each move has to fit and pay by itself. So two full boxes that would save $152.60 by trading folders get no suggestion. The alternative is to suggest several moves as one.
@@ -21,6 +21,7 @@
 5. A move is suggested only if it fits and the savings exceed the fees.
 6. The saving that I'm quoted for a move is just what my bill falls by.
 7. Following the slips leaves every folder where the screen says it is.
+8. `f` records exactly the moves on the slips that are out, whatever I've pressed and however often I've restarted since printing.
 
 ## Other rules
 - A folder expires on the anniversary of its event, and may be destroyed from that day. If that month is too short, it's the first of the next. Today is the computer's local date, and moves on while the program is open.
@@ -34,8 +35,10 @@
 - Swaps aren't suggested, and nor is a first move into an empty box, which can't pay by itself. The clerk can plan those by hand.
 - A `hold` of no, n, none or false means that there's no hold. Any other text is a hold.
 - Box labels are unique, and so are folder ids, by their exact spelling. A box can't be renamed. An empty one is removed with `d`.
-- A destroyed box leaves the archive, and no log of it is kept. Undo reaches back to the start of the run.
+- A destroyed box leaves the archive, and no log of it is kept. Undo reaches back to the latest printing, or else to the start of the run.
 - If someone else has changed the archive's file, or it can't be read, the screen says OUT OF DATE within a moment, and the clerk has to start again to see the change. That file isn't overwritten, so after a change of their own the screen says NOT SAVED. Whatever is unsaved at the end is printed as JSON, and the exit code is 1.
 - If the archive's file is removed or renamed while it's open, the screen says OUT OF DATE, and the next change makes it again.
 - Printing replaces the last slips file. It's refused while the screen says NOT SAVED or OUT OF DATE.
+- That slips are out is saved before any is written, and a printing that fails leaves that as it was. If the program is killed in between, or a write reports a failure but may have got through, they count as out, and can be printed again or cancelled.
+- A saved archive that doesn't say that slips are out has none out. One that says so with no move planned is refused.
 - Thicknesses and capacities are 1 to 99,999 mm, rates at most $10,000, periods at most 999 years, and events no later than the year 9000. These keep dates and sums in range.

@@ -202,11 +202,17 @@ pub fn suggestions(records: Archive, today: Date) -> List<Suggestion> {
 // nothing rests on the search having kept them apart.
 pub fn accept_all(edit records: Archive, accepted: [Suggestion], today: Date) -> Size {
   // However stale the list is, the bill falls by at least a cent for each move that's made.
-  claim whole_bill(records, today) + Money.units(1) * result <= whole_bill(old records, today)
+  claim if succeeds {
+    whole_bill(records, today) + Money.units(1) * result <= whole_bill(old records, today)
+  }
+
+  claim succeeds == (old records.slips_out_since is none)
+  claim if fails { identical(records, old records) }
   claim every item: Folder {
     archive.copies(records, item) == archive.copies(old records, item)
   }
 
+  records.check_plan_can_change()
   var count = 0
   for suggestion in accepted {
     if worthwhile_quote(records, suggestion.move, today) is none { continue }

@@ -35,7 +35,11 @@ pub type Screen =
   | slips(Frozen<List<Text>>)
 
 // A change that the clerk has to confirm.
-pub type Question = finish_repacking | destroy_box(Size) | remove_folder(box: Size, slot: Size)
+pub type Question =
+  | finish_repacking
+  | cancel_slips
+  | destroy_box(Size)
+  | remove_folder(box: Size, slot: Size)
 
 type Version { records: Frozen<Archive>, change: Text }
 
@@ -184,6 +188,7 @@ pub fn App.show(edit self, take screen: Screen) { (@screen, @choice) = (screen, 
 pub fn App.choose_target(edit self) {
   some(Row { box: from, slot: some(slot) }) =
     @current_row() else return @refuse("Select a folder to move.")
+  @records.check_plan_can_change() catch refusal { return @refuse("{refusal}") }
   if @records.boxes.size < 2 { return @refuse("There's no other box. Press b to add one.") }
   item = copy @records.boxes[from].folders[slot]
   var ranked = List<((Bool, Money), Move)>()
@@ -218,7 +223,10 @@ pub fn App.make_move(edit self, move: Move) {
 
 pub fn App.accept_all(edit self) {
   var changed = copy @records.value
-  count = advice.accept_all(edit changed, @overview.suggestions, @today)
+  count = advice.accept_all(edit changed, @overview.suggestions, @today) catch refusal {
+    return @refuse("{refusal}")
+  }
+
   @commit(changed, "Accepted {count.with_noun("suggestion", "suggestions")}")
 }
 
@@ -272,6 +280,10 @@ fn App.outcome(self, question: Question) -> (Archive, Text) {
     :finish_repacking => {
       changed.finish_repacking()
       "Recorded the repacking as done"
+    }
+    :cancel_slips => {
+      changed.cancel_slips()
+      "Cancelled the slips"
     }
     :destroy_box(at) => {
       changed.destroy_box(at, @today)

@@ -9,6 +9,8 @@ type Warehouse = Map<Text, Folder>
 type Job =
   | move
   | accept_all
+  | print
+  | cancel
   | repack
   | destroy
   | remove
@@ -88,19 +90,28 @@ fn App.work_on_folder(edit self, job: Job, at: Size, edit paper: Warehouse, edit
   }
 }
 
-fn App.work(edit self, job: Job, new_name: Str, edit paper: Warehouse, edit rng: Rng) {
+fn App.work(
+  edit self,
+  job: Job,
+  new_name: Str,
+  edit paper: Warehouse,
+  edit printed: List<Text>,
+  edit rng: Rng,
+) {
   // If no box is left, the job is to add one, which uses neither of these.
   at = rng.below(max(@records.boxes.size, 1))
   label: Text = @records.boxes.get(at)?.label else ""
   match job {
     :move | :remove | :thicken | :set_hold => @work_on_folder(job, at, edit paper, edit rng)
     :accept_all => @accept_all()
-    :repack => {
+    :print => {
       @show_slips()
       :slips(lines) = copy @screen else return
-      follow_slips(edit paper, lines)
-      expect @agree_to(:finish_repacking)
+      @mark_printed()
+      printed = copy lines.value
     }
+    :cancel => _ = @agree_to(:cancel_slips)
+    :repack => if @agree_to(:finish_repacking) { follow_slips(edit paper, printed) }
     :destroy => if @agree_to(:destroy_box(at)) { shred(edit paper, label, @today) }
     :add => {
       item = samples.kept(new_name, label, 10, 30)
@@ -124,7 +135,8 @@ fn App.work(edit self, job: Job, new_name: Str, edit paper: Warehouse, edit rng:
 fn App.expect_books_match(self, paper: Warehouse) {
   listed = @records.boxes.flat_map(box => copy box.folders)
   expect listed.sorted_by(item => item.id[..]) == paper.values().sorted_by(item => item.id[..])
-  expect Archive.new(@records.listings(), @records.rates) == @records.value
+  expect Archive.new(@records.listings(), @records.rates, @records.slips_out_since)
+    == @records.value
   expect @overview.bill.planned + @overview.bill.fees == model.bill(@records, @today)
   expect @overview.suggestions == advice.suggestions(@records, @today)
 
@@ -144,7 +156,7 @@ test "the books always match the warehouse, and nothing is shredded early or on 
     var clerk = App.new(samples.tangled(edit rng), today)
     var paper: Warehouse =
       Map.of(clerk.records.boxes.flat_map(box => copy box.folders), item => (item.id, item))
-    var earlier = List<Warehouse>()
+    var earlier = List<Warehouse>(), printed = List<Text>()
     for step in 0..50 {
       job: Job = if clerk.records.boxes.is_empty() {
         :add_box
@@ -153,13 +165,15 @@ test "the books always match the warehouse, and nothing is shredded early or on 
       }
 
       (before, revision) = (copy paper, clerk.revision)
-      clerk.work(job, "N{step}", edit paper, edit rng)
+      clerk.work(job, "N{step}", edit paper, edit printed, edit rng)
 
       // Only a new revision is saved, so the warehouse may not get ahead of that.
       if clerk.revision == revision {
         expect paper == before
       } else if job is :undo {
         paper = earlier.pop() else panic("there was nothing to undo")
+      } else if job is :print {
+        earlier.clear()
       } else {
         earlier.push(before)
       }

@@ -29,6 +29,9 @@ pub type Refusal =
   | being_moved(Text)
   | awaiting_event(Text)
   | not_expired(id: Text, expiry: Date)
+  | slips_out(since: Date)
+  | no_slips_out
+  | named_on_slips(Text)
   | slips_without_moves
 
 pub Refusal is Shown {
@@ -45,6 +48,9 @@ pub Refusal is Shown {
       :being_moved(id) => "{id} has a planned move. Finish it or take it back first."
       :awaiting_event(id) => "{id} is awaiting its starting event."
       :not_expired(id, expiry) => "{id} has to be kept until {expiry}."
+      :slips_out(since) => "The plan can't change while its slips are out, as they have been since {since}. Finish or cancel them first."
+      :no_slips_out => "No slips are out, since this plan hasn't been printed."
+      :named_on_slips(id) => "{id} is on the slips that are out, so its id can't change yet."
       :slips_without_moves => "Slips are out, but no moves are planned."
     }
   }
@@ -195,7 +201,13 @@ pub fn Archive.edit_folder(edit self, at: Size, slot: Size, details: Folder) {
   }
 
   box = @boxes[at]
-  if details.id != box.folders[slot].id { @check_new_id(details.id) }
+  if details.id != box.folders[slot].id {
+    @check_new_id(details.id)
+    if @slips_out_since is not none and box.folders[slot].home != box.label {
+      fail Refusal.named_on_slips(box.folders[slot].id)
+    }
+  }
+
   var folders = copy box.folders
   folders[slot] = Folder { ..details, home: box.folders[slot].home }
   edited = packed(box.label, box.capacity, folders, box.shelved_count)

@@ -105,6 +105,7 @@ test "a held folder that has left only on paper still protects its box" {
     shelved(["A", "B"], [kept("1", "A", 1), Folder { ..kept("2", "A", 1), hold: "audit" }])
   records.make_move(move_of("2", 0, 1))
   expect records.destroy_box(0, today) fails :being_moved("2")
+  records.mark_printed(today)
   records.finish_repacking()
   records.destroy_box(0, today)
   expect contents(records) == "B: 2"
@@ -115,6 +116,7 @@ test "recording a repacking keeps the holds, on folders that moved and on those 
   staying = Folder { ..kept("2", "A", 1), hold: "subpoena" }
   var records = shelved(["A", "B"], [moving, staying])
   records.make_move(move_of("1", 0, 1))
+  records.mark_printed(today)
   records.finish_repacking()
   expect records == shelved(["A", "B"], [Folder { ..moving, home: "B" }, staying])
   expect records.destroy_box(0, today) fails :on_hold("2")
@@ -146,6 +148,19 @@ test "a box that an older file has overfilled can still have a hold put on it, a
   )
   held = Folder { ..kept("1", "A", 8, 60), hold: "audit" }
   records.edit_folder(0, 0, held)
+  records.mark_printed(today)
   records.finish_repacking()
   expect records == shelved(["A", "B"], [held, kept("2", "B", 8, 60)])
+}
+
+test "while slips are out, a folder that's on them keeps its id, and anything else can be edited" {
+  var records = two_boxes()
+  records.make_move(move_of("2", 0, 1))
+  records.mark_printed(today)
+  expect records.edit_folder(1, 1, kept("9", "A", 30)) fails :named_on_slips("2")
+  records.edit_folder(1, 1, Folder { ..kept("2", "A", 31, 20), title: "Harlow", hold: "audit" })
+  records.edit_folder(1, 0, kept("8", "B", 30))
+  records.cancel_slips()
+  records.edit_folder(1, 1, kept("9", "A", 30))
+  expect contents(records) == "A: 1; B: 8 9"
 }

@@ -27,6 +27,7 @@ fn form_dialog(edit state: App) {
 fn wording(question: Question, records: Archive) -> Text {
   match question {
     :finish_repacking => "Has every move on these slips been made? The boxes will count as repacked, and those that are due can then be destroyed."
+    :cancel_slips => "Is every folder still in its old box? The slips will be cancelled, and mustn't be followed. The plan stays, and can change again."
     :destroy_box(at) => {
       box = records.boxes[at]
       "Record box {box.label} as destroyed, with its {box.folders.size.with_noun("expired folder", "expired folders")}?"

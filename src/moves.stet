@@ -65,9 +65,13 @@ pub fn Archive.quote(self, move: Move, today: Date) -> Quote? {
   }
 }
 
+pub fn Archive.check_plan_can_change(self) {
+  if @slips_out_since is some(day) { fail Refusal.slips_out(day) }
+}
+
 pub fn Archive.make_move(edit self, move: Move) {
   require move.from < @boxes.size and move.to < @boxes.size and move.from != move.to
-  claim succeeds == fits(old self, move)
+  claim succeeds == (old @slips_out_since is none and fits(old self, move))
   claim if fails { identical(self, old self) }
 
   // No folder is lost, copied or altered.
@@ -91,6 +95,7 @@ pub fn Archive.make_move(edit self, move: Move) {
     at == move.from or at == move.to or @boxes[at] == (old @boxes)[at]
   }
 
+  @check_plan_can_change()
   (source, target) = @boxes_after(move)
   prove every wanted: Folder {
     source.folders.count(item => item == wanted) + target.folders.count(item => item == wanted)
@@ -148,12 +153,28 @@ pub fn Archive.mark_printed(edit self, today: Date) {
   if @slips_out_since is none { @slips_out_since = today }
 }
 
-// Records that the planned moves have been made.
+// Records that the slips won't be followed. The plan stays.
+pub fn Archive.cancel_slips(edit self) {
+  claim succeeds == (old @slips_out_since is not none)
+  claim @slips_out_since is none and @boxes == old @boxes and @rates == old @rates
+
+  if @slips_out_since is none { fail Refusal.no_slips_out }
+  @slips_out_since = none
+}
+
+// Records that the moves on the slips have been made.
 pub fn Archive.finish_repacking(edit self) {
+  claim succeeds == (old @slips_out_since is not none)
+  claim if fails { self == old self }
+  claim @slips_out_since is none
+
   // No folder is lost, no hold is lifted and no date changes.
   claim @boxes.size == (old @boxes).size and @rates == old @rates
-  claim every at, planned in old @boxes { is_settled(@boxes[at], planned) }
+  claim if succeeds {
+    every at, planned in old @boxes { is_settled(@boxes[at], planned) }
+  }
 
+  if @slips_out_since is none { fail Refusal.no_slips_out }
   @slips_out_since = none
   for edit box in @boxes {
     if not box.needs_repacking() { continue }

@@ -38,6 +38,62 @@ test "a held folder's box can't be destroyed on the strength of a move that was 
 
 const out_notice = "Slips have been out since 2027-01-06."
 
+test "while slips are out the plan can't change, even after a restart" with scenarios {
+  run_as_written()
+  scenarios.run(main.main, autostart: false, () => {
+    clerk = print_one_move()
+    for keys in ["s\r", "sA", "/F-1023\rm"] {
+      press(clerk, "\x1b{keys}", "The plan can't change while its slips are out")
+    }
+
+    press(clerk, "u", "There's nothing to undo since the slips were printed.")
+    expect screen_of(clerk).contains("The plan saves $157.70")
+    clerk.type_text("q")
+    expect clerk.wait_for_exit(5s) == 0
+
+    move_clock(24h)
+    next_day = sit_down()
+    expect screen_of(next_day).contains(out_notice)
+    press(next_day, "sA", "The plan can't change while its slips are out")
+    press(next_day, "\x1bpfy", "~$606.00 as shelved, ~$606.00 as planned")
+    expect saved_boxes()[1].folders.last() is some(item)
+      and item.id == "F-1003"
+      and item.home == "B-102"
+    press(next_day, "/B-103\rd", "F-1023 is on legal hold.")
+  })
+}
+
+test "slips that haven't been printed can't be finished or cancelled" with scenarios {
+  run_as_written()
+  key = each("f", "c")
+  scenarios.run(main.main, autostart: false, () => {
+    clerk = plan_one_move()
+    before = read_file("a.json")
+    press(clerk, key, "No slips are out")
+    press(clerk, "y", "The plan saves $157.70")
+    expect read_file("a.json") == before
+  })
+}
+
+test "cancelling the slips keeps the plan, which can change and then has to be printed again"
+    with scenarios {
+  run_as_written()
+  scenarios.run(main.main, autostart: false, () => {
+    clerk = print_one_move()
+    press(clerk, "c", "Is every folder still in its old box?")
+    press(clerk, "n", out_notice)
+    press(clerk, "cy", "F-1003 ←B-101")
+    expect not are_saved_as_out()
+    press(clerk, "u", out_notice)
+    press(clerk, "pcysA", "Accepted 3 suggestions.")
+    expect screen_of(clerk).contains("The plan saves ~$393.30 after $37.50 in fees.")
+    press(clerk, "\x1bpf", "No slips are out")
+    press(clerk, "p", "Printed the slips")
+    expect read_file("slips.txt")?.count("\nBOX ") == 6
+    press(clerk, "fy", "Recorded the repacking as done.")
+  })
+}
+
 test "slips can be printed again, and undo stops at the latest printing" with scenarios {
   run_as_written()
   scenarios.run(main.main, autostart: false, () => {

@@ -65,6 +65,7 @@ test "following the slips leaves every folder where the plan has it" (
 
   expect paper == places(records)
 
+  records.mark_printed(today)
   records.finish_repacking()
   expect places(records) == paper
     and all(records, today).is_empty()

@@ -182,8 +182,10 @@ fn slip_screen(edit state: App, lines: [Text]) {
     ("↑↓", "scroll"),
     ("p", "print to a file"),
     ("f", "finished repacking"),
+    ("c", "cancel slips"),
     ("Esc", "back"),
   ])
   if ui.is_pressed(:char('f')) { state.ask(:finish_repacking) }
+  if ui.is_pressed(:char('c')) { state.ask(:cancel_slips) }
   if ui.is_pressed(:escape) { state.show(:outline) }
 }

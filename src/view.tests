@@ -216,6 +216,7 @@ test "the slips are shown, and the repacking counts as done only after y" {
   var clerk = desk()
   expect clerk.press("p").contains("No moves are planned")
   expect clerk.press("s\r{escape}p").contains("[ ] A2 for B")
+  clerk.state.mark_printed()
   expect clerk.press("f\rn").contains("after $11.50 in fees")
   screen = clerk.press("fy")
   expect screen.contains("$172.80 as shelved") and not screen.contains("to repack")
@@ -287,6 +288,7 @@ const phrases: [Str] = [
   "sA",
   "p",
   "pfy",
+  "pcy",
   "dy",
   "xy",
   "d",
@@ -314,16 +316,25 @@ const phrases: [Str] = [
   escape,
 ]
 
-test "whatever is typed, the books stay sound, and it can all be undone" (choices: List<u8>) {
+test "whatever is typed, the books stay sound, and it can all be undone" (
+  choices: List<u8>,
+  are_slips_out: Bool,
+) {
   var clerk = desk()
+  if are_slips_out {
+    _ = clerk.press("s\r{escape}")
+    clerk.state.mark_printed()
+  }
+
+  start = copy clerk.state.records
   for choice in choices.first_items(40) {
     _ = clerk.press(phrases[choice % phrases.size])
     records = clerk.state.records.value
-    expect Archive.new(records.listings(), records.rates) == records
+    expect Archive.new(records.listings(), records.rates, records.slips_out_since) == records
     expect clerk.state.current_row() is not none or records.boxes.is_empty()
   }
 
   for _ in 0..3 { _ = clerk.press(escape) }
   while not clerk.press("u").contains("nothing to undo") {}
-  expect clerk.state.records == desk().state.records
+  expect clerk.state.records == start
 }
