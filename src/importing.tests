@@ -96,3 +96,11 @@ test "spaces around any one cell make no difference" {
   cells[at] = "{space}{cells[at]}{space}"
   expect imported(cells.join(",")) == imported(row)
 }
+
+test "a placeholder for no date refuses the spreadsheet, and the first day of 1920 doesn't" {
+  expect problem(
+    "A,,2,,5,7,,1920-01-01,\nA,,3,,5,7,,{each("1900-01-01", "0024-03-31", "1919-12-31")},\n"
+  )
+    == "Line 3: The event's date can't be before 1920-01-01. If the event is awaited, leave its date blank."
+  expect contents(imported("A,,2,,5,7,,1920-01-01,\n")) == "A: 1 2"
+}
