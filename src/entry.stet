@@ -81,6 +81,9 @@ fn hold(text: Str) -> Text? {
 }
 
 pub fn FolderFields.read(self, home: Str) -> Folder {
+  // No placeholder for "no date" gets in, to make a folder look long expired.
+  claim if succeeds and result.event_date is some(start) { start.year >= 1920 }
+
   Folder {
     id: name(@id),
     title: name(@title),
