@@ -7,7 +7,7 @@
 - **Has an event with a future date happened?** We say no: the folder awaits it until that day. The bill does use the date.
 - **Is a fee that's no longer needed a saving?** We say yes. So a planned move that achieves nothing is suggested for taking back, even if the clerk made it by hand for another reason, and `A` accepts that with the rest. That includes putting a held folder back in a box that was given a date by taking it out. The alternative is to leave moves made by hand alone.
 - **Can a folder's id be changed while it's on slips that are out?** We say no, though every other edit is allowed. The slips name folders by id, so after a change they could name one folder while `f` recorded another. The alternative is to allow it, and refuse `f` until they're printed again.
-- **Is a very old date a real event?** We say yes. So 1900-01-01, which some systems export for "no date", or a slip such as 0024-03-31, makes the folder expired at once. The alternative is to refuse dates before a year that the bank chooses.
+- **What becomes of an event date before 1920 that's already saved?** We leave it, so its box may still show as due. The form refuses any edit to that folder, even a hold, until the date is corrected or blanked. The alternative is to treat such a date as awaited.
 - **Who may remove a folder, and is that recorded?** Any clerk may remove one that isn't on hold or being moved, even if it has years to run, and its box may then be due. Neither that nor a destruction is logged. The alternative is a log, or a second person's approval.
 - **Should swaps, or filling an empty box, be suggested?** We say no, since each move has to fit and pay by itself. So two full boxes that would save $152.60 by trading folders get no suggestion. The alternative is to suggest several moves as one.
 - **Where should work go that can't be saved?** It's printed on the terminal at the end, where a large archive scrolls away, and it's lost if the window is closed. The alternative is a rescue file beside the archive.

@@ -68,9 +68,19 @@ pub fn retention_text(months: Retention) -> Text {
   if months == 1 { "1 month" } else { "{months} months" }
 }
 
+// An earlier date is a slip, or another system's "no date". This isn't in EventDate, because a
+// saved archive that has one still has to open.
+const first_event_year = 1920
+
 fn event_date(text: Str) -> EventDate? {
   if text.is_blank() { return none }
-  if Date.read(text.trim()) is some(date) and EventDate.of(date) is some(valid) { return valid }
+  if Date.read(text.trim()) is some(date) and EventDate.of(date) is some(valid) {
+    if valid.year >= first_event_year { return valid }
+    fail Invalid {
+      message: "The event's date can't be before {first_event_year}-01-01. If the event is awaited, leave its date blank.",
+    }
+  }
+
   fail Invalid { message: "The event's date has to be like 2024-03-31, or blank if it's awaited." }
 }
 

@@ -20,7 +20,7 @@ test "a doubtful hold is a hold" {
   expect hold(each("yes", "Y", "TRUE", "1", "x")) is not none
 }
 
-test "a folder's fields read back as they were" (
+test "a folder's fields read back as they were, unless its event is before 1920" (
   thickness: Millimetres,
   months: Retention,
   start: EventDate?,
@@ -37,5 +37,9 @@ test "a folder's fields read back as they were" (
     home: "A",
   }
 
-  expect FolderFields.of(item).read("A") == item
+  if start is some(day) and day < Date { year: 1920, month: 1, day: 1 } {
+    expect FolderFields.of(item).read("A") fails Invalid { .. }
+  } else {
+    expect FolderFields.of(item).read("A") == item
+  }
 }

@@ -74,6 +74,18 @@ test "slips that were left on the screen overnight are printed as of the new day
   })
 }
 
+test "a saved archive with an event before 1920 opens, takes an import, and can be corrected"
+    with scenarios {
+  run_as_written()
+  scenarios.run(main.main, autostart: false, () => {
+    write_archive([Folder { ..kept("A1", "A", 7), event_date: day("1900-01-01") }])
+    write_file("in.csv", "{samples.headings}B,,B1,,5,7,,,\n")
+    clerk = sit_down("a.json --import in.csv")
+    press(clerk, "/A1\r", "(1900-01-01)")
+    press(clerk, "e\t\t\t\t\t\x15\rd", "A1 is awaiting its starting event.")
+  })
+}
+
 test "a hold isn't lost to a second clerk who has yet to see it" with scenarios {
   run_as_written()
   scenarios.run(main.main, autostart: false, () => {

@@ -5,9 +5,9 @@ import server/scenarios { HostProcess, move_clock, read_file, wait, write_file }
 import ./archive { Listing }
 import ./machine { press, screen_of, sit_down }
 import ./main
+import ./samples
 
 const sample: [u8] = embed "../sample/folders.csv"
-const headings = "box,capacity_mm,folder,title,thickness_mm,retention,event,event_date,hold"
 
 // Imports the sample on 2027-01-06, accepts the first suggestion, and shows its slips.
 fn plan_one_move(options: Str = "") -> HostProcess {
@@ -240,7 +240,7 @@ test "whatever is pressed, f records just the moves on the slips that are out" w
       }
 
       if keys == "q" {
-        write_file("in.csv", "{headings}\nB-{step},50,N{step},,10,7,,2020-01-15,\n")
+        write_file("in.csv", "{samples.headings}B-{step},50,N{step},,10,7,,2020-01-15,\n")
         clerk = sit_down(if rng.below(2) == 0 { "a.json" } else { "a.json --import in.csv" })
       }
     }

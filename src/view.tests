@@ -177,7 +177,8 @@ test "the form refuses an event before 1920, and stays open" {
   var clerk = desk()
   screen = clerk.press("{each("aA3\t\t5\t7", "/A1\re\t\t\t")}\t\t{clear}1919-12-31\r")
   expect screen.contains("can't be before 1920-01-01") and clerk.state.revision == 0
-  expect clerk.press("{clear}1920-01-01\r").contains("(1920-01-01)")
+  _ = clerk.press("{clear}1920-01-01\r")
+  expect clerk.press(right).contains("(1920-01-01)")
 }
 
 test "a hold takes away the box's date, and lifting it brings it back" {
