@@ -3,6 +3,7 @@ import json { Json }
 import random { Rng }
 import server/scenarios { HostProcess, move_clock, read_file, wait, write_file }
 import ./archive { Listing }
+import ./archive_file
 import ./machine { press, screen_of, sit_down }
 import ./main
 import ./samples
@@ -130,6 +131,54 @@ test "a printing that fails leaves the archive, and undo, as they were" with sce
       text => screen_of(clerk).contains(text)
     )
     press(clerk, "\x1bu", "Undone: Moved F-1003")
+  })
+}
+
+test "printing over another archive is refused, and no slips are out" with scenarios {
+  run_as_written()
+  scenarios.run(main.main, autostart: false, () => {
+    other = archive_file.encode(samples.shelved(["A"], [samples.kept("1", "A", 7)]))
+    write_file("b.json", other)
+    clerk = plan_one_move("--slips b.json")
+    press(clerk, "p", "would overwrite")
+    expect read_file("b.json") == other and not are_saved_as_out()
+    press(clerk, "f", "No slips are out")
+  })
+}
+
+// The program printed these before it kept track of printings.
+const earlier_slips = """
+  Repacking slips, 2026-11-30. Take every folder out before you put any in.
+
+  - - - - - - - - - - - - - - - - - - - - - - - - - - - - - - - - - - - -
+  BOX A  (slip 1 of 2)
+  Take out:
+    [ ] F2 for C  (Harlow, 10 mm)  LEGAL HOLD
+  Afterwards: 1 folder, 10 of 100 mm
+  Old disposal date: none, LEGAL HOLD
+  New disposal date: 2028-01-15
+
+  Repacked by ____________________ on ____________
+
+  - - - - - - - - - - - - - - - - - - - - - - - - - - - - - - - - - - - -
+  BOX C  (slip 2 of 2)
+  Put in:
+    [ ] F2 from A  (Harlow, 10 mm)  LEGAL HOLD
+  Afterwards: 2 folders, 20 of 100 mm
+  Old disposal date: 2050-01-15
+  New disposal date: none, LEGAL HOLD
+
+  Repacked by ____________________ on ____________
+
+  """
+
+test "printing replaces an empty file, or earlier slips" with scenarios {
+  run_as_written()
+  found = each("", earlier_slips)
+  scenarios.run(main.main, autostart: false, () => {
+    write_file("slips.txt", found)
+    _ = print_one_move()
+    expect printed_moves() == ["F-1003 B-101 B-102"]
   })
 }
 
