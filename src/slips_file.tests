@@ -1,0 +1,51 @@
+import random { Rng }
+import system { FakeDisk, FakeLog }
+import ./archive_file
+import ./samples { kept, shelved, today }
+import ./slips
+
+with Fs, Disk, FileInfo, FileControl = FakeDisk.new(), Log = FakeLog.new()
+
+fn random_slips(edit rng: Rng) -> List<Text> {
+  loop {
+    lines = slips.all(samples.tangled(edit rng), samples.Occasion.all[rng.below(8)].date())
+    if not lines.is_empty() { return lines }
+  }
+}
+
+fn text_of(lines: [Text]) -> Text { lines.join("\n") + "\n" }
+
+// Prints over a file that has these bytes, and checks what becomes of it.
+fn expect_printing(found: [u8], is_replaced: Bool, edit rng: Rng) {
+  lines = random_slips(edit rng)
+  Fs.files["out"] = copy found
+  if is_replaced {
+    expect write("out", lines) is :written and Fs.files["out"] == text_of(lines)
+  } else {
+    expect write("out", lines) fails Problem { .. }
+    expect Fs.files["out"] == found
+  }
+}
+
+test "of files that aren't slips, only an empty one is replaced" (found: List<u8>) {
+  var rng = random.new(1)
+  expect_printing(found, found.is_empty(), edit rng)
+}
+
+test "any slips are replaced, unless something else has been put in their file" {
+  var rng = random.new(5)
+  other_archive = archive_file.encode(shelved(["A"], [kept("1", "A", 7)]))
+  others: List<Text> = [other_archive, samples.headings, "Ring Jo about B-103", "  [x] F2 for C"]
+  for _ in 0..300 {
+    var earlier = random_slips(edit rng)
+    expect_printing(text_of(earlier), true, edit rng)
+    earlier.insert(rng.below(earlier.size + 1), others[rng.below(others.size)])
+    expect_printing(text_of(earlier), false, edit rng)
+  }
+}
+
+test "slips are replaced whatever their boxes and folders are called" (name: Text) {
+  var rng = random.new(2), records = shelved(["A{name}", "B"], [kept("1{name}", "A{name}", 7)])
+  samples.shuffle(edit records, [(0, 0, 1)])
+  expect_printing(text_of(slips.all(records, today)), true, edit rng)
+}
