@@ -22,6 +22,7 @@
 6. The saving that I'm quoted for a move is just what my bill falls by.
 7. Following the slips leaves every folder where the screen says it is.
 8. `f` records exactly the moves on the slips that are out, whatever I've pressed and however often I've restarted since printing.
+9. Printing destroys no file but earlier slips.
 
 ## Other rules
 - A folder expires on the anniversary of its event, and may be destroyed from that day. If that month is too short, it's the first of the next. Today is the computer's local date, and moves on while the program is open.
@@ -38,7 +39,8 @@
 - A destroyed box leaves the archive, and no log of it is kept. Undo reaches back to the latest printing, or else to the start of the run.
 - If someone else has changed the archive's file, or it can't be read, the screen says OUT OF DATE within a moment, and the clerk has to start again to see the change. That file isn't overwritten, so after a change of their own the screen says NOT SAVED. Whatever is unsaved at the end is printed as JSON, and the exit code is 1.
 - If the archive's file is removed or renamed while it's open, the screen says OUT OF DATE, and the next change makes it again.
-- Printing replaces the last slips file. It's refused while the screen says NOT SAVED or OUT OF DATE.
+- A file counts as earlier slips only if every line is of a kind that the program prints, so one that has had a note added or a box ticked is left alone. So is a device or a pipe.
+- Printing is refused while the screen says NOT SAVED or OUT OF DATE.
 - That slips are out is saved before any is written, and a printing that fails leaves that as it was. If the program is killed in between, or a write reports a failure but may have got through, they count as out, and can be printed again or cancelled.
 - A saved archive that doesn't say that slips are out has none out. One that says so with no move planned is refused.
 - Thicknesses and capacities are 1 to 99,999 mm, rates at most $10,000, periods at most 999 years, and events no later than the year 9000. These keep dates and sums in range.

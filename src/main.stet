@@ -118,14 +118,8 @@ fn State.print_slips(edit self, options: Options, lines: [Text]) -> Notice {
   }
 
   path: Path = options.slips?.path() else "slips.txt"
-  {
-    is_input = io.is_same_file(path, options.archive.path())
-      or options.spreadsheet is some(spreadsheet) and io.is_same_file(path, spreadsheet.path())
-    if is_input {
-      return :refused("The slips would overwrite your records. Choose another --slips.")
-    }
-  } catch e {
-    return :refused("Can't print the slips: {e}")
+  slips_file.check_replaceable(path) catch e {
+    return :refused("Can't print the slips: {e.message}")
   }
 
   @hand_out(path, lines)

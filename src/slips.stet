@@ -5,6 +5,11 @@ import ./archive { Archive }
 import ./boxes { RecordsBox }
 import ./folder { Folder }
 
+pub const opening = "Repacking slips, "
+const instruction = ". Take every folder out before you put any in."
+const divider = "- ".repeat(35) + "-"
+const signature = "Repacked by ____________________ on ____________"
+
 // A folder, and the box that it's going to.
 type Departure { item: Folder, to: Text }
 
@@ -42,7 +47,7 @@ fn slip(box: RecordsBox, departures: [Departure], today: Date) -> List<Text> {
   lines.push("Old disposal date: {date_text(shelved, today)}")
   lines.push("New disposal date: {date_text(box.folders, today)}")
   lines.push("")
-  lines.push("Repacked by ____________________ on ____________")
+  lines.push(signature)
   lines
 }
 
@@ -61,15 +66,26 @@ pub fn all(records: Archive, today: Date) -> List<Text> {
   if opened.is_empty() { return [] }
 
   // Two full boxes may be trading folders, so the order matters.
-  var lines: List<Text> = ["Repacking slips, {today}. Take every folder out before you put any in."]
+  var lines: List<Text> = ["{opening}{today}{instruction}"]
   for number, box in opened {
-    lines.append([
-      "",
-      "- ".repeat(35) + "-",
-      "BOX {box.label}  (slip {number + 1} of {opened.size})",
-    ])
+    lines.append(["", divider, "BOX {box.label}  (slip {number + 1} of {opened.size})"])
     lines.append(slip(box, departures.get_or_insert(box.label, []), today))
   }
 
   lines.map(line => printf.replace_control_chars(line))
+}
+
+// Returns true if this is a file of slips, with no line of any other kind.
+pub fn is_printout(text: Str) -> Bool {
+  lines = text.lines()
+  heading = lines.first() else return false
+  heading.starts_with(opening)
+    and heading.ends_with(instruction)
+    and lines[1..].all(line => is_slip_line(line))
+}
+
+fn is_slip_line(line: Str) -> Bool {
+  whole: [Str] = ["", divider, "Take out:", "Put in:", signature]
+  starts = ["BOX ", "  [ ] ", "Afterwards: ", "Old disposal date: ", "New disposal date: "]
+  whole.has(line) or starts.any(start => line.starts_with(start))
 }

@@ -1,15 +1,40 @@
-// Prints the slips to a file.
+// Prints the slips to a file, and replaces nothing but an empty file or earlier slips.
 import io
 import ./archive_file { Problem }
+import ./slips
 
 // A write that reports a failure may still have got through.
 pub type Outcome = written | doubtful(Text)
+
+fn is_replaceable(found: [u8]) -> Bool {
+  found.is_empty() or found.utf8() is some(text) and slips.is_printout(text)
+}
+
+fn in_the_way(path: Path) -> Problem {
+  Problem {
+    message: "they would overwrite {path.display()}, which isn't earlier slips. Choose another --slips.",
+  }
+}
+
+// Fails if something else is at this path. A device, a pipe or a huge file is refused unread.
+pub fn check_replaceable(path: Path) {
+  {
+    stat = io.stat(path) else return
+    is_allowed = stat.kind is :file
+      and (stat.size == 0 or io.open(path).read_exact(0, slips.opening.size) == slips.opening.bytes)
+      and is_replaceable(io.read(path))
+    if not is_allowed { fail in_the_way(path) }
+  } catch io.Error(e) {
+    fail Problem { message: "{e}" }
+  }
+}
 
 // Fails only if these slips weren't written.
 pub fn write(path: Path, lines: [Text]) -> Outcome {
   bytes = (lines.join("\n") + "\n").into_bytes()
   var has_begun_writing = false
-  io.update(path, wait: 2s, f: _ => {
+  io.update(path, wait: 2s, f: found => {
+    if found is some(current) and not is_replaceable(current) { fail in_the_way(path) }
     has_begun_writing = true
     copy bytes
   }) catch io.Error(e) {

@@ -20,8 +20,10 @@ fn expect_printing(found: [u8], is_replaced: Bool, edit rng: Rng) {
   lines = random_slips(edit rng)
   Fs.files["out"] = copy found
   if is_replaced {
+    check_replaceable("out")
     expect write("out", lines) is :written and Fs.files["out"] == text_of(lines)
   } else {
+    expect check_replaceable("out") fails Problem { .. }
     expect write("out", lines) fails Problem { .. }
     expect Fs.files["out"] == found
   }
@@ -48,4 +50,13 @@ test "slips are replaced whatever their boxes and folders are called" (name: Tex
   var rng = random.new(2), records = shelved(["A{name}", "B"], [kept("1{name}", "A{name}", 7)])
   samples.shuffle(edit records, [(0, 0, 1)])
   expect_printing(text_of(slips.all(records, today)), true, edit rng)
+}
+
+test "a file that can't be read, a folder and a device are refused" {
+  Fs.files["locked"] = copy "shopping list".bytes
+  Fs.denied.push("locked")
+  Fs.files["folder/inner"] = []
+  Fs.files["/dev/disk"] = []
+  path = each<Path>("locked", "folder", "/dev/disk")
+  expect check_replaceable(path) fails Problem { .. }
 }
