@@ -1,5 +1,6 @@
 import random
-import ./folder { Folder }
+import ./archive { Listing }
+import ./folder { Folder, Millimetres }
 import ./model { Model, bill }
 import ./samples {
   BoxNumber, Occasion, Sketch, SmallRates, Span, contents, kept, shelved, sketched, today,
@@ -250,4 +251,47 @@ test "a first move into an empty box is built on, and not taken back" {
   )
   samples.shuffle(edit records, [(0, 1, 2)])
   expect repacked(records) == "A: 1; B: 3; C: 2 4"
+}
+
+fn folder_of(id: Str, home: Str, thickness: Millimetres, years: Int, start: Str?) -> Folder {
+  Folder { ..kept(id, home, years, thickness), event_date: start.map(text => samples.day(text)) }
+}
+
+fn held_folder(id: Str, home: Str) -> Folder {
+  Folder { ..folder_of(id, home, 30, 5, "2018-02-09"), hold: "audit" }
+}
+
+fn box_of(capacity: Millimetres, take folders: List<Folder>) -> Listing {
+  Listing { label: folders[0].home, capacity, folders }
+}
+
+test "a held folder isn't sent back to the box that was given a date by taking it out" {
+  var records = Archive.new(
+    [
+      box_of(60, [folder_of("F1", "A", 30, 7, "2025-12-31"), held_folder("F2", "A")]),
+      box_of(80, [folder_of("F3", "B", 50, 10, none)]),
+    ],
+    Rates {},
+  )
+  samples.shuffle(edit records, [(0, 1, 1)])
+  expect boxes.disposal(records.boxes[0].folders, today) == :on(samples.day("2032-12-31"))
+  expect suggestions(records, today).is_empty()
+}
+
+test "a held folder is suggested only for a box with no date, but can go in any by hand" {
+  var records = Archive.new(
+    [
+      box_of(60, [folder_of("F4", "C", 30, 3, "2020-12-31"), held_folder("F5", "C")]),
+      box_of(80, [folder_of("F6", "D", 50, 30, "2022-03-04")]),
+    ],
+    Rates {},
+  )
+  to_dated = Move { from: 0, to: 1, ids: Set.of(["F5"]) }
+  expect suggestions(records, today).is_empty()
+  expect contents(archive.moved(records, to_dated)) == "C: F4; D: F6 F5"
+
+  records.add_box("E", 80)
+  records.add_folder(folder_of("F7", "E", 50, 10, none))
+  expect suggestions(records, today).map(found => (found.move, found.quote.net()))
+    == [(Move { ..to_dated, to: 2 }, 24.50)]
 }
