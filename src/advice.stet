@@ -170,6 +170,14 @@ fn proposals(records: Archive, today: Date) -> List<Move> {
   moves + refund_proposals(records, edit profiles, today)
 }
 
+// The move puts a folder that's on hold or awaiting its event in a box that has a disposal date.
+spec fn takes_date_away(records: Archive, move: Move, today: Date) -> Bool {
+  boxes.disposal(records.boxes[move.to].folders, today) is :on(_)
+    and any item in records.moving_folders(move) {
+      item.hold is not none or item.is_awaiting_event(today)
+    }
+}
+
 // Returns the move's quote if the folders fit and the savings exceed the fees.
 fn worthwhile_quote(records: Archive, move: Move, today: Date) -> Quote? {
   quote = try records.quote(move, today)
@@ -185,6 +193,7 @@ pub fn suggestions(records: Archive, today: Date) -> List<Suggestion> {
       and archive.fits(records, suggestion.move)
       and records.quote(suggestion.move, today) == suggestion.quote
       and suggestion.quote.storage_saved > suggestion.quote.fees
+      and not takes_date_away(records, suggestion.move, today)
   }
 
   var found = List<Suggestion>()
@@ -212,6 +221,9 @@ pub fn accept_all(edit records: Archive, accepted: [Suggestion], today: Date) ->
     archive.copies(records, item) == archive.copies(old records, item)
   }
 
+  // Each move is judged by the plan as the earlier ones have left it.
+  claim before Archive.make_move(current, move) { not takes_date_away(current, move, today) }
+
   records.check_plan_can_change()
   var count = 0
   for suggestion in accepted {
@@ -234,5 +246,15 @@ pub proof fn advice_always_pays(before: Archive, today: Date, at: Size) {
 
   if suggestions(before, today).get(at) is some(suggestion) {
     archive.quote_is_exact(before, suggestion.move, today)
+  }
+}
+
+// Nor does it leave a box without the disposal date that it had, unless the box is emptied.
+pub proof fn advice_keeps_dates(before: Archive, today: Date, at: Size, box: Size) {
+  require box < before.boxes.size
+  claim if suggestions(before, today).get(at) is some(suggestion)
+      and archive.moved(before, suggestion.move) returns after
+      and boxes.disposal(before.boxes[box].folders, today) is :on(_) {
+    after.boxes[box].folders.is_empty() or boxes.disposal(after.boxes[box].folders, today) is :on(_)
   }
 }

@@ -136,7 +136,12 @@ test "nor is a box that two suggestions would restore between them" {
   expect suggestions(records, today).map(found => found.move.from) == [1, 2]
 }
 
-test "with a plan under way, no suggestion spoils another" {
+fn has_date(folders: [Folder], now: Date) -> Bool {
+  not folders.is_empty()
+    and folders.all(item => item.hold is none and item.event_date is some(start) and start <= now)
+}
+
+test "with a plan under way, no suggestion spoils another or takes a box's date away" {
   set_time_limit(120s)
   var rng = random.new(71)
   for _ in 0..10_000 {
@@ -147,7 +152,11 @@ test "with a plan under way, no suggestion spoils another" {
     for suggestion in found {
       expect records.quote(suggestion.move, today) is some(quote)
         and quote.net() >= suggestion.quote.net()
+      had_date = has_date(records.boxes[suggestion.move.to].folders, today)
       records.make_move(suggestion.move)
+      if had_date {
+        expect has_date(records.boxes[suggestion.move.to].folders, today)
+      }
     }
   }
 }
