@@ -5,7 +5,7 @@
 - **Can a move be of several folders?** If two folders are equally long-lived, moving either one saves nothing. So we take a move to be one or more folders, from one box to one other, and it has to fit and pay as a whole.
 - **What are the handling fees?** We charge one fee for each box that's opened, and one for each folder that ends up in another box.
 - **Has an event with a future date happened?** We say no: the folder awaits it until that day. The bill does use the date.
-- **Is a fee that's no longer needed a saving?** We say yes. So a planned move that achieves nothing is suggested for taking back, even if the clerk made it by hand for another reason, and `A` accepts that with the rest. That includes putting a held folder back in a box that was given a date by taking it out. The alternative is to leave moves made by hand alone.
+- **Is a fee that's no longer needed a saving?** We say yes. So a planned move that achieves nothing is suggested for taking back, even if the clerk made it by hand for another reason, and `A` accepts that with the rest. The exception is a folder that's on hold or awaiting its event, which is never sent back to a box that has a date. The alternative is to leave moves made by hand alone.
 - **Can a folder's id be changed while it's on slips that are out?** We say no, though every other edit is allowed. The slips name folders by id, so after a change they could name one folder while `f` recorded another. The alternative is to allow it, and refuse `f` until they're printed again.
 - **What becomes of an event date before 1920 that's already saved?** We leave it, so its box may still show as due. The form refuses any edit to that folder, even a hold, until the date is corrected or blanked. The alternative is to treat such a date as awaited.
 - **Who may remove a folder, and is that recorded?** Any clerk may remove one that isn't on hold or being moved, even if it has years to run, and its box may then be due. Neither that nor a destruction is logged. The alternative is a log, or a second person's approval.
@@ -23,6 +23,7 @@
 7. Following the slips leaves every folder where the screen says it is.
 8. `f` records exactly the moves on the slips that are out, whatever I've pressed and however often I've restarted since printing.
 9. Printing destroys no file but earlier slips.
+10. No suggestion takes a disposal date from a box by putting a held or awaiting folder in it.
 
 ## Other rules
 - A folder expires on the anniversary of its event, and may be destroyed from that day. If that month is too short, it's the first of the next. Today is the computer's local date, and moves on while the program is open.
@@ -32,6 +33,7 @@
 - A folder that has left only on paper still takes up its room, so a new or thicker folder can't have that room, and the box can't be shrunk by it, until the repacking is finished. Another planned move can have it. A saved file that already breaks this still opens, so that it can be repacked.
 - A folder on hold may be moved. By hand, a clerk may make any move that fits, even at a loss.
 - Suggestions don't compete for room or spoil each other's savings, so any of them can be accepted in any order. Each is priced by itself, so together they may save more but never less, and new ones may appear afterwards.
+- A folder that's on hold or awaiting its event is suggested only for a box that has no disposal date as planned, or is empty. One list never offers an empty box both such a folder and a move that would give it a date.
 - Moves that save storage get the first choice of boxes, before those that only undo part of the plan.
 - Swaps aren't suggested, and nor is a first move into an empty box, which can't pay by itself. The clerk can plan those by hand.
 - A `hold` of no, n, none or false means that there's no hold. Any other text is a hold.

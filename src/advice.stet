@@ -11,7 +11,7 @@ pub data Suggestion { move: Move, quote: Quote }
 
 // A way to shorten a box's stay: take out every folder that outlasts `months_after`. The gain
 // counts everything but what it costs at the other box.
-type Cut { months_after: Int, thickness: Int, gain: Money }
+type Cut { months_after: Int, thickness: Int, gain: Money, is_undated: Bool }
 
 // A box is restored if it gets back all that has left it, and so needn't be opened after all.
 table Role  | can_receive: Bool {
@@ -21,12 +21,22 @@ table Role  | can_receive: Bool {
   restored  | false
 }
 
+// Which moves a box may be offered. A move is undated if any of its folders is on hold or awaiting
+// its event. An empty box takes either kind but not both, since a dated move would give it a date.
+table Intake   | takes_dated: Bool | takes_undated: Bool {
+  both_kinds   | true              | true
+  either_kind  | true              | true
+  only_dated   | true              | false
+  only_undated | false             | true
+}
+
 // What the search needs to know about a box.
 type Profile {
   months: Int,
   room: Int,
   opening_fee: Money,
   is_undated: Bool,
+  intake: Intake,
   role: Role = :unused,
   // How many folders it's been promised by moves that bring only its own,
   returning_count: Size = 0,
@@ -35,12 +45,26 @@ type Profile {
 }
 
 fn profile(box: RecordsBox, rates: Rates, today: Date) -> Profile {
+  disposal = boxes.disposal(box.folders, today)
   Profile {
     months: billing.box_months(box.folders, rates, today),
     room: box.room(),
     opening_fee: if box.needs_repacking() { 0 } else { rates.box_fee },
-    is_undated: boxes.disposal(box.folders, today) is :held | :awaiting_event,
+    is_undated: disposal is :held | :awaiting_event,
+    intake: match disposal {
+      :on(_) => :only_dated
+      :held | :awaiting_event => :both_kinds
+      :empty => :either_kind
+    },
   }
+}
+
+fn Profile.takes(self, is_undated: Bool) -> Bool {
+  if is_undated { @intake.takes_undated } else { @intake.takes_dated }
+}
+
+fn has_undated(folders: [Folder], today: Date) -> Bool {
+  folders.any(item => item.expiry(today) is none)
 }
 
 // Returns what it adds to this box's cost to put in folders that are kept for this long.
@@ -49,7 +73,7 @@ fn Profile.cost_to_keep(self, months: Int, rates: Rates) -> Money {
 }
 
 // What the search needs to know about a folder.
-type Entry { slot: Size, months: Int, thickness: Int, is_at_home: Bool }
+type Entry { slot: Size, months: Int, thickness: Int, is_at_home: Bool, is_undated: Bool }
 
 fn longest_first(box: RecordsBox, rates: Rates, today: Date) -> List<Entry> {
   var entries = List<Entry>()
@@ -60,6 +84,7 @@ fn longest_first(box: RecordsBox, rates: Rates, today: Date) -> List<Entry> {
       months,
       thickness: item.thickness,
       is_at_home: item.home == box.label,
+      is_undated: item.expiry(today) is none,
     })
   }
 
@@ -70,16 +95,17 @@ fn longest_first(box: RecordsBox, rates: Rates, today: Date) -> List<Entry> {
 // Returns the cuts that could pay. Each is thicker than the one before, and gains more.
 fn cuts(box: RecordsBox, opening_fee: Money, rates: Rates, today: Date) -> List<Cut> {
   entries = longest_first(box, rates, today)
-  var found = List<Cut>(), thickness = 0, fees = opening_fee
+  var found = List<Cut>(), thickness = 0, fees = opening_fee, is_undated = false
   for at, entry in entries {
     thickness += entry.thickness
+    if entry.is_undated { is_undated = true }
 
     // A folder that's already being moved has had its fee counted.
     if entry.is_at_home { fees += rates.folder_fee }
     months_after = entries.get(at + 1)?.months else 0
     gain = rates.monthly * (entries[0].months - months_after) - fees
     if months_after < entry.months and gain > (found.last()?.gain else 0) {
-      found.push(Cut { months_after, thickness, gain })
+      found.push(Cut { months_after, thickness, gain, is_undated })
     }
   }
 
@@ -98,7 +124,9 @@ fn best_target(from: Size, options: [Cut], profiles: [Profile], rates: Rates) ->
     cost = target.cost_to_keep(source.months, rates)
     if most_gain - cost < best_rank.0 { continue }
     if target.room < options[0].thickness or to == from or not target.role.can_receive { continue }
-    cut = options.last_where(option => option.thickness <= target.room) else panic("the first fits")
+    cut = options.last_where(
+      option => option.thickness <= target.room and target.takes(option.is_undated)
+    ) else continue
     net = cut.gain - cost
     rank = (
       net,
@@ -126,6 +154,7 @@ fn reserve(
   from: Size,
   to: Size,
   leaving: [Folder],
+  today: Date,
 ) -> Move? {
   target = records.boxes[to]
   is_homecoming = leaving.all(item => item.home == target.label)
@@ -136,6 +165,10 @@ fn reserve(
     profiles[to].returning_count += leaving.size
   } else {
     profiles[to].must_stay_open = true
+  }
+
+  if profiles[to].intake is :either_kind {
+    profiles[to].intake = if has_undated(leaving, today) { :only_undated } else { :only_dated }
   }
 
   profiles[from].role = :giving
@@ -163,7 +196,7 @@ fn proposals(records: Archive, today: Date) -> List<Move> {
     leaving = records.boxes[from].folders.filter(
       item => billing.months_left(item, rates, today) > cut.months_after
     )
-    if reserve(edit profiles, records, from, to, leaving) is some(move) { moves.push(move) }
+    if reserve(edit profiles, records, from, to, leaving, today) is some(move) { moves.push(move) }
   }
 
   // These come last, so that a move that the clerk began by hand is built on before it's undone.
@@ -178,8 +211,11 @@ spec fn takes_date_away(records: Archive, move: Move, today: Date) -> Bool {
     }
 }
 
-// Returns the move's quote if the folders fit and the savings exceed the fees.
+// Returns the move's quote if the folders fit, the savings exceed the fees and no date is lost.
+// Nobody knows when a hold or a wait will end, so a box's date is worth more than any estimate.
 fn worthwhile_quote(records: Archive, move: Move, today: Date) -> Quote? {
+  is_dated = boxes.disposal(records.boxes[move.to].folders, today) is :on(_)
+  if is_dated and has_undated(records.moving_folders(move), today) { return none }
   quote = try records.quote(move, today)
   if quote.storage_saved > quote.fees { quote } else { none }
 }

@@ -161,7 +161,7 @@ test "with a plan under way, no suggestion spoils another or takes a box's date 
   }
 }
 
-// Tries every set of folders in every other box.
+// Tries every set of folders in every other box, unless that box would lose its date.
 fn expect_no_move_pays(records: Archive, now: Date) {
   plain = Model.new(records, now)
   current = bill(records, now)
@@ -176,6 +176,7 @@ fn expect_no_move_pays(records: Archive, now: Date) {
         }
 
         if layout[to].sum(item => item.thickness) > target.capacity { continue }
+        if has_date(target.folders, now) and not has_date(layout[to], now) { continue }
         expect plain.bill(layout) >= current
       }
     }
@@ -303,4 +304,22 @@ test "a held folder is suggested only for a box with no date, but can go in any 
   records.add_folder(folder_of("F7", "E", 50, 10, none))
   expect suggestions(records, today).map(found => (found.move, found.quote.net()))
     == [(Move { ..to_dated, to: 2 }, 24.50)]
+}
+
+test "an empty box isn't offered both a held folder and one that would give it a date" {
+  // Both folders would be spared their fees by going home, in either order.
+  (first, second) = each((0, 1), (1, 0))
+  leaving: List<Folder> = [kept("1", "A", 1), held_folder("2", "A")]
+  folders: List<Folder> = [leaving[first], leaving[second], kept("3", "B", 1), kept("4", "C", 1)]
+  var records = shelved(["A", "B", "C"], folders)
+  samples.shuffle(edit records, [(0, 0, 1), (0, 0, 2)])
+  expect suggestions(records, today).size == 1
+}
+
+test "a suggestion is passed over if its box has gained a date since it was made" {
+  awaiting = folder_of("3", "B", 70, 10, none)
+  var records = shelved(["A", "B"], [kept("1", "A", 3, 70), held_folder("2", "A"), awaiting])
+  found = suggestions(records, today)
+  records.edit_folder(1, 0, kept("3", "B", 30, 70))
+  expect found.size == 1 and accept_all(edit records, found, today) == 0
 }

@@ -65,7 +65,9 @@ fn suggestion_screen(edit state: App) {
   found = overview.suggestions
   ui.label("{outline.fitted("Suggested move", 63)}  Net saving", style: dim)
   if found.is_empty() {
-    ui.text("No move was found that fits and saves more than its fees.")
+    ui.text(
+      "No move was found that fits, saves more than its fees, and leaves every dated box with a date."
+    )
   }
 
   state.choice = ui.list("suggestions", found.size, state.choice, at => {

@@ -3,7 +3,7 @@
 part of advice
 
 // Some of a box's folders, and how long the longest is kept. The gain counts all but the other box.
-type Parcel { entries: List<Entry>, months: Int, thickness: Int, gain: Money }
+type Parcel { entries: List<Entry>, months: Int, thickness: Int, gain: Money, is_undated: Bool }
 
 // `chosen` has some of `entries`, which are all of the box's.
 fn parcel_of(box: RecordsBox, entries: [Entry], take chosen: List<Entry>, rates: Rates) -> Parcel {
@@ -19,7 +19,8 @@ fn parcel_of(box: RecordsBox, entries: [Entry], take chosen: List<Entry>, rates:
 
   months = chosen.max_by(entry => entry.months)?.months else 0
   thickness = chosen.sum(entry => entry.thickness)
-  Parcel { entries: chosen, months, thickness, gain }
+  is_undated = chosen.any(entry => entry.is_undated)
+  Parcel { entries: chosen, months, thickness, gain, is_undated }
 }
 
 // Adds as many of the spare folders as there's room for.
@@ -83,6 +84,7 @@ fn best_refund(
   if entries.size - arrivals.entries.size == box.shelved_count {
     for to, target in profiles {
       if target.room < arrivals.thickness or to == from or not target.role.can_receive { continue }
+      if not target.takes(arrivals.is_undated) { continue }
       keep_better(
         edit best,
         to,
@@ -96,13 +98,15 @@ fn best_refund(
     to = positions[home]
     target = profiles[to]
     if not target.role.can_receive { continue }
-    var sets = homeward_sets(entries, returning, target.room)
+    welcome = returning.filter(entry => target.intake.takes_undated or not entry.is_undated)
+    var sets = homeward_sets(entries, welcome, target.room)
     if arrivals.thickness <= target.room { sets.push(arrivals.entries) }
     for chosen in take sets {
       returning_count = chosen.count(entry => box.folders[entry.slot].home == home)
       restores = returning_count == chosen.size and is_restored_by(records.boxes[to], chosen.size)
       refund = rates.folder_fee * returning_count + if restores { rates.box_fee } else { 0 }
       parcel = parcel_of(box, entries, chosen, rates)
+      if not target.takes(parcel.is_undated) { continue }
       keep_better(
         edit best,
         to,
@@ -122,7 +126,9 @@ fn refund_proposals(records: Archive, edit profiles: [Profile], today: Date) -> 
     if profiles[from].role is not :unused or box.arrival_count() == 0 { continue }
     choice = best_refund(records, from, profiles, positions, today) else continue
     leaving = choice.entries.map(entry => box.folders[entry.slot])
-    if reserve(edit profiles, records, from, choice.to, leaving) is some(move) { moves.push(move) }
+    if reserve(edit profiles, records, from, choice.to, leaving, today) is some(move) {
+      moves.push(move)
+    }
   }
 
   moves

@@ -205,13 +205,23 @@ test "each rate is set by its own field, and the wait prices a hold" {
 }
 
 test "a saving that rests on the assumed wait is marked wherever it's shown" {
+  (held, storage, net): (Str, Str, Str) = each(
+    ("A1", "~$129.60", "~$118.10"),
+    ("A2", "~$158.40", "~$146.90"),
+    ("B1", "~$158.40", "~$146.90"),
+  )
   var clerk = desk()
-  _ = clerk.press("/{each("A2", "B1")}\re\t\t\t\t\t\taudit\r")
-  expect clerk.press("/A2\rm").contains("Storage saved: ~$158.40")
-  expect clerk.selected_words().ends_with(" ~$146.90")
-  expect clerk.press("{escape}s").contains("could save ~$146.90")
-  expect clerk.selected_words() == "A → B A2 ~$146.90"
-  expect clerk.press("\r").contains("The plan saves ~$146.90")
+  _ = clerk.press("/{held}\re\t\t\t\t\t\taudit\r")
+  expect clerk.press("/A2\rm").contains("Storage saved: {storage}")
+  expect clerk.selected_words().ends_with(" {net}")
+
+  // With A2 on hold, the move would take away B's date, so it can only be made by hand.
+  if held != "A2" {
+    expect clerk.press("{escape}s").contains("could save {net}")
+    expect clerk.selected_words() == "A → B A2 {net}"
+  }
+
+  expect clerk.press("\r").contains("The plan saves {net}")
 }
 
 test "a box can be made larger, but not smaller than its folders" {
