@@ -234,3 +234,16 @@ test "an archive that's removed while it's open is missed, until the next change
     press(sit_down(), "p", "[ ] A1 for B")
   })
 }
+
+test "an out-of-date window doesn't offer a box that's been put on hold for destruction"
+    with scenarios {
+  run_as_written()
+  scenarios.run(main.main, autostart: false, () => {
+    write_archive([kept("A1", "A", 1)])
+    (first, second) = (sit_down(), sit_down())
+    press(second, "/A1\re\t\t\t\t\t\taudit\r", "Put A1 on legal hold.")
+    press(first, "", "OUT OF DATE")
+    press(first, "d", "No box can be destroyed")
+    press(first, "y", "2 boxes")
+  })
+}
