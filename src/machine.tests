@@ -247,3 +247,43 @@ test "an out-of-date window doesn't offer a box that's been put on hold for dest
     press(first, "y", "2 boxes")
   })
 }
+
+type Trouble = changed | removed | damaged | unsaved
+
+test "a box is offered and recorded as destroyed only while the file has what's on the screen"
+    with scenarios {
+  run_as_written()
+
+  // The key may come before the program has had time to notice, or while it's asking.
+  (trouble, pause, is_asking) = (each(Trouble.all), each(0s, 1s), each(false, true))
+  scenarios.run(main.main, autostart: false, () => {
+    write_archive([kept("A1", "A", 1)])
+    shown = read_file("a.json") else panic("it was just written")
+    clerk = sit_down()
+    if trouble is :unsaved {
+      scenarios.set_disk_fault(:full)
+      clerk.type_text("r\x151\r")
+    } else if is_asking {
+      press(clerk, "d", "Record box A as destroyed")
+    }
+
+    match trouble {
+      :changed => write_file("a.json", shown.replace(`"home"`, `"hold": "audit", "home"`))
+      :removed => scenarios.remove_file("a.json")
+      :damaged => write_file("a.json", "")
+      :unsaved => {}
+    }
+
+    if pause > 0s { wait(pause) }
+    press(
+      clerk,
+      if is_asking and trouble is not :unsaved { "y" } else { "d" },
+      "No box can be destroyed",
+    )
+    expect screen_of(clerk).contains("2 boxes") and not screen_of(clerk).contains("Record box")
+
+    scenarios.set_disk_fault(:ok)
+    write_file("a.json", shown)
+    press(clerk, "dy", "Recorded box A as destroyed.")
+  })
+}
