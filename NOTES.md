@@ -42,7 +42,7 @@
 - If someone else has changed the archive's file, or it can't be read, the screen says OUT OF DATE within a moment, and the clerk has to start again to see the change. That file isn't overwritten, so after a change of their own the screen says NOT SAVED. Whatever is unsaved at the end is printed as JSON, and the exit code is 1.
 - If the archive's file is removed or renamed while it's open, the screen says OUT OF DATE, and the next change makes it again.
 - A file counts as earlier slips only if every line is of a kind that the program prints, so one that has had a note added or a box ticked is left alone. So is a device or a pipe.
-- Printing is refused while the screen says NOT SAVED or OUT OF DATE.
+- Printing and destroying a box are refused while the screen says NOT SAVED or OUT OF DATE. The file is checked at that moment, both at `d` and at its `y`.
 - That slips are out is saved before any is written, and a printing that fails leaves that as it was. If the program is killed in between, or a write reports a failure but may have got through, they count as out, and can be printed again or cancelled.
 - A saved archive that doesn't say that slips are out has none out. One that says so with no move planned is refused.
 - Thicknesses and capacities are 1 to 99,999 mm, rates at most $10,000, periods at most 999 years, and events no later than the year 9000. These keep dates and sums in range.

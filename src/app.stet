@@ -27,6 +27,9 @@ pub data Overview { bill: Bill, scale_months: Int, suggestions: List<Suggestion>
 
 pub type Notice = nothing | done(Text) | refused(Text)
 
+// How what's on the screen compares with what's in the file.
+pub type Standing = in_step | not_saved(Text) | out_of_date(Text)
+
 pub type Screen =
   | outline
   // The boxes that this folder could be moved to.
@@ -40,6 +43,15 @@ pub type Question =
   | cancel_slips
   | destroy_box(Size)
   | remove_folder(box: Size, slot: Size)
+
+// The file may have a hold that the screen doesn't, or may never get the change.
+type OutOfStep {}
+
+OutOfStep is Shown {
+  fn text(self) -> Text {
+    "No box can be destroyed while the screen says OUT OF DATE or NOT SAVED."
+  }
+}
 
 type Version { records: Frozen<Archive>, change: Text }
 
@@ -61,6 +73,7 @@ pub type App {
   pub is_searching: Bool = false,
   pub is_showing_legend: Bool = false,
   pub notice: Notice = :nothing,
+  pub standing: Standing = :in_step,
   folded: Frozen<Set<Text>> = Frozen.of(Set<Text>()),
   history: List<Frozen<Version>> = [],
 }
@@ -275,6 +288,8 @@ pub fn App.show_slips(edit self) {
 
 // Returns the archive as it would be after a yes, and a description of the change.
 fn App.outcome(self, question: Question) -> (Archive, Text) {
+  claim before Archive.destroy_box(_, _, _) { @standing is :in_step }
+
   var changed = copy @records.value
   change = match question {
     :finish_repacking => {
@@ -286,6 +301,7 @@ fn App.outcome(self, question: Question) -> (Archive, Text) {
       "Cancelled the slips"
     }
     :destroy_box(at) => {
+      if @standing is not :in_step { fail OutOfStep {} }
       changed.destroy_box(at, @today)
       "Recorded box {@records.boxes[at].label} as destroyed"
     }

@@ -92,7 +92,7 @@ test "a hold isn't lost to a second clerk who has yet to see it" with scenarios 
     write_archive([kept("A1", "A", 1)])
     (first, second) = (sit_down(), sit_down())
     press(first, "/A1\re\t\t\t\t\t\taudit\r", "Put A1 on legal hold.")
-    press(second, "dy", "NOT SAVED: someone else has changed the file")
+    press(second, "/A1\rxy", "NOT SAVED: someone else has changed the file")
     second.type_text("q")
     expect second.wait_for_exit(5s) == 1
     press(sit_down(), "d", "A1 is on legal hold.")

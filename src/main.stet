@@ -35,15 +35,11 @@ const warning = Style { color: :red, bold: true, reverse: true }
 
 type Failure { message: Text }
 
-// How what's on the screen compares with what's in the file.
-type Standing = in_step | not_saved(Text) | out_of_date(Text)
-
 type State {
   app: App,
   file: ArchiveFile,
   // This is none if the file has a printing that failed, and so has to be put back.
   saved_revision: Int? = 0,
-  standing: Standing = :in_step,
 }
 
 fn today_in(local: Zone) -> Date { local.to_local(Clock.now()).date }
@@ -69,14 +65,14 @@ fn load(options: Options, today: Date) -> State {
 
 // Saves the clerk's changes. If there are none, it looks for someone else's.
 fn State.sync(edit self) {
-  @standing = :in_step
+  @app.standing = :in_step
   if @app.revision == @saved_revision {
-    @file.check_current() catch e { @standing = :out_of_date(e.message) }
+    @file.check_current() catch e { @app.standing = :out_of_date(e.message) }
     return
   }
 
   @file.save(@app.records) catch e {
-    @standing = :not_saved(e.message)
+    @app.standing = :not_saved(e.message)
     return
   }
 
@@ -113,7 +109,7 @@ fn State.print_slips(edit self, options: Options, lines: [Text]) -> Notice {
   }
 
   @sync()
-  if @standing is :not_saved(problem) | :out_of_date(problem) {
+  if @app.standing is :not_saved(problem) | :out_of_date(problem) {
     return :refused("Can't print the slips, since the archive may not have this plan: {problem}")
   }
 
@@ -126,7 +122,13 @@ fn State.print_slips(edit self, options: Options, lines: [Text]) -> Notice {
 }
 
 fn show(edit state: State, options: Options, local: Zone) {
-  match state.standing {
+  // A destruction can't go by the timer's last look at the file.
+  ui.intercept_keys(event => {
+    if event is :key(:char('d' | 'y'), _) and state.app.form is none { state.sync() }
+    false
+  })
+
+  match state.app.standing {
     :in_step => {}
     :not_saved(problem) => ui.label("NOT SAVED: {problem}", style: warning)
     :out_of_date(problem) => ui.label("OUT OF DATE: {problem}", style: warning)
@@ -166,7 +168,7 @@ fn run(options: Options) -> ui.Ending {
   if received is some(signal) { Signals.exit_with_signal(signal) }
 
   state.sync()
-  if state.standing is :not_saved(problem) {
+  if state.app.standing is :not_saved(problem) {
     Console.print(archive_file.encode(state.app.records))
     fail Failure { message: "can't save the archive, so it's printed above: {problem}" }
   }
