@@ -14,6 +14,19 @@ pub type Archive {
   // The day on which the plan's slips were first printed, if they're out.
   pub readonly slips_out_since: Date? = none,
 }
+  // While slips are out, no move is added to the plan, taken from it or changed.
+  claim every pub method except [finish_repacking] {
+    if old @slips_out_since is not none {
+      every id: Text, from: Text, to: Text {
+        planned_count(@boxes, id, from, to) == planned_count(old @boxes, id, from, to)
+      }
+    }
+  }
+
+  // Only finishing or cancelling them brings them in.
+  claim every pub method except [finish_repacking, cancel_slips, mark_printed] {
+    @slips_out_since == old @slips_out_since
+  }
 
 // A box and its planned contents, which nothing has checked yet.
 pub data Listing { label: Text, capacity: Millimetres, folders: List<Folder> = [] }

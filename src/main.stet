@@ -82,6 +82,11 @@ fn State.sync(edit self) {
 // Saves that the slips are out, and then writes them. If either fails, they're out only if they
 // were before.
 fn State.hand_out(edit self, path: Path, lines: [Text]) -> Notice {
+  // No slip is written until the archive's file says that they're out.
+  claim before slips_file.write(_, _) {
+    last ArchiveFile.save(_, saved) returned _ and saved.slips_out_since is not none
+  }
+
   var printed = copy @app, earlier_file = copy @file
   printed.mark_printed()
   outcome = {

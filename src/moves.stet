@@ -23,6 +23,15 @@ pub spec fn copies(records: Archive, wanted: Folder) -> Int {
   records.boxes.sum(box => box.folders.count(item => item == wanted))
 }
 
+// Counts the folders with this id that are to be moved between these two boxes.
+spec fn planned_count(all_boxes: [Frozen<RecordsBox>], id: Text, from: Text, to: Text) -> Int {
+  all_boxes.sum(
+    box => box.folders.count(
+      item => from != to and item.id == id and item.home == from and box.label == to
+    )
+  )
+}
+
 proof fn split_keeps_copies(folders: [Folder], ids: Set<Text>, wanted: Folder) {
   claim folders.filter(item => ids.has(item.id)).count(item => item == wanted)
       + folders.filter(item => not ids.has(item.id)).count(item => item == wanted)
