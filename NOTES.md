@@ -1,17 +1,8 @@
 # Notes
 
 ## Open questions about the spec
-- **What does a box with no disposal date cost?** The spec wants a bill, but such a box has no end. We assume that holds are lifted, and undated events happen, a set number of years from today (5 at first, and the clerk can change it). That only prices the box, and never gives it a date. Amounts that rest on it are marked `~`.
-- **Can a move be of several folders?** If two folders are equally long-lived, moving either one saves nothing. So we take a move to be one or more folders, from one box to one other, and it has to fit and pay as a whole.
-- **What are the handling fees?** We charge one fee for each box that's opened, and one for each folder that ends up in another box.
-- **Has an event with a future date happened?** We say no: the folder awaits it until that day. The bill does use the date.
-- **Is a fee that's no longer needed a saving?** We say yes. So a planned move that achieves nothing is suggested for taking back, even if the clerk made it by hand for another reason, and `A` accepts that with the rest. The exception is a folder that's on hold or awaiting its event, which is never sent back to a box that has a date. The alternative is to leave moves made by hand alone.
 - **Can a folder's id be changed while it's on slips that are out?** We say no, though every other edit is allowed. The slips name folders by id, so after a change they could name one folder while `f` recorded another. The alternative is to allow it, and refuse `f` until they're printed again.
 - **What becomes of an event date before 1920 that's already saved?** We leave it, so its box may still show as due. The form refuses any edit to that folder, even a hold, until the date is corrected or blanked. The alternative is to treat such a date as awaited.
-- **Who may remove a folder, and is that recorded?** Any clerk may remove one that isn't on hold or being moved, even if it has years to run, and its box may then be due. Neither that nor a destruction is logged. The alternative is a log, or a second person's approval.
-- **Should swaps, or filling an empty box, be suggested?** We say no, since each move has to fit and pay by itself. So two full boxes that would save $152.60 by trading folders get no suggestion. The alternative is to suggest several moves as one.
-- **Where should work go that can't be saved?** It's printed on the terminal at the end, where a large archive scrolls away, and it's lost if the window is closed. The alternative is a rescue file beside the archive.
-- **How many boxes are there?** We assume up to about 20,000. The search for suggestions runs after every change, and its time grows with the square of the number of boxes. The alternative is an indexed search, or searching only when `s` is pressed.
 
 ## What must always hold
 1. A box has no disposal date while any folder in it is on hold or awaiting its starting event. Otherwise its date is that of its latest folder.
@@ -27,9 +18,13 @@
 
 ## Other rules
 - A folder expires on the anniversary of its event, and may be destroyed from that day. If that month is too short, it's the first of the next. Today is the computer's local date, and moves on while the program is open.
+- A folder whose event has a future date awaits it until that day. The bill does use the date.
+- A box with no disposal date is priced as if holds were lifted, and undated events happened, a set number of years from today (5 at first, and the clerk can change it). That never gives it a date. Amounts that rest on it are marked `~`.
 - Storage is charged on the first of each month, from next month through the month of the disposal date. A box that's due or empty costs nothing more. There's no charge for destruction, and no discounting.
 - The rates start at $0.60 a box a month, $5.00 a box opened and $1.50 a folder moved. They're placeholders for the bank's own.
-- Fees are for where folders end up. A box is opened once for the whole plan, and a move that's taken back costs nothing.
+- There's one fee for each box that's opened, and one for each folder that ends up in another box. Fees are for where folders end up. A box is opened once for the whole plan, and a move that's taken back costs nothing.
+- A fee that's no longer needed is a saving. So a planned move that achieves nothing is suggested for taking back, even if it was made by hand, and `A` accepts that with the rest, unless it would break rule 10.
+- A move is of one or more folders, from one box to one other, and has to fit and pay as a whole.
 - A folder that has left only on paper still takes up its room, so a new or thicker folder can't have that room, and the box can't be shrunk by it, until the repacking is finished. Another planned move can have it. A saved file that already breaks this still opens, so that it can be repacked.
 - A folder on hold may be moved. By hand, a clerk may make any move that fits, even at a loss.
 - Suggestions don't compete for room or spoil each other's savings, so any of them can be accepted in any order. Each is priced by itself, so together they may save more but never less, and new ones may appear afterwards.
@@ -38,11 +33,13 @@
 - Swaps aren't suggested, and nor is a first move into an empty box, which can't pay by itself. The clerk can plan those by hand.
 - A `hold` of no, n, none or false means that there's no hold. Any other text is a hold.
 - Box labels are unique, and so are folder ids, by their exact spelling. A box can't be renamed. An empty one is removed with `d`.
+- Any clerk may remove a folder that isn't on hold or being moved, even if it has years to run, and its box may then be due. That isn't logged.
 - A destroyed box leaves the archive, and no log of it is kept. Undo reaches back to the latest printing, or else to the start of the run.
-- If someone else has changed the archive's file, or it can't be read, the screen says OUT OF DATE within a moment, and the clerk has to start again to see the change. That file isn't overwritten, so after a change of their own the screen says NOT SAVED. Whatever is unsaved at the end is printed as JSON, and the exit code is 1.
+- If someone else has changed the archive's file, or it can't be read, the screen says OUT OF DATE within a moment, and the clerk has to start again to see the change. That file isn't overwritten, so after a change of their own the screen says NOT SAVED. Whatever is unsaved at the end is printed on the terminal as JSON, with no rescue file, and the exit code is 1.
 - If the archive's file is removed or renamed while it's open, the screen says OUT OF DATE, and the next change makes it again.
 - A file counts as earlier slips only if every line is of a kind that the program prints, so one that has had a note added or a box ticked is left alone. So is a device or a pipe.
 - Printing and destroying a box are refused while the screen says NOT SAVED or OUT OF DATE. The file is checked at that moment, both at `d` and at its `y`.
 - That slips are out is saved before any is written, and a printing that fails leaves that as it was. If the program is killed in between, or a write reports a failure but may have got through, they count as out, and can be printed again or cancelled.
 - A saved archive that doesn't say that slips are out has none out. One that says so with no move planned is refused.
+- An archive is expected to have up to about 20,000 boxes. The search for suggestions runs after every change, and its time grows with the square of their number.
 - Thicknesses and capacities are 1 to 99,999 mm, rates at most $10,000, periods at most 999 years, and events no later than the year 9000. These keep dates and sums in range.
