@@ -1,6 +1,6 @@
 #!/usr/bin/env python3
 """Imports a large archive into the built program, $PROGRAM, on a pseudo-terminal. It accepts every
-suggestion and prints the slips, and then checks the saved plan against its own arithmetic."""
+suggestion and prints the slips twice, and then checks the saved plan against its own arithmetic."""
 import csv
 import datetime
 import fcntl
@@ -58,6 +58,8 @@ try:
     press(b"\x1b", OUTLINE)
     press(b"p", b"BOX")
     press(b"p", b"Printed")
+    press(b"\x1b", OUTLINE)
+    press(b"pp", b"Printed")
     os.write(keyboard, b"q")
     try:
         while os.read(keyboard, 65536):
@@ -78,7 +80,9 @@ def months_left(folder):
 
 
 with open("archive.json") as file:
-    boxes = json.load(file)["boxes"]
+    archive = json.load(file)
+assert "slips_out_since" in archive
+boxes = archive["boxes"]
 before, after, moved, opened, ids = {}, 0, 0, set(), []
 for box in boxes:
     assert sum(folder["thickness"] for folder in box["folders"]) <= CAPACITY
@@ -89,6 +93,15 @@ for box in boxes:
         if folder["home"] != box["label"]:
             moved += 1
             opened |= {folder["home"], box["label"]}
+
+# Every folder that's on hold or awaiting its event is in a box that had no date to lose.
+undated = [
+    (folder["home"], box["label"])
+    for box in boxes
+    for folder in box["folders"]
+    if "hold" in folder or "event_date" not in folder
+]
+assert {label for _, label in undated} <= {home for home, _ in undated}
 
 assert len(ids) == len(set(ids)) == BOXES * 10
 saved_cents = 60 * (sum(before.values()) - after) - 500 * len(opened) - 150 * moved
