@@ -93,6 +93,7 @@ fn State.hand_out(edit self, path: Path, lines: [Text]) -> Notice {
     @file.save(printed.records)
     slips_file.write(path, lines)
   } catch e {
+    // The archive is saved again only if the first save got through, since it may be read-only.
     earlier_file.check_current() catch _ { @saved_revision = none }
     @sync()
     return :refused("Can't print the slips: {e.message}")
