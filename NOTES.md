@@ -1,8 +1,7 @@
 # Notes
 
 ## Open questions about the spec
-- **Can a folder's id be changed while it's on slips that are out?** We say no, though every other edit is allowed. The slips name folders by id, so after a change they could name one folder while `f` recorded another. The alternative is to allow it, and refuse `f` until they're printed again.
-- **What becomes of an event date before 1920 that's already saved?** We leave it, so its box may still show as due. The form refuses any edit to that folder, even a hold, until the date is corrected or blanked. The alternative is to treat such a date as awaited.
+- **Which box does a gathering take a folder from, if that folder is already being moved?** We say the box that the plan has it in, both for the limit and for the preview's count, since the box that it's really in is to be pulled anyway. So the limit bounds what a gathering adds to a job, and not the whole job. The alternative is to count every box that the slips would open.
 
 ## What must always hold
 1. A box has no disposal date while any folder in it is on hold or awaiting its starting event. Otherwise its date is that of its latest folder.
@@ -15,6 +14,9 @@
 8. `f` records exactly the moves on the slips that are out, whatever I've pressed and however often I've restarted since printing.
 9. Printing destroys no file but earlier slips.
 10. No suggestion takes a disposal date from a box by putting a held or awaiting folder in it.
+11. An accepted gathering lowers my whole bill, fees included, by exactly what its preview said, which is more than nothing.
+12. A gathering never puts a held or awaiting folder in a box with a dated one.
+13. A gathering never overfills a box, and never loses, copies or alters a folder.
 
 ## Other rules
 - A folder expires on the anniversary of its event, and may be destroyed from that day. If that month is too short, it's the first of the next. Today is the computer's local date, and moves on while the program is open.
@@ -30,7 +32,14 @@
 - Suggestions don't compete for room or spoil each other's savings, so any of them can be accepted in any order. Each is priced by itself, so together they may save more but never less, and new ones may appear afterwards.
 - A folder that's on hold or awaiting its event is suggested only for a box that has no disposal date as planned, or is empty. One list never offers an empty box both such a folder and a move that would give it a date.
 - Moves that save storage get the first choice of boxes, before those that only undo part of the plan.
-- Swaps aren't suggested, and nor is a first move into an empty box, which can't pay by itself. The clerk can plan those by hand.
+- Swaps aren't suggested, and nor is a first move into an empty box, which can't pay by itself. The clerk can plan those by hand, and `g` fills empty boxes.
+- A gathering fills only new boxes, and those that are empty both as shelved and as planned before it. It adds no box while one of those is left unused that could hold the same folders, and leaves no new box empty. A new box costs the usual fee and storage.
+- A gathering starts from the plan as it stands, may send on a folder that's already being moved, and is quoted at what it adds to the plan's saving. That's marked `~` if a box that it takes from has no disposal date.
+- Leaving out any one folder of a gathering, all that one box gives, or all that one box receives would lower its saving. Folders with near dates share a box, and under a limit the boxes that save most are preferred. The same archive, day and answers give the same gathering.
+- A gathering's form starts afresh each time, with the commonest capacity (the larger on a tie), `G-1` and no limit. Labels count up from the first, keep its leading zeros, and skip any that are in use.
+- If the date changes under a gathering's preview, it's planned again, and the screen says so.
+- Once accepted, a gathering's moves are like any others. If they're taken back other than by `u`, its new boxes stay, empty.
+- The slip for any box that's empty as shelved says to start with an empty box of that capacity, and to label it.
 - A `hold` of no, n, none or false means that there's no hold. Any other text is a hold.
 - Box labels are unique, and so are folder ids, by their exact spelling. A box can't be renamed. An empty one is removed with `d`.
 - Any clerk may remove a folder that isn't on hold or being moved, even if it has years to run, and its box may then be due. That isn't logged.
@@ -40,6 +49,8 @@
 - A file counts as earlier slips only if every line is of a kind that the program prints, so one that has had a note added or a box ticked is left alone. So is a device or a pipe.
 - Printing and destroying a box are refused while the screen says NOT SAVED or OUT OF DATE. The file is checked at that moment, both at `d` and at its `y`.
 - That slips are out is saved before any is written, and a printing that fails leaves that as it was. If the program is killed in between, or a write reports a failure but may have got through, they count as out, and can be printed again or cancelled.
+- A folder's id can't be changed while it's on slips that are out, though every other edit is allowed.
+- An event date before 1920 that's already saved stays, so its box may show as due. The form refuses any edit to that folder, even a hold, until the date is corrected or blanked.
 - A saved archive that doesn't say that slips are out has none out. One that says so with no move planned is refused.
 - An archive is expected to have up to about 20,000 boxes. The search for suggestions runs after every change, and its time grows with the square of their number.
 - Thicknesses and capacities are 1 to 99,999 mm, rates at most $10,000, periods at most 999 years, and events no later than the year 9000. These keep dates and sums in range.
