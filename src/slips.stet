@@ -8,6 +8,7 @@ import ./folder { Folder }
 pub const opening = "Repacking slips, "
 const instruction = ". Take every folder out before you put any in."
 const divider = "- ".repeat(35) + "-"
+const fresh_start = "Start with an empty box of "
 const signature = "Repacked by ____________________ on ____________"
 
 // A folder, and the box that it's going to.
@@ -30,6 +31,10 @@ fn folder_line(item: Folder, route: Str) -> Text {
 
 fn slip(box: RecordsBox, departures: [Departure], today: Date) -> List<Text> {
   var lines = List<Text>()
+  if box.shelved_count == 0 {
+    lines.push("{fresh_start}{box.capacity} mm, and label it {box.label}.")
+  }
+
   if not departures.is_empty() { lines.push("Take out:") }
   for departure in departures {
     lines.push(folder_line(departure.item, "for {departure.to}"))
@@ -86,6 +91,13 @@ pub fn is_printout(text: Str) -> Bool {
 
 fn is_slip_line(line: Str) -> Bool {
   whole: [Str] = ["", divider, "Take out:", "Put in:", signature]
-  starts = ["BOX ", "  [ ] ", "Afterwards: ", "Old disposal date: ", "New disposal date: "]
+  starts = [
+    "BOX ",
+    fresh_start,
+    "  [ ] ",
+    "Afterwards: ",
+    "Old disposal date: ",
+    "New disposal date: ",
+  ]
   whole.has(line) or starts.any(start => line.starts_with(start))
 }

@@ -31,6 +31,19 @@ test "each box that's opened gets a slip" {
     """
 }
 
+test "the slip for a box that's empty as shelved says to start with one, and is known again" {
+  // A is empty only as planned, and C only as shelved.
+  var records = shelved(["A"], [kept("F1", "A", 8)])
+  records.add_box("C", 90)
+  records.make_move(Move { from: 0, to: 1, ids: Set.of(["F1"]) })
+  text = all(records, today).join("\n")
+  expect text.contains(
+    "BOX C  (slip 2 of 2)\nStart with an empty box of 90 mm, and label it C.\nPut in:"
+  )
+  expect text.count("Start with") == 1
+  expect is_printout(text) and not is_printout("{text}\nStart with B-103")
+}
+
 // Returns the label of the box that each folder is in, by its id.
 fn places(records: Archive) -> Map<Text, Text> {
   Map.of_pairs(records.boxes.flat_map(box => box.folders.map(item => (item.id, box.label))))
