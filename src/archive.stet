@@ -1,6 +1,6 @@
 // All of the boxes, and the changes that a clerk can make to them. A change that's refused leaves
 // the archive as it was.
-part moves, destruction
+part moves, fillings, destruction
 
 import time { Date }
 import ./billing { Money, Rates }
@@ -46,6 +46,10 @@ pub type Refusal =
   | no_slips_out
   | named_on_slips(Text)
   | slips_without_moves
+  | not_vacant(Text)
+  | mixed(Text)
+  | stale_quote
+  | no_saving
 
 pub Refusal is Shown {
   fn text(self) -> Text {
@@ -65,6 +69,10 @@ pub Refusal is Shown {
       :no_slips_out => "No slips are out, since this plan hasn't been printed."
       :named_on_slips(id) => "{id} is on the slips that are out, so its id can't change yet."
       :slips_without_moves => "Slips are out, but no moves are planned."
+      :not_vacant(label) => "{label} isn't empty, both as shelved and as planned."
+      :mixed(label) => "{label} would have a held or awaiting folder with a dated one."
+      :stale_quote => "The gathering no longer saves what was quoted."
+      :no_saving => "The gathering doesn't save more than its fees."
     }
   }
 }

@@ -38,6 +38,9 @@ pub fn RecordsBox.needs_repacking(self) -> Bool {
   @arrival_count() > 0 or @folders.size != @shelved_count
 }
 
+// Returns true if the box is empty both as shelved and as planned.
+pub fn RecordsBox.is_vacant(self) -> Bool { @shelved_count == 0 and @folders.is_empty() }
+
 pub fn RecordsBox.room(self) -> Int { @capacity - thickness(@folders) }
 
 pub fn disposal(folders: [Folder], today: Date) -> Disposal {
