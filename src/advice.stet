@@ -73,9 +73,9 @@ fn Profile.cost_to_keep(self, months: Int, rates: Rates) -> Money {
 }
 
 // What the search needs to know about a folder.
-type Entry { slot: Size, months: Int, thickness: Int, is_at_home: Bool, is_undated: Bool }
+pub data Entry { slot: Size, months: Int, thickness: Int, is_at_home: Bool, is_undated: Bool }
 
-fn longest_first(box: RecordsBox, rates: Rates, today: Date) -> List<Entry> {
+pub fn longest_first(box: RecordsBox, rates: Rates, today: Date) -> List<Entry> {
   var entries = List<Entry>()
   for slot, item in box.folders {
     months = billing.months_left(item, rates, today)
