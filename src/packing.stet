@@ -1,0 +1,198 @@
+// A trial gathering: some cuts' folders, packed in order of expiry, less whatever doesn't pay.
+import ./advice { Entry }
+import ./billing { Money, Rates }
+import ./donors { Cut, Donor, Remains, filling_cost, misplacement, moving_fee }
+import ./folder { Millimetres }
+
+// What there is to work with. `donors` has one for each box, and `spare_capacities` has those of
+// the empty boxes that are larger than a new one, with the largest first.
+pub data Stock {
+  rates: Rates,
+  donors: List<Donor>,
+  new_capacity: Millimetres,
+  spare_capacities: List<Millimetres>,
+}
+
+// Returns how much fits in the box that's begun after this many others.
+pub fn Stock.capacity(self, begun_count: Size) -> Millimetres {
+  @spare_capacities.get(begun_count) else @new_capacity
+}
+
+type Giver { from: Size, remains: Remains, members: List<Size> = [] }
+
+// A folder that's in no bin stays where it is.
+type Item { entry: Entry, giver: Size, bin: Size? = none }
+
+// A box that's being filled. Its members are positions in `items`, in order, and may have been left
+// out since. `first` is the place of the first that hasn't.
+type Bin { is_undated: Bool, room: Int, members: List<Size> = [], first: Size = 0 }
+
+pub type Packing {
+  rates: Rates,
+  pub readonly saving: Money = 0,
+  givers: List<Giver> = [],
+  // The longest-lived come first.
+  items: List<Item> = [],
+  bins: List<Bin> = [],
+}
+
+pub fn Packing.new(stock: Stock, cuts: [Cut]) -> Packing {
+  var packing = Packing { rates: stock.rates }
+  for cut in cuts { packing.take_out(stock.donors[cut.from], cut) }
+  packing.items.sort_by(item => (-item.entry.months, -item.entry.thickness))
+  for at, item in copy packing.items { packing.givers[item.giver].members.push(at) }
+  packing.pack(stock)
+  packing.trim()
+  packing
+}
+
+fn Packing.take_out(edit self, donor: Donor, cut: Cut) {
+  var remains = Remains { ..donor.whole, months: donor.months_after(cut.extent) }
+  for entry in donor.leaving(cut.extent) {
+    remains.misplaced_count += misplacement(entry)
+    @saving -= moving_fee(entry, @rates)
+    @items.push(Item { entry, giver: @givers.size })
+  }
+
+  @saving += donor.whole.cost(@rates) - remains.cost(@rates)
+  @givers.push(Giver { from: cut.from, remains })
+}
+
+// Puts each folder in the first bin of its kind that has room. That's kept at least as long anyway.
+fn Packing.pack(edit self, stock: Stock) {
+  // Rooms only shrink, so each search starts where the last for such a folder ended.
+  var starts = Map<(Bool, Int), Size>()
+  for at in 0..@items.size {
+    entry = @items[at].entry
+    edit to = starts.get_or_insert((entry.is_undated, entry.thickness), 0)
+    while to < @bins.size and not @bins[to].takes(entry) { to += 1 }
+    if to == @bins.size {
+      if entry.thickness > stock.capacity(to) {
+        @put_back(at)
+        continue
+      }
+
+      @bins.push(Bin { is_undated: entry.is_undated, room: stock.capacity(to) })
+      @saving -= filling_cost(entry.months, @rates)
+    }
+
+    @items[at].bin = to
+    @bins[to].room -= entry.thickness
+    @bins[to].members.push(at)
+  }
+}
+
+fn Bin.takes(self, entry: Entry) -> Bool {
+  @is_undated == entry.is_undated and @room >= entry.thickness
+}
+
+// Returns none if everything has been left out of the bin.
+fn Packing.months_of(self, bin: Size) -> Int? {
+  @items[try @bins[bin].members.get(@bins[bin].first)].entry.months
+}
+
+fn Packing.cost_of(self, bin: Size) -> Money {
+  if @months_of(bin) is some(months) { filling_cost(months, @rates) } else { 0 }
+}
+
+fn Packing.put_back(edit self, at: Size) {
+  item = @items[at]
+  edit remains = @givers[item.giver].remains
+  cost_before = remains.cost(@rates)
+  remains.months = max(remains.months, item.entry.months)
+  remains.misplaced_count -= misplacement(item.entry)
+  @saving += cost_before - remains.cost(@rates) + moving_fee(item.entry, @rates)
+}
+
+fn Packing.unpack(edit self, at: Size, from: Size) {
+  cost_before = @cost_of(from)
+  @items[at].bin = none
+  edit bin = @bins[from]
+  bin.room += @items[at].entry.thickness
+  while bin.members.get(bin.first) is some(member) and @items[member].bin is none { bin.first += 1 }
+  @saving += cost_before - @cost_of(from)
+}
+
+// How things stood before a folder was left out.
+type Step { at: Size, bin: Size, first: Size, remains: Remains }
+
+// Leaves out these folders together, unless that lowers the saving. Returns true if it left any
+// out.
+fn Packing.drop_if_wasted(edit self, group: [Size]) -> Bool {
+  saving_before = @saving
+  var steps = List<Step>()
+  for at in group {
+    bin = @items[at].bin else continue
+    steps.push(Step {
+      at,
+      bin,
+      first: @bins[bin].first,
+      remains: @givers[@items[at].giver].remains,
+    })
+
+    @unpack(at, bin)
+    @put_back(at)
+  }
+
+  if @saving >= saving_before { return not steps.is_empty() }
+  for step in reverse steps {
+    edit item = @items[step.at]
+    item.bin = step.bin
+    @givers[item.giver].remains = step.remains
+    @bins[step.bin].first = step.first
+    @bins[step.bin].room -= item.entry.thickness
+  }
+
+  @saving = saving_before
+  false
+}
+
+// Leaving out one thing can make another pointless, so this goes round until nothing is wasted.
+fn Packing.trim(edit self) {
+  var is_done = false
+  while not is_done {
+    is_done = true
+    for at in 0..@items.size {
+      if @drop_if_wasted([at]) { is_done = false }
+    }
+
+    for giver in 0..@givers.size {
+      if @drop_if_wasted(@givers[giver].members) { is_done = false }
+    }
+
+    for bin in reverse 0..@bins.size {
+      if @drop_if_wasted(@bins[bin].members) { is_done = false }
+    }
+  }
+}
+
+// Returns what's left of the cuts, which can be packed again to close up the gaps.
+pub fn Packing.cuts(self) -> List<Cut> {
+  var found = List<Cut>()
+  for giver in @givers {
+    count = giver.members.count(at => @items[at].bin is not none)
+    if count == 0 { continue }
+    is_restored = giver.remains.misplaced_count == 0
+    found.push(Cut {
+      from: giver.from,
+      extent: if is_restored { :arrivals } else { :longest(count) },
+    })
+  }
+
+  found
+}
+
+// A folder, by the position of its box and its slot there.
+pub data Place { from: Size, slot: Size }
+
+// Returns the folders for each box that's filled.
+pub fn Packing.boxfuls(self) -> List<List<Place>> {
+  var found = List.filled(@bins.size, List<Place>())
+  for item in @items {
+    bin = item.bin else continue
+    found[bin].push(Place { from: @givers[item.giver].from, slot: item.entry.slot })
+  }
+
+  found.retain(places => not places.is_empty())
+  found
+}
