@@ -147,3 +147,32 @@ pub fn tangled(edit rng: Rng) -> Archive {
   shuffle(edit records, steps)
   records
 }
+
+// Returns a folder whose event was on this day, or is awaited.
+pub fn kept_from(id: Str, home: Str, years: Int, thickness: Millimetres, start: Str?) -> Folder {
+  Folder { ..kept(id, home, years, thickness), event_date: start.map(text => day(text)) }
+}
+
+// Returns a full box with a short folder, such as A1, and a long one, A2, that's kept this long.
+pub fn full_box(label: Str, years: Int) -> Listing {
+  short = kept_from("{label}1", label, 7, 70, "2020-12-31")
+  long = kept_from("{label}2", label, years, 30, "2021-06-18")
+  Listing { label, capacity: 100, folders: [short, long] }
+}
+
+// Returns a full box for each letter. A, B and C are kept for 30 years, and the others for 10.
+pub fn full_boxes(letters: Str) -> List<Listing> {
+  letters.char_list().map(letter => full_box("{letter}", if letter <= 'C' { 30 } else { 10 }))
+}
+
+// Returns full boxes H and K, whose long folders are awaiting an event and on hold.
+pub fn undated_boxes() -> List<Listing> {
+  var listings = full_boxes("HK")
+  listings[0].folders[1].event_date = none
+  listings[1].folders[1] = Folder { ..kept_from("K2", "K", 5, 30, "2018-02-09"), hold: "audit" }
+  listings
+}
+
+pub fn archive_of(listings: [Listing]) -> Archive {
+  Archive.new(listings, Rates {}) catch e { panic("{e}") }
+}

@@ -1,0 +1,144 @@
+// Plans a gathering. A search proposes the boxes to fill, and the archive's own quote decides.
+import time { Date }
+import ./archive { Archive, Filling, Gathering, Pick, Target }
+import ./billing { Money }
+import ./donors { Cut, Donor, Load, Offer }
+import ./folder { Millimetres }
+import ./labels { Series }
+import ./packing { Packing, Place, Stock }
+
+pub type BoxLimit = Int where it >= 1
+
+// The clerk's answers: what a new box is like, and the most boxes to take folders from.
+pub data Terms { capacity: Millimetres, labels: Series, limit: BoxLimit? = none }
+
+// Returns the larger on a tie, or none if there are no boxes.
+pub fn commonest_capacity(records: Archive) -> Millimetres? {
+  var counts = Map<Int, Int>()
+  for box in records.boxes { counts.increment(box.capacity) }
+  records.boxes.max_by(box => (counts[box.capacity], box.capacity))?.capacity
+}
+
+// Dated and undated folders can't share a box, so a small job may do best with just one kind.
+table Kinds | has_dated: Bool | has_undated: Bool {
+  both      | true            | true
+  dated     | true            | false
+  undated   | false           | true
+}
+
+fn Kinds.allows(self, load: Load) -> Bool {
+  (@has_dated or not load.has_dated) and (@has_undated or not load.has_undated)
+}
+
+// How much a box turns out to hold depends on what's chosen, so several guesses are tried, in mm.
+// The last is that room costs nothing, as when a few folders all go in one box.
+fn fills_to_try(stock: Stock) -> List<Int> {
+  var fills: List<Int> = [stock.capacity(0)]
+  for percent in [100, 90, 75, 50] {
+    fills.push_unique((stock.new_capacity * percent).ceil_div(100))
+  }
+
+  fills + [Int.max_value()]
+}
+
+// `offers` has a list for each box.
+type Search { stock: Stock, offers: List<List<Offer>>, limit: Int, best: Packing }
+
+// Returns the best cut of each box that seems to pay, for as many boxes as are allowed.
+fn Search.likely_cuts(self, kinds: Kinds, fill: Int) -> List<Cut> {
+  var ranked = List<(Money, Cut)>()
+  for options in @offers {
+    allowed = options.filter(offer => kinds.allows(offer.load))
+    offer = allowed.max_by(each => each.worth(fill)) else continue
+    if offer.worth(fill) > 0 { ranked.push((offer.worth(fill), offer.cut)) }
+  }
+
+  ranked.sort_by(((worth, _)) => -worth)
+  ranked.first_items(@limit).map(((_, cut)) => cut)
+}
+
+// Packs the cuts, and keeps the result if it's the best yet. Returns the cuts that paid.
+fn Search.attempt(edit self, cuts: [Cut]) -> List<Cut> {
+  trial = Packing.new(@stock, cuts)
+  kept = trial.cuts()
+  if trial.saving > @best.saving { @best = trial }
+  kept
+}
+
+fn best_packing(records: Archive, terms: Terms, today: Date) -> Packing {
+  rates = records.rates
+  spares = records.boxes.filter(box => box.is_vacant() and box.capacity > terms.capacity)
+  stock = Stock {
+    rates,
+    donors: records.boxes.map(box => Donor.new(box, rates, today)),
+    new_capacity: terms.capacity,
+    spare_capacities: spares.map(box => box.capacity).sorted().reversed(),
+  }
+
+  var offers = List<List<Offer>>()
+  for from, donor in stock.donors { offers.push(donor.offers(from, stock.capacity(0), rates)) }
+  limit: Int = terms.limit else records.boxes.size
+  var search = Search { best: Packing.new(stock, []), stock, offers, limit }
+  for kinds in Kinds.all {
+    for fill in fills_to_try(search.stock) {
+      cuts = search.likely_cuts(kinds, fill)
+      kept = search.attempt(cuts)
+      if kept != cuts { _ = search.attempt(kept) }
+    }
+  }
+
+  take search.best
+}
+
+// Gives each boxful the smallest empty box that holds it, or else a new one. The thickest choose
+// first, since they may have been packed for a box that's larger than a new one.
+fn targets(records: Archive, boxfuls: [List<Place>], terms: Terms) -> List<Target> {
+  var vacant = List<(Int, Size)>(), thickest_first = List<(Int, Size)>()
+  for at, box in records.boxes {
+    if box.is_vacant() { vacant.push((box.capacity, at)) }
+  }
+
+  for number, places in boxfuls {
+    thickness = places.sum(place => records.boxes[place.from].folders[place.slot].thickness)
+    thickest_first.push((thickness, number))
+  }
+
+  vacant.sort()
+  thickest_first.sort_by(((thickness, _)) => -thickness)
+  var chosen = Map<Size, Size>()
+  for (thickness, number) in thickest_first {
+    smallest = vacant.partition_point(((capacity, _)) => capacity < thickness)
+    if smallest < vacant.size { chosen[number] = vacant.remove(smallest).1 }
+  }
+
+  in_use = Set.of(records.boxes.map(box => box.label))
+  var series = copy terms.labels, found = List<Target>()
+  for number in 0..boxfuls.size {
+    found.push(match chosen.get(number) {
+      some(at) => :empty_box(at)
+      none => :new_box(series.next_free(in_use), terms.capacity)
+    })
+  }
+
+  found
+}
+
+fn picks_of(records: Archive, places: [Place]) -> List<Pick> {
+  places.group_by(place => place.from).map((from, group) => Pick {
+    from,
+    ids: Set.of(group.map(place => records.boxes[from].folders[place.slot].id)),
+  })
+}
+
+// Returns none if no gathering is found that pays, and fails while slips are out.
+pub fn plan(records: Archive, terms: Terms, today: Date) -> Gathering? {
+  records.check_plan_can_change()
+  boxfuls = best_packing(records, terms, today).boxfuls()
+  var fillings = List<Filling>()
+  for number, target in targets(records, boxfuls, terms) {
+    fillings.push(Filling { target, picks: picks_of(records, boxfuls[number]) })
+  }
+
+  found = records.quote_gathering(fillings, today)
+  if found.quote.storage_saved > found.quote.fees { found } else { none }
+}

@@ -1,0 +1,162 @@
+import random { Rng }
+import ./archive { Listing, Quote }
+import ./folder { Folder }
+import ./model { Model, bill }
+import ./samples { archive_of, contents, day, full_box, full_boxes, today, undated_boxes }
+import ./boxes
+
+fn terms_of(capacity: Millimetres = 100, limit: BoxLimit? = none, label: Str = "G-1") -> Terms {
+  Terms { capacity, limit, labels: Series.starting_at(label) else panic("{label} has no number") }
+}
+
+// Returns the archive after a gathering that has to be found, and its quote.
+fn gathered(take records: Archive, terms: Terms = terms_of()) -> (Archive, Quote) {
+  found = plan(records, terms, today) else panic("no gathering was found")
+  records.gather(found, today)
+  (records, found.quote)
+}
+
+test "a box that wouldn't pay is left alone, and under a limit those that save most are taken" {
+  (capacity, limit, expected, saving): (Millimetres, BoxLimit?, Str, Money) = each(
+    (100, none, "D: D1 D2; A: A1; B: B1; C: C1; G-1: A2 B2 C2", 307.30),
+    (120, none, "D: D1; A: A1; B: B1; C: C1; G-1: A2 B2 C2 D2", 326.00),
+    (120, 3, "D: D1 D2; A: A1; B: B1; C: C1; G-1: A2 B2 C2", 307.30),
+  )
+  (after, quote) = gathered(archive_of(full_boxes("DABC")), terms_of(capacity, limit))
+  expect contents(after) == expected and quote.net() == saving
+}
+
+test "no gathering pays from one box, into boxes that are too small, or with no boxes" {
+  records = archive_of(full_boxes("DABC"))
+  expect plan(records, each(terms_of(limit: 1), terms_of(29)), today) is none
+  expect plan(archive_of([]), terms_of(), today) is none
+}
+
+test "folders with near dates share a box, and labels in use are skipped" {
+  records = archive_of(full_boxes("ADBEC") + [full_box("G-010", 10)])
+  (after, quote) = gathered(records, terms_of(label: "G-009"))
+  expect contents(after).ends_with("G-010: G-0101; G-009: A2 B2 C2; G-011: D2 E2 G-0102")
+  expect quote.net() == 326.60 and quote.fees == 49.00
+}
+
+test "held and awaiting folders get a box of their own" {
+  (after, quote) = gathered(archive_of(full_boxes("AB") + undated_boxes()), terms_of(120))
+  expect contents(after).ends_with("G-1: A2 B2; G-2: H2 K2")
+  expect quote.net() == 149.40 and quote.fees == 36.00
+  expect after.boxes[2..].map(box => boxes.disposal(box.folders, today))
+    == [:on(day("2027-12-31")), :on(day("2027-12-31")), :on(day("2051-06-18")), :held]
+}
+
+test "an empty box is used if it holds the folders, whatever a new one would" {
+  (empty, new, expected): (Millimetres, Millimetres, Str) = each(
+    (90, 100, "C: C1; E: A2 B2 C2"),
+    (89, 100, "C: C1; E:; G-1: A2 B2 C2"),
+    (90, 29, "C: C1; E: A2 B2 C2"),
+  )
+  records = archive_of(full_boxes("ABC") + [Listing { label: "E", capacity: empty }])
+  (after, quote) = gathered(records, terms_of(new))
+  expect contents(after).ends_with(expected) and quote.net() == 307.30
+  expect after.boxes.last()?.capacity == if empty == 89 { new } else { empty }
+}
+
+test "the commonest capacity is the larger on a tie" {
+  (capacities, expected): (List<Millimetres>, Millimetres?) =
+    each(([], none), ([90, 380, 90], 90), ([90, 380, 380, 90, 500], 380))
+  var records = archive_of([])
+  for number, capacity in capacities { records.add_box("{number}", capacity) }
+  expect commonest_capacity(records) == expected
+}
+
+// Returns a plan under way, with some empty boxes, and perhaps a gathering in it already.
+fn random_job(edit rng: Rng) -> (Archive, Terms) {
+  var records = samples.tangled(edit rng)
+  if rng.below(4) == 0 and plan(records, terms_of(50), today) is some(found) {
+    records.gather(found, today)
+  }
+
+  for number in 0..rng.below(4) { records.add_box("E{number}", rng.between(1, 16) * 10) }
+  limit: BoxLimit? = if rng.below(2) == 0 { none } else { rng.between(1, 4) }
+  (records, terms_of(rng.between(1, 20) * 10, limit))
+}
+
+fn is_dated(item: Folder) -> Bool {
+  item.hold is none and item.event_date is some(start) and start <= today
+}
+
+// Returns the position of each folder's box, by its id.
+fn positions(records: Archive) -> Map<Text, Size> {
+  var found = Map<Text, Size>()
+  for at, box in records.boxes {
+    for item in box.folders { found[item.id] = at }
+  }
+
+  found
+}
+
+fn all_folders(records: Archive) -> List<Folder> {
+  records.boxes.flat_map(box => copy box.folders).sorted_by(item => item.id[..])
+}
+
+// Checks the ticket's rules by the two archives and the model's bill, and nothing of the search's.
+fn expect_rules_kept(before: Archive, after: Archive, terms: Terms, quote: Quote) {
+  expect all_folders(after) == all_folders(before)
+  expect Archive.new(after.listings(), after.rates) == after
+  expect bill(before, today) - bill(after, today) == quote.net() and quote.net() > 0
+
+  (from, to) = (positions(before), positions(after))
+  moved = all_folders(before).filter(item => from[item.id] != to[item.id])
+  givers = Set.of(moved.map(item => from[item.id]))
+  filled = Set.of(moved.map(item => to[item.id]))
+  if terms.limit is some(limit) { expect givers.size <= limit }
+
+  var unused = List<Int>()
+  for at, box in before.boxes {
+    is_empty = box.folders.is_empty() and all_folders(before).all(item => item.home != box.label)
+    if filled.has(at) { expect is_empty } else if is_empty { unused.push(box.capacity) }
+  }
+
+  for at in before.boxes.size..after.boxes.size {
+    box = after.boxes[at]
+    expect filled.has(at) and box.capacity == terms.capacity
+    expect unused.all(capacity => capacity < box.folders.sum(item => item.thickness))
+  }
+
+  var groups = moved.map(item => List.filled(1, item))
+  for at in givers { groups.push(moved.filter(item => from[item.id] == at)) }
+  for at in filled {
+    folders = after.boxes[at].folders
+    expect folders.all(is_dated) or not folders.any(is_dated)
+    groups.push(folders)
+  }
+
+  plain = Model.new(after, today)
+  for group in groups {
+    var layout = plain.layout()
+    for item in group {
+      layout[to[item.id]].retain(other => other.id != item.id)
+      layout[from[item.id]].push(item)
+    }
+
+    expect plain.bill(layout) > plain.bill(plain.layout())
+  }
+}
+
+test "whatever the plan, the empty boxes and the answers, a gathering keeps to the rules" {
+  set_time_limit(120s)
+  var rng = random.new(14), found_count = 0
+  for _ in 0..3000 {
+    (records, terms) = random_job(edit rng)
+    expected = best_packing(records, terms, today).saving
+    found = plan(records, terms, today) else {
+      expect expected == 0
+      continue
+    }
+
+    (after, quote) = gathered(records, terms)
+    expect quote == found.quote and quote.net() == expected
+    expect_rules_kept(records, after, terms, quote)
+    found_count += 1
+  }
+
+  expect found_count > 500
+}
