@@ -41,8 +41,20 @@ fn fills_to_try(stock: Stock) -> List<Int> {
   fills + [Int.max_value()]
 }
 
-// `offers` has a list for each box.
-type Search { stock: Stock, offers: List<List<Offer>>, limit: Int, best: Packing }
+// How many folders to pack, over all the attempts to improve on the guesses. It's a count and not a
+// time, so that the answer is always the same.
+const improving_effort = 300_000
+
+type Search {
+  stock: Stock,
+  // There's a list for each box.
+  offers: List<List<Offer>>,
+  limit: Int,
+  best: Packing,
+  // The cuts to improve on, which are the best packing's if that has any.
+  base: List<Cut> = [],
+  effort_left: Int = 0,
+}
 
 // Returns the best cut of each box that seems to pay, for as many boxes as are allowed.
 fn Search.likely_cuts(self, kinds: Kinds, fill: Int) -> List<Cut> {
@@ -57,12 +69,56 @@ fn Search.likely_cuts(self, kinds: Kinds, fill: Int) -> List<Cut> {
   ranked.first_items(@limit).map(((_, cut)) => cut)
 }
 
-// Packs the cuts, and keeps the result if it's the best yet. Returns the cuts that paid.
-fn Search.attempt(edit self, cuts: [Cut]) -> List<Cut> {
-  trial = Packing.new(@stock, cuts)
+// Packs the cuts, and then again without those that didn't pay. Returns true if it found a new
+// best.
+fn Search.attempt(edit self, cuts: [Cut]) -> Bool {
+  var trial = Packing.new(@stock, cuts)
+  @effort_left -= trial.folder_count()
   kept = trial.cuts()
-  if trial.saving > @best.saving { @best = trial }
-  kept
+  if kept != cuts {
+    closed_up = Packing.new(@stock, kept)
+    @effort_left -= closed_up.folder_count()
+    if closed_up.saving >= trial.saving { trial = closed_up }
+  }
+
+  if trial.saving <= @best.saving { return false }
+  @base = trial.cuts()
+  @best = trial
+  true
+}
+
+// Tries a cut as well as the others, and in place of each. If it's among them, it's tried without.
+fn Search.try_cut(edit self, cut: Cut) -> Bool {
+  if @base.find_where(other => other.from == cut.from) is some(at) {
+    var changed = copy @base
+    if changed.remove(at) != cut { changed.push(cut) }
+    return @attempt(changed)
+  }
+
+  if @base.size < @limit and @attempt(@base + [cut]) { return true }
+  for at in reverse 0..@base.size {
+    if @effort_left <= 0 { break }
+    var changed = copy @base
+    changed[at] = cut
+    if @attempt(changed) { return true }
+  }
+
+  false
+}
+
+// The guesses are close for a large job, but in a small one it matters just what fits with what.
+fn Search.improve(edit self) {
+  @effort_left = improving_effort
+  offers =
+    @offers.flat_map(options => copy options).sorted_by(offer => -offer.worth(@stock.capacity(0)))
+  var is_done = false
+  while not is_done {
+    is_done = true
+    for offer in offers {
+      if @effort_left <= 0 { return }
+      if @try_cut(offer.cut) { is_done = false }
+    }
+  }
 }
 
 fn best_packing(records: Archive, terms: Terms, today: Date) -> Packing {
@@ -82,11 +138,12 @@ fn best_packing(records: Archive, terms: Terms, today: Date) -> Packing {
   for kinds in Kinds.all {
     for fill in fills_to_try(search.stock) {
       cuts = search.likely_cuts(kinds, fill)
-      kept = search.attempt(cuts)
-      if kept != cuts { _ = search.attempt(kept) }
+      if search.best.saving == 0 and cuts.size > search.base.size { search.base = cuts }
+      _ = search.attempt(cuts)
     }
   }
 
+  search.improve()
   take search.best
 }
 

@@ -160,3 +160,135 @@ test "whatever the plan, the empty boxes and the answers, a gathering keeps to t
 
   expect found_count > 500
 }
+
+// Returns nearly full boxes of 380 mm, in which about one folder in twelve is long-lived.
+fn realistic(edit rng: Rng, box_count: Size) -> Archive {
+  var listings = List<Listing>()
+  for number in 0..box_count {
+    var listing = Listing { label: "B{number}", capacity: 380 }
+    for slot in 0..10 {
+      years = if rng.below(12) == 0 { rng.between(2, 6) * 5 } else { rng.between(1, 3) * 2 + 1 }
+      start = "{rng.between(2019, 2022)}-{rng.between(1, 12).zero_pad(2)}-15"
+      var item =
+        samples.kept_from("{number}-{slot}", listing.label, years, rng.between(34, 38), start)
+      if rng.below(100) == 0 { item.hold = "audit" }
+      if rng.below(100) == 0 { item.event_date = none }
+      listing.folders.push(item)
+    }
+
+    listings.push(listing)
+  }
+
+  archive_of(listings)
+}
+
+// The owner's plan: from the boxes that save most, put every folder that outlasts this many months
+// in new boxes, in order of expiry. Returns its saving.
+fn saving_by_hand(records: Archive, terms: Terms, months: Int) -> Money {
+  rates = records.rates
+  life = Map.of(all_folders(records), item => (item.id, billing.months_left(item, rates, today)))
+  var sources = List<(Money, List<Folder>)>()
+  for box in records.boxes {
+    long = box.folders.filter(item => life[item.id] > months)
+    longest = long.map(item => life[item.id]).max() else continue
+    rest = box.folders.map(item => life[item.id]).filter(left => left <= months).max() else 0
+    gain = rates.monthly * (longest - rest) - rates.box_fee - rates.folder_fee * long.size
+    if gain > 0 { sources.push((gain, long)) }
+  }
+
+  sources.sort_by(((gain, _)) => -gain)
+  if terms.limit is some(limit) { sources.truncate(limit) }
+  moved = sources.flat_map(((_, long)) => copy long).sorted_by(item => -life[item.id])
+  var saving = sources.sum(((gain, _)) => gain)
+  for _, folders in moved.group_by(is_dated) {
+    var room = 0
+    for item in folders {
+      if item.thickness > room {
+        room = terms.capacity
+        saving -= rates.box_fee + rates.monthly * life[item.id]
+      }
+
+      room -= item.thickness
+    }
+  }
+
+  saving
+}
+
+test "a gathering does at least as well as the owner's plan, wherever that draws the line" {
+  set_time_limit(120s)
+  var rng = random.new(each(1, 2))
+  records = realistic(edit rng, 300)
+  terms = terms_of(each<Millimetres>(100, 380), each<BoxLimit?>(none, 3, 12, 60))
+  (after, quote) = gathered(records, terms)
+  expect bill(records, today) - bill(after, today) == quote.net()
+  for months in [0, 12, 24, 36, 60, 120, 180, 240] {
+    expect quote.net() >= saving_by_hand(records, terms, months)
+  }
+}
+
+// Returns the lowest bill for any way of leaving these folders, or putting them in new boxes.
+fn lowest_bill(
+  plain: Model,
+  edit layout: List<List<Folder>>,
+  movable: [(Size, Folder)],
+  terms: Terms,
+  givers: Set<Size>,
+) -> Money {
+  (from, item) = movable.first() else return plain.bill(layout)
+  layout[from].push(item)
+  var lowest = lowest_bill(plain, edit layout, movable[1..], terms, givers)
+  _ = layout[from].pop()
+  more_givers = givers.union(Set.of([from]))
+  if terms.limit is some(limit) and more_givers.size > limit { return lowest }
+  for to in 5..layout.size {
+    is_first = layout[to].is_empty()
+    if layout[to].sum(other => other.thickness) + item.thickness <= terms.capacity
+        and layout[to].all(other => is_dated(other) == is_dated(item)) {
+      layout[to].push(item)
+      lowest = min(lowest, lowest_bill(plain, edit layout, movable[1..], terms, more_givers))
+      _ = layout[to].pop()
+    }
+
+    if is_first { break }
+  }
+
+  lowest
+}
+
+test "in small archives, a gathering is nearly always the best there is" {
+  set_time_limit(120s)
+  var rng = random.new(5), possible: Money = 0, achieved: Money = 0, short_count = 0
+  for _ in 0..1000 {
+    var listings = ["A", "B", "C", "D", "E"].map(label => Listing {
+      label,
+      capacity: 500,
+      folders: [samples.kept(label, label, 8, 300)],
+    })
+
+    staying = listings.map(listing => listing.folders)
+    var movable = List<(Size, Folder)>()
+    for number in 0..7 {
+      from = if number < 5 { number } else { rng.below(5) }
+      var item =
+        samples.kept("{number}", listings[from].label, rng.between(9, 40), rng.between(1, 6) * 10)
+      if rng.below(5) == 0 { item.hold = "audit" }
+      listings[from].folders.push(item)
+      movable.push((from, item))
+    }
+
+    records = archive_of(listings)
+    limit: BoxLimit? = if rng.below(2) == 0 { none } else { rng.between(2, 4) }
+    terms = terms_of(rng.between(6, 12) * 10, limit)
+    var roomy = copy records, layout = staying + List.filled(4, List<Folder>())
+    for number in 0..4 { roomy.add_box("G{number}", terms.capacity) }
+    best = bill(records, today)
+      - lowest_bill(Model.new(roomy, today), edit layout, movable, terms, Set())
+    saving: Money = plan(records, terms, today)?.quote.net() else 0
+    (possible, achieved) = (possible + best, achieved + saving)
+    if saving < best { short_count += 1 }
+  }
+
+  // The search isn't exhaustive. Its first guesses alone fall short in about one archive in ten.
+  expect achieved * 100 >= possible * 99 and short_count <= 30
+}

@@ -40,7 +40,7 @@ pub fn Packing.new(stock: Stock, cuts: [Cut]) -> Packing {
   var packing = Packing { rates: stock.rates }
   for cut in cuts { packing.take_out(stock.donors[cut.from], cut) }
   packing.items.sort_by(item => (-item.entry.months, -item.entry.thickness))
-  for at, item in copy packing.items { packing.givers[item.giver].members.push(at) }
+  for at, item in packing.items { packing.givers[item.giver].members.push(at) }
   packing.pack(stock)
   packing.trim()
   packing
@@ -165,6 +165,9 @@ fn Packing.trim(edit self) {
     }
   }
 }
+
+// This counts those that were left out too.
+pub fn Packing.folder_count(self) -> Size { @items.size }
 
 // Returns what's left of the cuts, which can be packed again to close up the gaps.
 pub fn Packing.cuts(self) -> List<Cut> {
