@@ -5,7 +5,7 @@ import ./billing { Money }
 import ./donors { Cut, Donor, Load, Offer }
 import ./folder { Millimetres }
 import ./labels { Series }
-import ./packing { Packing, Place, Stock }
+import ./packing { Packing, Place, Spare, Stock }
 
 pub type BoxLimit = Int where it >= 1
 
@@ -121,22 +121,26 @@ fn Search.improve(edit self) {
   }
 }
 
-fn best_packing(records: Archive, terms: Terms, today: Date) -> Packing {
-  rates = records.rates
-  spares = records.boxes.filter(box => box.is_vacant() and box.capacity > terms.capacity)
-  stock = Stock {
-    rates,
-    donors: records.boxes.map(box => Donor.new(box, rates, today)),
-    new_capacity: terms.capacity,
-    spare_capacities: spares.map(box => box.capacity).sorted().reversed(),
+fn stock_of(records: Archive, new_capacity: Millimetres, today: Date) -> Stock {
+  var spares = List<Spare>()
+  for at, box in records.boxes {
+    if box.is_vacant() { spares.push(Spare { at, capacity: box.capacity }) }
   }
 
+  spares.sort_by(spare => -spare.capacity)
+  donors = records.boxes.map(box => Donor.new(box, records.rates, today))
+  Stock { rates: records.rates, donors, new_capacity, spares }
+}
+
+fn best_packing(stock: Stock, limit: BoxLimit?) -> Packing {
   var offers = List<List<Offer>>()
-  for from, donor in stock.donors { offers.push(donor.offers(from, stock.capacity(0), rates)) }
-  limit: Int = terms.limit else records.boxes.size
-  var search = Search { best: Packing.new(stock, []), stock, offers, limit }
+  for from, donor in stock.donors {
+    offers.push(donor.offers(from, stock.capacity(0), stock.rates))
+  }
+
+  var search = Search { stock, offers, limit: limit else offers.size, best: Packing.new(stock, []) }
   for kinds in Kinds.all {
-    for fill in fills_to_try(search.stock) {
+    for fill in fills_to_try(stock) {
       cuts = search.likely_cuts(kinds, fill)
       if search.best.saving == 0 and cuts.size > search.base.size { search.base = cuts }
       _ = search.attempt(cuts)
@@ -145,39 +149,6 @@ fn best_packing(records: Archive, terms: Terms, today: Date) -> Packing {
 
   search.improve()
   take search.best
-}
-
-// Gives each boxful the smallest empty box that holds it, or else a new one. The thickest choose
-// first, since they may have been packed for a box that's larger than a new one.
-fn targets(records: Archive, boxfuls: [List<Place>], terms: Terms) -> List<Target> {
-  var vacant = List<(Int, Size)>(), thickest_first = List<(Int, Size)>()
-  for at, box in records.boxes {
-    if box.is_vacant() { vacant.push((box.capacity, at)) }
-  }
-
-  for number, places in boxfuls {
-    thickness = places.sum(place => records.boxes[place.from].folders[place.slot].thickness)
-    thickest_first.push((thickness, number))
-  }
-
-  vacant.sort()
-  thickest_first.sort_by(((thickness, _)) => -thickness)
-  var chosen = Map<Size, Size>()
-  for (thickness, number) in thickest_first {
-    smallest = vacant.partition_point(((capacity, _)) => capacity < thickness)
-    if smallest < vacant.size { chosen[number] = vacant.remove(smallest).1 }
-  }
-
-  in_use = Set.of(records.boxes.map(box => box.label))
-  var series = copy terms.labels, found = List<Target>()
-  for number in 0..boxfuls.size {
-    found.push(match chosen.get(number) {
-      some(at) => :empty_box(at)
-      none => :new_box(series.next_free(in_use), terms.capacity)
-    })
-  }
-
-  found
 }
 
 fn picks_of(records: Archive, places: [Place]) -> List<Pick> {
@@ -190,10 +161,16 @@ fn picks_of(records: Archive, places: [Place]) -> List<Pick> {
 // Returns none if no gathering is found that pays, and fails while slips are out.
 pub fn plan(records: Archive, terms: Terms, today: Date) -> Gathering? {
   records.check_plan_can_change()
-  boxfuls = best_packing(records, terms, today).boxfuls()
-  var fillings = List<Filling>()
-  for number, target in targets(records, boxfuls, terms) {
-    fillings.push(Filling { target, picks: picks_of(records, boxfuls[number]) })
+  stock = stock_of(records, terms.capacity, today)
+  in_use = Set.of(records.boxes.map(box => box.label))
+  var series = copy terms.labels, fillings = List<Filling>()
+  for boxful in best_packing(stock, terms.limit).into_boxfuls(stock) {
+    target: Target = match boxful.empty_box {
+      some(at) => :empty_box(at)
+      none => :new_box(series.next_free(in_use), terms.capacity)
+    }
+
+    fillings.push(Filling { target, picks: picks_of(records, boxful.places) })
   }
 
   found = records.quote_gathering(fillings, today)

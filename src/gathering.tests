@@ -39,6 +39,12 @@ test "folders with near dates share a box, and labels in use are skipped" {
   expect quote.net() == 326.60 and quote.fees == 49.00
 }
 
+test "a thin folder stays with those of its date, though a later box has a gap for it" {
+  var listings = full_boxes("ABCDEF")
+  listings[5].folders[1].thickness = 10
+  expect contents(gathered(archive_of(listings)).0).ends_with("G-1: A2 B2 C2; G-2: D2 E2 F2")
+}
+
 test "held and awaiting folders get a box of their own" {
   (after, quote) = gathered(archive_of(full_boxes("AB") + undated_boxes()), terms_of(120))
   expect contents(after).ends_with("G-1: A2 B2; G-2: H2 K2")
@@ -129,6 +135,17 @@ fn expect_rules_kept(before: Archive, after: Archive, terms: Terms, quote: Quote
     groups.push(folders)
   }
 
+  // No folder is kept longer than it would be in another of the boxes that has room for it.
+  for item in moved {
+    for at in filled {
+      other = after.boxes[at]
+      if other.room() < item.thickness or is_dated(other.folders[0]) != is_dated(item) { continue }
+      months = billing.box_months(other.folders, after.rates, today)
+      expect months < billing.months_left(item, after.rates, today)
+        or months >= billing.box_months(after.boxes[to[item.id]].folders, after.rates, today)
+    }
+  }
+
   plain = Model.new(after, today)
   for group in groups {
     var layout = plain.layout()
@@ -146,7 +163,7 @@ test "whatever the plan, the empty boxes and the answers, a gathering keeps to t
   var rng = random.new(14), found_count = 0
   for _ in 0..3000 {
     (records, terms) = random_job(edit rng)
-    expected = best_packing(records, terms, today).saving
+    expected = best_packing(stock_of(records, terms.capacity, today), terms.limit).saving
     found = plan(records, terms, today) else {
       expect expected == 0
       continue

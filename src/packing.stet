@@ -4,18 +4,15 @@ import ./billing { Money, Rates }
 import ./donors { Cut, Donor, Remains, filling_cost, misplacement, moving_fee }
 import ./folder { Millimetres }
 
-// What there is to work with. `donors` has one for each box, and `spare_capacities` has those of
-// the empty boxes that are larger than a new one, with the largest first.
-pub data Stock {
-  rates: Rates,
-  donors: List<Donor>,
-  new_capacity: Millimetres,
-  spare_capacities: List<Millimetres>,
-}
+// A box that's empty both as shelved and as planned.
+pub data Spare { at: Size, capacity: Millimetres }
 
-// Returns how much fits in the box that's begun after this many others.
+// What there is to work with. There's a donor for each box, and the largest spares come first.
+pub data Stock { rates: Rates, donors: List<Donor>, new_capacity: Millimetres, spares: List<Spare> }
+
+// Returns the most that can fit in the box that's begun after this many others.
 pub fn Stock.capacity(self, begun_count: Size) -> Millimetres {
-  @spare_capacities.get(begun_count) else @new_capacity
+  max(@spares.get(begun_count)?.capacity else @new_capacity, @new_capacity)
 }
 
 type Giver { from: Size, remains: Remains, members: List<Size> = [] }
@@ -25,7 +22,15 @@ type Item { entry: Entry, giver: Size, bin: Size? = none }
 
 // A box that's being filled. Its members are positions in `items`, in order, and may have been left
 // out since. `first` is the place of the first that hasn't.
-type Bin { is_undated: Bool, room: Int, members: List<Size> = [], first: Size = 0 }
+type Bin {
+  is_undated: Bool,
+  capacity: Millimetres,
+  fill: Int = 0,
+  members: List<Size> = [],
+  first: Size = 0,
+  // The position of the empty box that it's been given, if any.
+  empty_box: Size? = none,
+}
 
 pub type Packing {
   rates: Rates,
@@ -72,18 +77,18 @@ fn Packing.pack(edit self, stock: Stock) {
         continue
       }
 
-      @bins.push(Bin { is_undated: entry.is_undated, room: stock.capacity(to) })
+      @bins.push(Bin { is_undated: entry.is_undated, capacity: stock.capacity(to) })
       @saving -= filling_cost(entry.months, @rates)
     }
 
     @items[at].bin = to
-    @bins[to].room -= entry.thickness
+    @bins[to].fill += entry.thickness
     @bins[to].members.push(at)
   }
 }
 
 fn Bin.takes(self, entry: Entry) -> Bool {
-  @is_undated == entry.is_undated and @room >= entry.thickness
+  @is_undated == entry.is_undated and @fill + entry.thickness <= @capacity
 }
 
 // Returns none if everything has been left out of the bin.
@@ -108,7 +113,7 @@ fn Packing.unpack(edit self, at: Size, from: Size) {
   cost_before = @cost_of(from)
   @items[at].bin = none
   edit bin = @bins[from]
-  bin.room += @items[at].entry.thickness
+  bin.fill -= @items[at].entry.thickness
   while bin.members.get(bin.first) is some(member) and @items[member].bin is none { bin.first += 1 }
   @saving += cost_before - @cost_of(from)
 }
@@ -140,7 +145,7 @@ fn Packing.drop_if_wasted(edit self, group: [Size]) -> Bool {
     item.bin = step.bin
     @givers[item.giver].remains = step.remains
     @bins[step.bin].first = step.first
-    @bins[step.bin].room -= item.entry.thickness
+    @bins[step.bin].fill += item.entry.thickness
   }
 
   @saving = saving_before
@@ -166,6 +171,54 @@ fn Packing.trim(edit self) {
   }
 }
 
+// Gives each bin the smallest empty box that holds it, or else a new one. The fullest choose first,
+// since they may be too much for a new box.
+fn Packing.choose_boxes(edit self, stock: Stock) {
+  var unused = stock.spares.sorted_by(spare => spare.capacity), fullest_first = List<(Int, Size)>()
+  for at, bin in @bins {
+    if bin.fill > 0 { fullest_first.push((-bin.fill, at)) }
+  }
+
+  for (_, at) in fullest_first.sorted() {
+    edit bin = @bins[at]
+    smallest = unused.partition_point(spare => spare.capacity < bin.fill)
+    chosen: Spare? = if smallest < unused.size { unused.remove(smallest) } else { none }
+    bin.empty_box = chosen?.at
+    bin.capacity = chosen?.capacity else stock.new_capacity
+  }
+}
+
+// Moves each folder to the bin with room whose date is nearest to its own. A bin's longest-lived
+// folder never has a nearer one, so this costs nothing. Returns true if it moved any.
+fn Packing.move_nearer(edit self) -> Bool {
+  var shortest_first = List<(Int, Size)>(), has_moved = false
+  for bin in 0..@bins.size {
+    if @months_of(bin) is some(months) { shortest_first.push((months, bin)) }
+  }
+
+  shortest_first.sort()
+  for at in reverse 0..@items.size {
+    entry = @items[at].entry
+    from = @items[at].bin else continue
+    months_now = @months_of(from) else panic("the bin has this folder")
+    start = shortest_first.partition_point(((months, _)) => months < entry.months)
+    end = shortest_first.partition_point(((months, _)) => months < months_now)
+    (_, to) =
+      shortest_first[start..end].first_where(((_, bin)) => @bins[bin].takes(entry)) else continue
+    @items[at].bin = to
+    @bins[from].fill -= entry.thickness
+    @bins[to].fill += entry.thickness
+    has_moved = true
+  }
+
+  for edit bin in @bins { (bin.members, bin.first) = ([], 0) }
+  for at, item in @items {
+    if item.bin is some(bin) { @bins[bin].members.push(at) }
+  }
+
+  has_moved
+}
+
 // This counts those that were left out too.
 pub fn Packing.folder_count(self) -> Size { @items.size }
 
@@ -188,14 +241,23 @@ pub fn Packing.cuts(self) -> List<Cut> {
 // A folder, by the position of its box and its slot there.
 pub data Place { from: Size, slot: Size }
 
-// Returns the folders for each box that's filled.
-pub fn Packing.boxfuls(self) -> List<List<Place>> {
-  var found = List.filled(@bins.size, List<Place>())
-  for item in @items {
-    bin = item.bin else continue
-    found[bin].push(Place { from: @givers[item.giver].from, slot: item.entry.slot })
+// The folders for an empty box, or for a new one.
+pub data Boxful { empty_box: Size?, places: List<Place> = [] }
+
+pub fn Packing.into_boxfuls(take self, stock: Stock) -> List<Boxful> {
+  // Packing plugs gaps with thin folders, which would then be kept years longer than they need be.
+  @choose_boxes(stock)
+  while @move_nearer() {
+    @trim()
+    @choose_boxes(stock)
   }
 
-  found.retain(places => not places.is_empty())
+  var found = @bins.map(bin => Boxful { empty_box: bin.empty_box })
+  for item in @items {
+    bin = item.bin else continue
+    found[bin].places.push(Place { from: @givers[item.giver].from, slot: item.entry.slot })
+  }
+
+  found.retain(boxful => not boxful.places.is_empty())
   found
 }

@@ -2,21 +2,22 @@ import ./folder { Folder }
 import ./samples { kept, shelved, today }
 
 // Each of these has a box to itself, with a thick folder that has expired.
-fn packed(long_lived: [Folder], spare_capacities: [Millimetres] = []) -> (Text, Money) {
+fn packed(long_lived: [Folder], spares: [Spare] = []) -> (Text, Money) {
   expired = long_lived.map(item => kept("{item.id}x", item.home, 1, 100 - item.thickness))
   records = shelved(long_lived.map(item => item.home[..]), long_lived + expired)
   stock = Stock {
     rates: records.rates,
     donors: records.boxes.map(box => Donor.new(box, records.rates, today)),
     new_capacity: 60,
-    spare_capacities,
+    spares,
   }
 
   var cuts = List<Cut>()
   for from in 0..records.boxes.size { cuts.push(Cut { from, extent: :longest(1) }) }
   packing = Packing.new(stock, cuts)
-  ids = packing.boxfuls()
-    .map(places => places.map(place => records.boxes[place.from].folders[place.slot].id).join(""))
+  ids = packing.into_boxfuls(stock).map(
+    boxful => boxful.places.map(place => records.boxes[place.from].folders[place.slot].id).join("")
+  )
   expect packing.cuts().size == ids.sum(text => text.size)
   (ids.join(" "), packing.saving)
 }
@@ -41,6 +42,6 @@ test "a held folder isn't packed with dated ones" {
 
 test "larger empty boxes are used first, and a folder that no box is left for stays" {
   folders = [long("a", 27, 70), long("b", 27, 70), long("c", 27, 70)]
-  expect packed(folders, [150]) == ("ab", 126.00)
+  expect packed(folders, [Spare { at: 3, capacity: 150 }]) == ("ab", 126.00)
   expect packed(folders) == ("", 0.00)
 }
