@@ -9,6 +9,8 @@ import ./boxes { RecordsBox }
 import ./entry
 import ./folder { Folder }
 import ./forms { Form, Subject }
+import ./gathering { Terms }
+import ./preview { Preview }
 import ./slips
 
 // A line of the outline: a box, or the folder in one of its slots.
@@ -35,6 +37,7 @@ pub type Screen =
   // The boxes that this folder could be moved to.
   | targets(Folder, Frozen<List<Move>>)
   | suggestions
+  | gathering(Terms, Frozen<Preview>)
   | slips(Frozen<List<Text>>)
 
 // A change that the clerk has to confirm.
@@ -136,6 +139,10 @@ pub fn App.set_today(edit self, today: Date) {
   @today = today
   @refresh()
   if @screen is :slips(_) { @show_slips() }
+  if copy @screen is :gathering(terms, _) {
+    @notice = :done("The date has changed, so the gathering was planned again.")
+    @plan_gathering(terms)
+  }
 }
 
 // Selects a row, and unfolds its box if it's a folder's.
@@ -243,6 +250,25 @@ pub fn App.accept_all(edit self) {
   @commit(changed, "Accepted {count.with_noun("suggestion", "suggestions")}")
 }
 
+pub fn App.begin_gathering(edit self) {
+  @records.check_plan_can_change() catch refusal { return @refuse("{refusal}") }
+  @open_form(:gathering)
+}
+
+fn App.plan_gathering(edit self, terms: Terms) {
+  @show(:outline)
+  planned = gathering.plan(@records, terms, @today) catch refusal { return @refuse("{refusal}") }
+  found = planned else return @refuse("No gathering was found that saves more than its fees.")
+  @show(:gathering(terms, Frozen.of(Preview.new(@records, found, @today))))
+}
+
+pub fn App.accept_gathering(edit self, shown: Preview) {
+  var changed = copy @records.value
+  changed.gather(shown.gathering, @today) catch refusal { return @refuse("{refusal}") }
+  @commit(changed, "Gathered {shown.extent}")
+  @show(:outline)
+}
+
 pub fn App.open_form(edit self, subject: Subject) { @form = Form.new(subject, @records) }
 
 pub fn App.add_folder(edit self) {
@@ -259,7 +285,7 @@ pub fn App.edit_selected(edit self) {
 pub fn App.submit_form(edit self) {
   var form = @form.take() else return
   var changed = copy @records.value
-  change = form.apply(edit changed) catch e {
+  submission = form.apply(edit changed) catch e {
     form.problem = match e {
       entry.Invalid(invalid) => invalid.message
       archive.Refusal(refusal) => "{refusal}"
@@ -269,11 +295,15 @@ pub fn App.submit_form(edit self) {
     return
   }
 
-  @commit(changed, change)
+  match submission {
+    :changed(change) => @commit(changed, change)
+    :gather(terms) => @plan_gathering(terms)
+  }
+
   match form.subject {
     :new_folder(box) => @go_to(Row { box, slot: @records.boxes[box].folders.size - 1 })
     :new_box => @go_to(Row { box: @records.boxes.size - 1 })
-    :folder(_, _) | :box(_) | :rates => {}
+    :folder(_, _) | :box(_) | :rates | :gathering => {}
   }
 }
 

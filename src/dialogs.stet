@@ -16,7 +16,8 @@ fn form_dialog(edit state: App) {
     }
 
     ui.text(if form.problem.is_empty() { " " } else { form.problem }, style: alarm)
-    key_line([("Tab ↑↓", "field"), ("Enter", "save"), ("Esc", "cancel")])
+    action: Str = if form.subject is :gathering { "preview" } else { "save" }
+    key_line([("Tab ↑↓", "field"), ("Enter", action), ("Esc", "cancel")])
     is_canceled = ui.is_pressed(:escape)
   })
 

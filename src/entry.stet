@@ -3,6 +3,8 @@ import time { Date }
 import unicode
 import ./billing { Money, Price, WaitYears }
 import ./folder { EventDate, Folder, Millimetres, Retention }
+import ./gathering { BoxLimit }
+import ./labels { Series }
 
 pub data Invalid { message: Text }
 
@@ -42,6 +44,17 @@ pub fn price(what: Str, text: Str) -> Price {
 pub fn wait_years(text: Str) -> WaitYears {
   if text.trim().to_int() is some(number) and WaitYears.of(number) is some(years) { return years }
   fail Invalid { message: "The wait has to be a whole number of years, from 1 to 999." }
+}
+
+pub fn first_label(text: Str) -> Series {
+  Series.starting_at(name(text))
+    else fail Invalid { message: "The first new label has to end in a number, as G-1 does." }
+}
+
+pub fn box_limit(text: Str) -> BoxLimit? {
+  if text.is_blank() { return none }
+  if text.trim().to_int() is some(number) and BoxLimit.of(number) is some(limit) { return limit }
+  fail Invalid { message: "The most boxes has to be a whole number from 1 up, or blank." }
 }
 
 table months_in(unit: Str) -> Int? {

@@ -1,10 +1,17 @@
-// The forms for folders, boxes and rates: their fields, and the change that each makes.
+// The forms for folders, boxes, rates and a gathering: their fields, and what each does.
 import ./archive { Archive }
 import ./billing { Rates }
 import ./entry { FolderFields, Invalid }
+import ./gathering { Terms }
 
 // What a form is for. Boxes and folders are given by position.
-pub type Subject = new_folder(Size) | folder(box: Size, slot: Size) | new_box | box(Size) | rates
+pub type Subject =
+  | new_folder(Size)
+  | folder(box: Size, slot: Size)
+  | new_box
+  | box(Size)
+  | rates
+  | gathering
 
 pub data Field { name: Text, value: Text, hint: Text = "" }
 
@@ -53,6 +60,17 @@ pub fn Form.new(subject: Subject, records: Archive) -> Form {
         Field { name: "Years a hold or wait lasts", value: "{records.rates.wait_years}" },
       ],
     )
+    :gathering => (
+      "Gather folders into new boxes",
+      [
+        Field {
+          name: "New box's capacity, mm",
+          value: if gathering.commonest_capacity(records) is some(size) { "{size}" } else { "" },
+        },
+        Field { name: "First new label", value: "G-1" },
+        Field { name: "Most boxes to take from", value: "", hint: "blank for no limit" },
+      ],
+    )
   }
 
   Form { subject, title, fields }
@@ -72,9 +90,20 @@ fn Form.typed_folder(self) -> FolderFields {
   }
 }
 
-// Makes the change, and returns a description of it.
-pub fn Form.apply(self, edit records: Archive) -> Text {
-  match @subject {
+fn Form.typed_terms(self) -> Terms {
+  Terms {
+    capacity: entry.millimetres("capacity", @value(0)),
+    labels: entry.first_label(@value(1)),
+    limit: entry.box_limit(@value(2)),
+  }
+}
+
+// A description of the change that a form has made, or else the terms of a gathering to plan.
+pub type Submission = changed(Text) | gather(Terms)
+
+pub fn Form.apply(self, edit records: Archive) -> Submission {
+  change = match @subject {
+    :gathering => return :gather(@typed_terms())
     :new_folder(at) => {
       item = @typed_folder().read(records.boxes[at].label)
       records.add_folder(item)
@@ -110,4 +139,6 @@ pub fn Form.apply(self, edit records: Archive) -> Text {
       "Changed the rates"
     }
   }
+
+  :changed(change)
 }

@@ -1,4 +1,4 @@
-// Choosing a box for a folder by hand, and the list of suggested moves.
+// Choosing a box for a folder by hand, the list of suggested moves, and a gathering's preview.
 part of view
 
 fn signed_dollars(amount: Money, mark: Str) -> Run {
@@ -68,6 +68,7 @@ fn suggestion_screen(edit state: App) {
     ui.text(
       "No move was found that fits, saves more than its fees, and leaves every dated box with a date."
     )
+    ui.text("Press Esc and then g to gather long-lived folders into empty or new boxes.")
   }
 
   state.choice = ui.list("suggestions", found.size, state.choice, at => {
@@ -93,5 +94,20 @@ fn suggestion_screen(edit state: App) {
     footer(state, "", [("u", "undo"), ("Esc", "back")])
   }
 
+  if ui.is_pressed(:escape) { state.show(:outline) }
+}
+
+fn gathering_screen(edit state: App, shown: Preview) {
+  // The totals aren't in the footer, where a notice would hide them.
+  ui.separator()
+  ui.label("Gather {shown.extent}?", style: bold)
+  ui.text(shown.totals)
+  ui.label(preview.heading, style: dim)
+  ui.scroll_list("gathering", shown.lines.size, item: at => {
+    ui.styled_text([shown.lines[at]], wraps: false)
+  })
+
+  footer(state, "", [("↑↓", "scroll"), ("Enter", "add it to the plan"), ("Esc", "back")])
+  if ui.is_pressed(:enter) { state.accept_gathering(shown) }
   if ui.is_pressed(:escape) { state.show(:outline) }
 }

@@ -10,6 +10,7 @@ import ./billing { Money, dollars }
 import ./boxes { RecordsBox }
 import ./folder { Folder }
 import ./outline { Layout }
+import ./preview { Preview }
 
 const dim = Style { dim: true }
 const bold = Style { bold: true }
@@ -29,6 +30,7 @@ pub fn show(edit state: App) {
     :outline => outline_screen(edit state)
     :targets(item, choices) => target_screen(edit state, choices, item)
     :suggestions => suggestion_screen(edit state)
+    :gathering(_, shown) => gathering_screen(edit state, shown)
     :slips(lines) => slip_screen(edit state, lines)
   }
 
@@ -113,6 +115,7 @@ fn key_line(keys: [(Str, Str)]) {
 const outline_keys: [(Str, Str)] = [
   ("m", "move"),
   ("s", "suggestions"),
+  ("g", "gather"),
   ("p", "slips"),
   ("a", "add folder"),
   ("b", "add box"),
@@ -142,6 +145,7 @@ fn outline_screen(edit state: App) {
   if ui.is_pressed(:char('z')) { state.fold_all() }
   if ui.is_pressed(:char('m')) { state.choose_target() }
   if ui.is_pressed(:char('s')) { state.show(:suggestions) }
+  if ui.is_pressed(:char('g')) { state.begin_gathering() }
   if ui.is_pressed(:char('a')) { state.add_folder() }
   if ui.is_pressed(:char('b')) { state.open_form(:new_box) }
   if ui.is_pressed(:char('e')) or ui.is_pressed(:enter) { state.edit_selected() }
