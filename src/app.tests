@@ -9,6 +9,7 @@ type Warehouse = Map<Text, Folder>
 type Job =
   | move
   | accept_all
+  | gather
   | print
   | cancel
   | repack
@@ -104,6 +105,13 @@ fn App.work(
   match job {
     :move | :remove | :thicken | :set_hold => @work_on_folder(job, at, edit paper, edit rng)
     :accept_all => @accept_all()
+    :gather => {
+      expect @fill_in(:gathering, [("New box's capacity, mm", "{rng.between(1, 20) * 10}")])
+      :gathering(_, shown) = copy @screen else return
+      before = model.bill(@records, @today)
+      @accept_gathering(shown)
+      expect before - model.bill(@records, @today) == shown.gathering.quote.net()
+    }
     :print => {
       @show_slips()
       :slips(lines) = copy @screen else return

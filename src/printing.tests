@@ -117,6 +117,33 @@ test "slips can be printed again, and undo stops at the latest printing" with sc
   })
 }
 
+test "a gathering is printed, stops another while its slips are out, and is finished"
+    with scenarios {
+  run_as_written()
+  scenarios.run(main.main, autostart: false, () => {
+    move_clock(-24h * 54)
+    write_file("a.json", archive_file.encode(samples.archive_of(samples.full_boxes("ABC"))))
+    clerk = sit_down()
+    press(clerk, "g\r\rpp", "Printed the slips")
+    printed = read_file("slips.txt") else panic("the slips were printed")
+    expect printed.contains(
+      "BOX G-1  (slip 4 of 4)\nStart with an empty box of 100 mm, and label it"
+    )
+    press(clerk, "\x1bg", "The plan can't change while its slips are out")
+    clerk.type_text("q")
+    expect clerk.wait_for_exit(5s) == 0
+
+    move_clock(24h)
+    next_day = sit_down()
+    press(next_day, "g", "The plan can't change while its slips are out")
+    press(next_day, "/G-1\rd", "A2 has a planned move.")
+    press(next_day, "pp", "Printed the slips")
+    expect read_file("slips.txt") == printed.replace("2027-01-06", "2027-01-07")
+    press(next_day, "fy", "$195.60 as shelved, $195.60 as planned")
+    press(next_day, "g\r", "No gathering was found")
+  })
+}
+
 test "a printing that fails leaves the archive, and undo, as they were" with scenarios {
   run_as_written()
   (options, fault): (Str, scenarios.DiskFault) =
@@ -251,7 +278,7 @@ fn printed_moves() -> List<Text> {
 fn random_keys(edit rng: Rng, new_name: Str) -> Text {
   ids = saved_boxes().flat_map(box => box.folders.map(item => item.id))
   id = rng.choice(ids) else panic("not every folder can go")
-  match rng.below(16) {
+  match rng.below(18) {
     0 | 1 => "/{id}\rm\r"
     2 => "s\r"
     3 => "sA"
@@ -262,6 +289,7 @@ fn random_keys(edit rng: Rng, new_name: Str) -> Text {
     12 => "/{id}\re\x15{new_name}\r"
     13 => "/{id}\re\t\t\t\t\t\taudit\r"
     14 => "/{id}\r{if rng.below(2) == 0 { "d" } else { "x" }}y"
+    15 | 16 => "g\r\r"
     else => "q"
   }
 }
