@@ -4,6 +4,7 @@ import ./folder { Folder }
 import ./model { Model, bill }
 import ./samples { archive_of, contents, day, full_box, full_boxes, today, undated_boxes }
 import ./boxes
+import ./advice
 
 fn terms_of(capacity: Millimetres = 100, limit: BoxLimit? = none, label: Str = "G-1") -> Terms {
   Terms { capacity, limit, labels: Series.starting_at(label) else panic("{label} has no number") }
@@ -63,6 +64,23 @@ test "an empty box is used if it holds the folders, whatever a new one would" {
   (after, quote) = gathered(records, terms_of(new))
   expect contents(after).ends_with(expected) and quote.net() == 307.30
   expect after.boxes.last()?.capacity == if empty == 89 { new } else { empty }
+}
+
+test "thousands of boxes are gathered with no room to spare" {
+  set_time_limit(120s)
+  var listings = List<Listing>()
+  for number in 0..4560 {
+    label = "B{number}"
+    var folders =
+      List.filled_by(9, slot => samples.kept_from("{number}-{slot}", label, 7, 40, "2020-12-31"))
+    folders.push(samples.kept_from("{number}", label, 10 + number % 3 * 10, 20, "2021-06-18"))
+    listings.push(Listing { label, capacity: 380, folders })
+  }
+
+  records = archive_of(listings)
+  expect records.storage_cost(today) == 473_328.00 and advice.suggestions(records, today).is_empty()
+  (after, quote) = gathered(records, terms_of(380))
+  expect after.boxes.size == 4560 + 240 and quote.net() == 387_480.00
 }
 
 test "the commonest capacity is the larger on a tie" {

@@ -1,6 +1,7 @@
 #!/usr/bin/env python3
-"""Imports a large archive into the built program, $PROGRAM, on a pseudo-terminal. It accepts every
-suggestion and prints the slips twice, and then checks the saved plan against its own arithmetic."""
+"""Imports a large archive into the built program, $PROGRAM, on a pseudo-terminal. It accepts a
+gathering and undoes it, accepts every suggestion and prints the slips twice, and then checks both
+saved plans against its own arithmetic."""
 import csv
 import datetime
 import fcntl
@@ -8,6 +9,7 @@ import json
 import os
 import pty
 import random
+import re
 import select
 import struct
 import subprocess
@@ -47,12 +49,28 @@ def press(keys, expected):
         assert select.select([keyboard], [], [], 60)[0], f"it never showed {expected}"
         shown += os.read(keyboard, 65536)
     print(f"{keys}: {time.time() - started:.2f} s")
+    return shown.decode(errors="replace")
+
+
+def saved_gathering():
+    for _ in range(600):
+        with open("archive.json") as file:
+            boxes = json.load(file)["boxes"]
+        if len(boxes) > BOXES:
+            return boxes
+        time.sleep(0.1)
+    raise AssertionError("the gathering was never saved")
 
 
 try:
     press(b"", OUTLINE)
     press(b"\x1b[Bm", b"which")
     press(b"\x1b", OUTLINE)
+    press(b"g", b"preview")
+    preview = press(b"\r", b"scroll")
+    press(b"\r", b"Gathered")
+    gathered = saved_gathering()
+    press(b"u", b"Undone")
     press(b"s", b"Suggested")
     press(b"A", b"Accepted")
     press(b"\x1b", OUTLINE)
@@ -79,34 +97,48 @@ def months_left(folder):
     return max(left, 60 if "hold" in folder else 0)
 
 
+def is_undated(folder):
+    return "hold" in folder or "event_date" not in folder
+
+
+def checked_plan(boxes):
+    """Returns the cents that the plan saves, and how many folders it moves and boxes it opens."""
+    before, after, moved, opened, ids = {}, 0, 0, set(), []
+    for box in boxes:
+        assert sum(folder["thickness"] for folder in box["folders"]) <= CAPACITY
+        after += max(map(months_left, box["folders"]), default=0)
+        for folder in box["folders"]:
+            ids.append(folder["id"])
+            before[folder["home"]] = max(before.get(folder["home"], 0), months_left(folder))
+            if folder["home"] != box["label"]:
+                moved += 1
+                opened |= {folder["home"], box["label"]}
+
+    assert len(ids) == len(set(ids)) == BOXES * 10
+    saved_cents = 60 * (sum(before.values()) - after) - 500 * len(opened) - 150 * moved
+    print(f"{moved} folders moved, saving {saved_cents} of {60 * sum(before.values())} cents")
+    assert saved_cents > 0
+    return saved_cents, moved, len(opened)
+
+
+saved_cents, _, _ = checked_plan(gathered)
+assert re.findall(r"\$[\d,]+\.\d\d", preview).count(f"${saved_cents / 100:,.2f}") == 1
+for box in gathered[BOXES:]:
+    assert len(set(map(is_undated, box["folders"]))) == 1
+
 with open("archive.json") as file:
     archive = json.load(file)
 assert "slips_out_since" in archive
 boxes = archive["boxes"]
-before, after, moved, opened, ids = {}, 0, 0, set(), []
-for box in boxes:
-    assert sum(folder["thickness"] for folder in box["folders"]) <= CAPACITY
-    after += max(map(months_left, box["folders"]), default=0)
-    for folder in box["folders"]:
-        ids.append(folder["id"])
-        before[folder["home"]] = max(before.get(folder["home"], 0), months_left(folder))
-        if folder["home"] != box["label"]:
-            moved += 1
-            opened |= {folder["home"], box["label"]}
+assert len(boxes) == BOXES
+_, moved, opened_count = checked_plan(boxes)
 
 # Every folder that's on hold or awaiting its event is in a box that had no date to lose.
 undated = [
-    (folder["home"], box["label"])
-    for box in boxes
-    for folder in box["folders"]
-    if "hold" in folder or "event_date" not in folder
+    (folder["home"], box["label"]) for box in boxes for folder in box["folders"] if is_undated(folder)
 ]
 assert {label for _, label in undated} <= {home for home, _ in undated}
 
-assert len(ids) == len(set(ids)) == BOXES * 10
-saved_cents = 60 * (sum(before.values()) - after) - 500 * len(opened) - 150 * moved
-print(f"{moved} folders moved, saving {saved_cents} of {60 * sum(before.values())} cents")
-assert saved_cents > 0
 with open("slips.txt") as file:
     slips = file.read()
-assert slips.count("[ ]") == 2 * moved and slips.count("\nBOX ") == len(opened)
+assert slips.count("[ ]") == 2 * moved and slips.count("\nBOX ") == opened_count
