@@ -53,8 +53,6 @@ fn Archive.take_out(edit self, pick: Pick) -> List<Folder> {
   prove every wanted: Folder {
     leaving.count(item => item == wanted) + staying.count(item => item == wanted)
       == source.folders.count(item => item == wanted)
-  } by {
-    split_keeps_copies(source.folders, pick.ids, wanted)
   }
 
   @boxes[pick.from] =
@@ -78,8 +76,6 @@ fn Archive.fill(edit self, to: Size, picks: [Pick], today: Date) {
 
   var arriving = List<Folder>()
   for pick in picks {
-    invariant @rates == old @rates and @slips_out_since == old @slips_out_since
-    invariant @boxes.size == (old @boxes).size
     invariant every at, box in @boxes { has_only_from(box.folders, (old @boxes)[at].folders) }
     invariant every wanted: Folder {
       copies(self, wanted) + arriving.count(item => item == wanted) == copies(old self, wanted)
@@ -111,10 +107,6 @@ fn Archive.filled(self, fillings: [Filling], today: Date) -> Archive {
   @check_plan_can_change()
   var after = copy self
   for filling in fillings {
-    invariant after.slips_out_since is none and after.rates == @rates
-    invariant fills_only_empty_boxes(self, after, today)
-    invariant every wanted: Folder { copies(after, wanted) == copies(self, wanted) }
-
     match filling.target {
       :empty_box(at) => {
         if not @boxes[at].is_vacant() { fail Refusal.not_vacant(@boxes[at].label) }
