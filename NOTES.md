@@ -1,7 +1,7 @@
 # Notes
 
 ## Open questions about the spec
-- **Which box does a gathering take a folder from, if that folder is already being moved?** We say the box that the plan has it in, both for the limit and for the preview's count, since the box that it's really in is to be pulled anyway. So the limit bounds what a gathering adds to a job, and not the whole job. The alternative is to count every box that the slips would open.
+- **Should `D` take a box whose date has come, but that a planned move goes into or out of?** The ticket says every due box. We leave such a box, as `d` does, and the screen says how many were left. Its date is only the plan's, so it may really have a held or unexpired folder in it (rule 2), and removing it would spoil the move and its slips (rules 4, 7 and 8). It's left even if both of the move's boxes are due, since README.md promises that neither can be destroyed until `f`. The alternative there is to take both, if no slips are out.
 
 ## What must always hold
 1. A box has no disposal date while any folder in it is on hold or awaiting its starting event. Otherwise its date is that of its latest folder.
@@ -17,6 +17,8 @@
 11. An accepted gathering lowers my whole bill, fees included, by exactly what its preview said, which is more than nothing.
 12. A gathering never puts a held or awaiting folder in a box with a dated one.
 13. A gathering never overfills a box, and never loses, copies or alters a folder.
+14. After `D`, `y` removes just the boxes that the question counted, and leaves every other box as it was.
+15. One `u` puts the archive back exactly as it was before `D`.
 
 ## Other rules
 - A folder expires on the anniversary of its event, and may be destroyed from that day. If that month is too short, it's the first of the next. Today is the computer's local date, and moves on while the program is open.
@@ -35,6 +37,7 @@
 - Swaps aren't suggested, and nor is a first move into an empty box, which can't pay by itself. The clerk can plan those by hand, and `g` fills empty boxes.
 - A gathering fills only new boxes, and those that are empty both as shelved and as planned before it. It adds no box while one of those is left unused that could hold the same folders, and leaves no new box empty. A new box costs the usual fee and storage.
 - A gathering starts from the plan as it stands, may send on a folder that's already being moved, and is quoted at what it adds to the plan's saving. That's marked `~` if a box that it takes from has no disposal date.
+- A gathering takes a folder from the box that the plan has it in, both for the limit and for the preview's count. So the limit bounds what it adds to a job, and not the whole job.
 - Leaving out any one folder of a gathering, all that one box gives, or all that one box receives would lower its saving. Folders with near dates share a box, and under a limit the boxes that save most are preferred. The same archive, day and answers give the same gathering.
 - A gathering's form starts afresh each time, with the commonest capacity (the larger on a tie), `G-1` and no limit. Labels count up from the first, keep its leading zeros, and skip any that are in use.
 - If the date changes under a gathering's preview, it's planned again, and the screen says so.
@@ -43,11 +46,12 @@
 - A `hold` of no, n, none or false means that there's no hold. Any other text is a hold.
 - Box labels are unique, and so are folder ids, by their exact spelling. A box can't be renamed. An empty one is removed with `d`.
 - Any clerk may remove a folder that isn't on hold or being moved, even if it has years to run, and its box may then be due. That isn't logged.
+- If the date changes under `D`'s question, the question keeps its boxes. One that has just fallen due waits for the next `D`. If the clock is put back so that one of them is no longer due, `y` is refused, and none goes.
 - A destroyed box leaves the archive, and no log of it is kept. Undo reaches back to the latest printing, or else to the start of the run.
 - If someone else has changed the archive's file, or it can't be read, the screen says OUT OF DATE within a moment, and the clerk has to start again to see the change. That file isn't overwritten, so after a change of their own the screen says NOT SAVED. Whatever is unsaved at the end is printed on the terminal as JSON, with no rescue file, and the exit code is 1.
 - If the archive's file is removed or renamed while it's open, the screen says OUT OF DATE, and the next change makes it again.
 - A file counts as earlier slips only if every line is of a kind that the program prints, so one that has had a note added or a box ticked is left alone. So is a device or a pipe.
-- Printing and destroying a box are refused while the screen says NOT SAVED or OUT OF DATE. The file is checked at that moment, both at `d` and at its `y`.
+- Printing and destroying a box are refused while the screen says NOT SAVED or OUT OF DATE. The file is checked at that moment, both at `d` or `D` and at its `y`.
 - That slips are out is saved before any is written, and a printing that fails leaves that as it was. If the program is killed in between, or a write reports a failure but may have got through, they count as out, and can be printed again or cancelled.
 - A folder's id can't be changed while it's on slips that are out, though every other edit is allowed.
 - An event date before 1920 that's already saved stays, so its box may show as due. The form refuses any edit to that folder, even a hold, until the date is corrected or blanked.
