@@ -1,3 +1,4 @@
+import random
 import ./samples { contents, kept, shelved, today }
 
 fn two_boxes() -> Archive {
@@ -109,6 +110,44 @@ test "a held folder that has left only on paper still protects its box" {
   records.finish_repacking()
   records.destroy_box(0, today)
   expect contents(records) == "B: 2"
+}
+
+test "several boxes are destroyed together, or none is" {
+  var records = shelved(["A", "B", "C"], [kept("1", "A", 1), kept("2", "B", 8), kept("3", "C", 1)])
+  expect records.destroy_boxes(Set.of(["A", "B"]), today) fails :not_expired("2", _)
+  expect contents(records) == "A: 1; B: 2; C: 3"
+  records.destroy_boxes(Set.of(["A", "C"]), today)
+  expect contents(records) == "B: 2"
+}
+
+test "together, just the boxes can go that could go alone, and those with folders are the due ones" {
+  var rng = random.new(17), due_count = 0, left_count = 0
+  for _ in 0..3000 {
+    start = samples.tangled(edit rng)
+    now = today.plus_days(rng.below(20_000)) else panic("that's in the calendar")
+    var free = Set<Text>()
+    for at, box in start.boxes {
+      if start.obstacle(at, now) is none { free.add(box.label) }
+    }
+
+    due = start.due_boxes(now)
+    expect due == start.boxes.filter(box => free.has(box.label) and not box.folders.is_empty())
+    due_count += due.size
+    left_count += start.boxes.count(box => box.is_due(now)) - due.size
+
+    labels = Set.of(start.boxes.filter(_ => rng.below(3) == 0).map(box => box.label))
+    var records = copy start
+    if free.has_all(labels) {
+      records.destroy_boxes(labels, now)
+      expect records.listings() == start.listings().filter(box => not labels.has(box.label))
+      expect Archive.new(records.listings(), start.rates) == records
+    } else {
+      expect records.destroy_boxes(labels, now) fails _
+      expect records == start
+    }
+  }
+
+  expect due_count > 100 and left_count > 100
 }
 
 test "recording a repacking keeps the holds, on folders that moved and on those that stayed" {

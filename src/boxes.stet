@@ -41,6 +41,11 @@ pub fn RecordsBox.needs_repacking(self) -> Bool {
 // Returns true if the box is empty both as shelved and as planned.
 pub fn RecordsBox.is_vacant(self) -> Bool { @shelved_count == 0 and @folders.is_empty() }
 
+// Returns true if the box's disposal date, as planned, is today or earlier.
+pub fn RecordsBox.is_due(self, today: Date) -> Bool {
+  disposal(@folders, today) is :on(day) and day <= today
+}
+
 pub fn RecordsBox.room(self) -> Int { @capacity - thickness(@folders) }
 
 pub fn disposal(folders: [Folder], today: Date) -> Disposal {

@@ -1,4 +1,4 @@
-// Taking a box off the books once it has been destroyed.
+// Taking boxes off the books once they have been destroyed.
 part of archive
 
 // This is the law's side of things, in terms of a folder's own details.
@@ -7,6 +7,20 @@ spec fn may_be_shredded(item: Folder, today: Date) -> Bool {
     and item.event_date is some(start)
     and start <= today
     and folder.period_end(start, item.retention) <= today
+}
+
+// Returns why one of the box's planned folders has to be kept, or none if they've all expired.
+fn reason_to_keep(box: RecordsBox, today: Date) -> Refusal? {
+  if box.folders.first_where(item => item.hold is not none) is some(item) {
+    return :on_hold(item.id)
+  }
+
+  for item in box.folders {
+    expiry = item.expiry(today) else return :awaiting_event(item.id)
+    if today < expiry { return :not_expired(item.id, expiry) }
+  }
+
+  none
 }
 
 // Returns why this box can't be destroyed today, or none if it can.
@@ -23,16 +37,7 @@ pub fn Archive.obstacle(self, at: Size, today: Date) -> Refusal? {
     if moving is some(item) { return :being_moved(item.id) }
   }
 
-  if box.folders.first_where(item => item.hold is not none) is some(item) {
-    return :on_hold(item.id)
-  }
-
-  for item in box.folders {
-    expiry = item.expiry(today) else return :awaiting_event(item.id)
-    if today < expiry { return :not_expired(item.id, expiry) }
-  }
-
-  none
+  reason_to_keep(box, today)
 }
 
 // Returns true if the folder's paper is in this box now, or is meant to be.
@@ -67,4 +72,39 @@ pub fn Archive.destroy_box(edit self, at: Size, today: Date) {
 
   if @obstacle(at, today) is some(refusal) { fail refusal }
   _ = @boxes.remove(at)
+}
+
+// Returns the labels of the boxes that a planned move goes into or out of.
+fn Archive.labels_to_repack(self) -> Set<Text> {
+  var labels = Set<Text>()
+  for box in @boxes {
+    for item in box.folders {
+      if item.home == box.label { continue }
+      labels.add(item.home)
+      labels.add(box.label)
+    }
+  }
+
+  labels
+}
+
+// Returns the boxes whose dates have come, and that no planned move involves.
+pub fn Archive.due_boxes(self, today: Date) -> List<Frozen<RecordsBox>> {
+  to_repack = @labels_to_repack()
+  @boxes.filter(box => box.is_due(today) and not to_repack.has(box.label))
+}
+
+// Removes all of the boxes that have these labels, or none. Calling `destroy_box` for each would
+// search the whole archive each time.
+pub fn Archive.destroy_boxes(edit self, labels: Set<Text>, today: Date) {
+  for box in @boxes {
+    is_going = labels.has(box.label)
+    moving = box.folders.first_where(
+      item => item.home != box.label and (is_going or labels.has(item.home))
+    )
+    if moving is some(item) { fail Refusal.being_moved(item.id) }
+    if is_going and reason_to_keep(box, today) is some(refusal) { fail refusal }
+  }
+
+  @boxes.retain(box => not labels.has(box.label))
 }

@@ -112,7 +112,7 @@ pub fn box_line(
   size = "{boxes.thickness(box.folders)}/{box.capacity}"
 
   // Until it's repacked, the box may still hold a folder that has to be kept.
-  is_due = disposal is :on(day) and day <= today
+  is_due = box.is_due(today)
   note = if not is_due { "" } else if box.needs_repacking() { "once repacked" } else { "due now" }
   cost = estimate_mark(box.folders, today) + dollars(billing.storage_cost(box, rates, today))
   var runs: List<Run> = [
