@@ -4,6 +4,7 @@ import time { Date }
 import unicode
 import ./advice { Suggestion }
 import ./archive { Archive, Move }
+import ./batch { Batch }
 import ./billing { Money }
 import ./boxes { RecordsBox }
 import ./entry
@@ -45,6 +46,7 @@ pub type Question =
   | finish_repacking
   | cancel_slips
   | destroy_box(Size)
+  | destroy_batch(Frozen<Batch>)
   | remove_folder(box: Size, slot: Size)
 
 // The file may have a hold that the screen doesn't, or may never get the change.
@@ -54,6 +56,12 @@ OutOfStep is Shown {
   fn text(self) -> Text {
     "No box can be destroyed while the screen says OUT OF DATE or NOT SAVED."
   }
+}
+
+type NothingDue { footnote: Text }
+
+NothingDue is Shown {
+  fn text(self) -> Text { "There's no box to destroy.{@footnote}" }
 }
 
 type Version { records: Frozen<Archive>, change: Text }
@@ -319,6 +327,7 @@ pub fn App.show_slips(edit self) {
 // Returns the archive as it would be after a yes, and a description of the change.
 fn App.outcome(self, question: Question) -> (Archive, Text) {
   claim before Archive.destroy_box(_, _, _) { @standing is :in_step }
+  claim before Archive.destroy_boxes(_, _, _) { @standing is :in_step }
 
   var changed = copy @records.value
   change = match question {
@@ -334,6 +343,12 @@ fn App.outcome(self, question: Question) -> (Archive, Text) {
       if @standing is not :in_step { fail OutOfStep {} }
       changed.destroy_box(at, @today)
       "Recorded box {@records.boxes[at].label} as destroyed"
+    }
+    :destroy_batch(due) => {
+      if @standing is not :in_step { fail OutOfStep {} }
+      if due.labels.is_empty() { fail NothingDue { footnote: due.footnote() } }
+      changed.destroy_boxes(Set.of(due.labels), @today)
+      "Recorded {due.extent()} as destroyed"
     }
     :remove_folder(at, slot) => {
       changed.remove_folder(at, slot)
@@ -355,16 +370,32 @@ pub fn App.destroy_selected(edit self) {
   @ask(:destroy_box(row.box))
 }
 
+pub fn App.destroy_due(edit self) { @ask(:destroy_batch(Frozen.of(Batch.new(@records, @today)))) }
+
 pub fn App.remove_selected(edit self) {
   some(Row { box, slot: some(slot) }) =
     @current_row() else return @refuse("Select a folder to remove.")
   @ask(:remove_folder(box, slot))
 }
 
+// Returns the selected box's or folder's row once some boxes have gone, or none if its own has.
+fn App.surviving_row(self, changed: Archive) -> Row? {
+  row = try @current_row()
+  label = @records.boxes[row.box].label
+  Row { ..row, box: try changed.boxes.find_where(box => box.label == label) }
+}
+
 pub fn App.confirm(edit self, question: Question) {
   @question = none
   (changed, change) = @outcome(question) catch refusal { return @refuse("{refusal}") }
-  @commit(changed, change)
+  if question is :destroy_batch(_) {
+    survivor = @surviving_row(changed)
+    @commit(changed, change)
+    if survivor is some(row) { @go_to(row) } else { @selected = 0 }
+  } else {
+    @commit(changed, change)
+  }
+
   @show(:outline)
 }
 

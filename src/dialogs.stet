@@ -33,6 +33,7 @@ fn wording(question: Question, records: Archive) -> Text {
       box = records.boxes[at]
       "Record box {box.label} as destroyed, with its {box.folders.size.with_noun("expired folder", "expired folders")}?"
     }
+    :destroy_batch(due) => "Record {due.extent()} as destroyed?\n{due.names()}{due.footnote()}"
     :remove_folder(at, slot) => "Remove {records.boxes[at].folders[slot].id} from the records? This is only for a folder that isn't really in the box."
   }
 }

@@ -130,7 +130,7 @@ fn State.print_slips(edit self, options: Options, lines: [Text]) -> Notice {
 fn show(edit state: State, options: Options, local: Zone) {
   // A destruction can't go by the timer's last look at the file.
   ui.intercept_keys(event => {
-    if event is :key(:char('d' | 'y'), _) and state.app.form is none { state.sync() }
+    if event is :key(:char('d' | 'D' | 'y'), _) and state.app.form is none { state.sync() }
     false
   })
 

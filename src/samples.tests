@@ -176,3 +176,27 @@ pub fn undated_boxes() -> List<Listing> {
 pub fn archive_of(listings: [Listing]) -> Archive {
   Archive.new(listings, Rates {}) catch e { panic("{e}") }
 }
+
+// Returns a 300 mm box with a folder for each event, such as P-1, that's kept for 7 years.
+pub fn box_from(label: Str, starts: [Str]) -> Listing {
+  folders =
+    List.filled_by(starts.size, at => kept_from("{label}-{at + 1}", label, 7, 30, starts[at]))
+  Listing { label, capacity: 300, folders }
+}
+
+// P is overdue, Q is due today, R tomorrow and S in years. H is on hold, W is awaiting its event
+// and E is empty.
+pub fn seven_boxes() -> Archive {
+  var held = box_from("H", ["2018-12-31"]), awaiting = box_from("W", ["2018-12-31"])
+  held.folders[0].hold = "audit"
+  awaiting.folders[0].event_date = none
+  archive_of([
+    box_from("P", ["2018-12-31", "2019-06-30"]),
+    box_from("R", ["2020-01-07"]),
+    box_from("Q", ["2020-01-06"]),
+    box_from("S", ["2018-12-31", "2024-06-18"]),
+    held,
+    awaiting,
+    box_from("E", []),
+  ])
+}

@@ -121,6 +121,7 @@ const outline_keys: [(Str, Str)] = [
   ("b", "add box"),
   ("e", "edit"),
   ("d", "destroy box"),
+  ("D", "destroy all due"),
   ("x", "remove"),
   ("r", "rates"),
   ("←→", "fold"),
@@ -152,6 +153,7 @@ fn outline_screen(edit state: App) {
   if ui.is_pressed(:char('r')) { state.open_form(:rates) }
   if ui.is_pressed(:char('p')) { state.show_slips() }
   if ui.is_pressed(:char('d')) { state.destroy_selected() }
+  if ui.is_pressed(:char('D')) { state.destroy_due() }
   if ui.is_pressed(:char('x')) { state.remove_selected() }
   footer(state, summary(state), outline_keys)
 }
