@@ -126,7 +126,7 @@ const outline_keys: [(Str, Str)] = [
   ("r", "rates"),
   ("←→", "fold"),
   ("z", "fold all"),
-  ("/ n", "find"),
+  ("/\u{a0}n", "find"),
   ("u", "undo"),
   ("?", "legend"),
   ("q", "quit"),

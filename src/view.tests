@@ -64,6 +64,14 @@ test "the first screen has the bill, and says what keeps the first box" {
   expect screen.contains("due now")
 }
 
+test "the list of keys wraps only between its entries" {
+  var clerk = desk()
+  screen = clerk.press("").replace("\u{a0}", " ")
+  for (key, action) in outline_keys {
+    expect screen.contains("{key} {action}".replace("\u{a0}", " "))
+  }
+}
+
 test "boxes fold and unfold" {
   var clerk = desk()
   expect not clerk.press(down + left).contains("A1") and clerk.state.selected == 0
