@@ -14,6 +14,7 @@ type Job =
   | cancel
   | repack
   | destroy
+  | destroy_due
   | remove
   | add
   | thicken
@@ -121,6 +122,11 @@ fn App.work(
     :cancel => _ = @agree_to(:cancel_slips)
     :repack => if @agree_to(:finish_repacking) { follow_slips(edit paper, printed) }
     :destroy => if @agree_to(:destroy_box(at)) { shred(edit paper, label, @today) }
+    :destroy_due => {
+      due = Batch.new(@records, @today)
+      expect @agree_to(:destroy_batch(Frozen.of(due))) == (due.labels.size > 0)
+      for each_label in due.labels { shred(edit paper, each_label, @today) }
+    }
     :add => {
       item = samples.kept(new_name, label, 10, 30)
       values = [

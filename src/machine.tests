@@ -56,6 +56,56 @@ test "a clock that's put back stops a destruction that was already being confirm
   })
 }
 
+// Opens the seven boxes on 2027-01-06.
+fn sit_at_seven_boxes() -> HostProcess {
+  move_clock(-24h * 54)
+  write_file("a.json", archive_file.encode(samples.seven_boxes()))
+  sit_down()
+}
+
+test "the boxes that D took are still gone after a restart" with scenarios {
+  run_as_written()
+  scenarios.run(main.main, autostart: false, () => {
+    clerk = sit_at_seven_boxes()
+    press(clerk, "/Q\r", "Q has 1 folder")
+    press(clerk, "Dy", "Recorded 2 boxes and 3 folders as destroyed.")
+    press(clerk, " ", "R has 1 folder")  // Any key uncovers the selection's summary.
+    clerk.type_text("q")
+    expect clerk.wait_for_exit(5s) == 0
+
+    move_clock(24h)
+    next_day = sit_down()
+    press(next_day, "", "5 boxes on 2027-01-07")
+    press(next_day, "D", "Record 1 box and 1 folder as destroyed?")
+    expect screen_of(next_day).contains("│ R ")
+  })
+}
+
+test "a box that falls due while D is asking isn't destroyed with those it counted" with scenarios {
+  run_as_written()
+  scenarios.run(main.main, autostart: false, () => {
+    clerk = sit_at_seven_boxes()
+    press(clerk, "D", "Record 2 boxes and 3 folders")
+    move_clock(24h)
+    press(clerk, "", "7 boxes on 2027-01-07")
+    press(clerk, "", "Record 2 boxes and 3 folders")
+    press(clerk, "y", "5 boxes on 2027-01-07")
+    press(clerk, "D", "│ R ")
+  })
+}
+
+test "D destroys nothing if the clock is put back before one of its boxes is due" with scenarios {
+  run_as_written()
+  scenarios.run(main.main, autostart: false, () => {
+    clerk = sit_at_seven_boxes()
+    press(clerk, "D", "Record 2 boxes and 3 folders")
+    move_clock(-24h)
+    press(clerk, "", "7 boxes on 2027-01-05")
+    press(clerk, "y", "Q-1 has to be kept until 2027-01-06.")
+    expect read_file("a.json") == archive_file.encode(samples.seven_boxes())
+  })
+}
+
 test "slips that were left on the screen overnight are printed as of the new day" with scenarios {
   run_as_written()
   scenarios.run(main.main, autostart: false, () => {
@@ -256,6 +306,7 @@ test "a box is offered and recorded as destroyed only while the file has what's 
 
   // The key may come before the program has had time to notice, or while it's asking.
   (trouble, pause, is_asking) = (each(Trouble.all), each(0s, 1s), each(false, true))
+  (key, subject): (Str, Str) = each(("d", "box A"), ("D", "1 box and 1 folder"))
   scenarios.run(main.main, autostart: false, () => {
     write_archive([kept("A1", "A", 1)])
     shown = read_file("a.json") else panic("it was just written")
@@ -264,7 +315,7 @@ test "a box is offered and recorded as destroyed only while the file has what's 
       scenarios.set_disk_fault(:full)
       clerk.type_text("r\x151\r")
     } else if is_asking {
-      press(clerk, "d", "Record box A as destroyed")
+      press(clerk, key, "Record {subject} as destroyed")
     }
 
     match trouble {
@@ -277,13 +328,14 @@ test "a box is offered and recorded as destroyed only while the file has what's 
     if pause > 0s { wait(pause) }
     press(
       clerk,
-      if is_asking and trouble is not :unsaved { "y" } else { "d" },
+      if is_asking and trouble is not :unsaved { "y" } else { key },
       "No box can be destroyed",
     )
-    expect screen_of(clerk).contains("2 boxes") and not screen_of(clerk).contains("Record box")
+    expect screen_of(clerk).contains("2 boxes")
+      and not screen_of(clerk).contains("Record {subject}")
 
     scenarios.set_disk_fault(:ok)
     write_file("a.json", shown)
-    press(clerk, "dy", "Recorded box A as destroyed.")
+    press(clerk, "{key}y", "Recorded {subject} as destroyed.")
   })
 }
