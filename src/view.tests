@@ -497,6 +497,20 @@ test "D names the first five boxes, and can empty the archive" {
   expect clerk.state.records.value == start
 }
 
+test "D takes half of 5,000 boxes" {
+  set_time_limit(120s)
+  listings = List.filled_by(5000, at => {
+    start: Str = if at % 2 == 0 { "2018-12-31" } else { "2020-12-31" }
+    box_from("B{at + 1}", List.filled(10, start))
+  })
+
+  var clerk = desk_with(archive_of(listings))
+  expect clerk.question_after("D")
+    == "Record 2,500 boxes and 25,000 folders as destroyed? / B1, B3, B5, B7, B9 and 2,495 more"
+  expect clerk.press("y").contains("$16,500.00 as shelved, $16,500.00 as planned")
+  expect clerk.state.records.listings() == List.filled_by(2500, at => listings[2 * at + 1])
+}
+
 const phrases: [Str] = [
   "m",
   "m\r",

@@ -4,28 +4,23 @@ gathering and undoes it, accepts every suggestion and prints the slips twice, an
 saved plans against its own arithmetic."""
 import csv
 import datetime
-import fcntl
 import json
-import os
-import pty
 import random
 import re
-import select
-import struct
-import subprocess
 import sys
-import termios
 import time
+
+sys.dont_write_bytecode = True
+from desk import HEADINGS, OUTLINE, Desk
 
 BOXES = int(sys.argv[1]) if len(sys.argv) > 1 else 5000
 CAPACITY = 380
-OUTLINE = "▾".encode()
 
 random.seed(1)
 today = datetime.date.today()
 with open("in.csv", "w", newline="") as file:
     out = csv.writer(file)
-    out.writerow("box capacity_mm folder title thickness_mm retention event event_date hold".split())
+    out.writerow(HEADINGS)
     for box in range(BOXES):
         for slot in range(10):
             start = f"{today.year - random.randint(1, 8)}-{random.randint(1, 12):02}-15"
@@ -34,22 +29,6 @@ with open("in.csv", "w", newline="") as file:
             hold = "audit" if random.random() < 0.01 else ""
             size = random.randint(20, 38)
             out.writerow([f"B{box}", CAPACITY, f"F{box}-{slot}", "Loans", size, years, "repaid", start, hold])
-
-keyboard, terminal = pty.openpty()
-fcntl.ioctl(terminal, termios.TIOCSWINSZ, struct.pack("4H", 24, 80, 0, 0))
-command = [os.environ["PROGRAM"], "archive.json", "--import", "in.csv"]
-program = subprocess.Popen(command, stdin=terminal, stdout=terminal)
-os.close(terminal)
-
-
-def press(keys, expected):
-    started, shown = time.time(), b""
-    os.write(keyboard, keys)
-    while expected not in shown:
-        assert select.select([keyboard], [], [], 60)[0], f"it never showed {expected}"
-        shown += os.read(keyboard, 65536)
-    print(f"{keys}: {time.time() - started:.2f} s")
-    return shown.decode(errors="replace")
 
 
 def saved_gathering():
@@ -62,31 +41,23 @@ def saved_gathering():
     raise AssertionError("the gathering was never saved")
 
 
-try:
-    press(b"", OUTLINE)
-    press(b"\x1b[Bm", b"which")
-    press(b"\x1b", OUTLINE)
-    press(b"g", b"preview")
-    preview = press(b"\r", b"scroll")
-    press(b"\r", b"Gathered")
+with Desk() as desk:
+    desk.press(b"", OUTLINE)
+    desk.press(b"\x1b[Bm", b"which")
+    desk.press(b"\x1b", OUTLINE)
+    desk.press(b"g", b"preview")
+    preview = desk.press(b"\r", b"scroll")
+    desk.press(b"\r", b"Gathered")
     gathered = saved_gathering()
-    press(b"u", b"Undone")
-    press(b"s", b"Suggested")
-    press(b"A", b"Accepted")
-    press(b"\x1b", OUTLINE)
-    press(b"p", b"BOX")
-    press(b"p", b"Printed")
-    press(b"\x1b", OUTLINE)
-    press(b"pp", b"Printed")
-    os.write(keyboard, b"q")
-    try:
-        while os.read(keyboard, 65536):
-            pass
-    except OSError:
-        pass  # On Linux, this is how a read says that the program has closed the terminal.
-    assert program.wait() == 0
-finally:
-    program.kill()
+    desk.press(b"u", b"Undone")
+    desk.press(b"s", b"Suggested")
+    desk.press(b"A", b"Accepted")
+    desk.press(b"\x1b", OUTLINE)
+    desk.press(b"p", b"BOX")
+    desk.press(b"p", b"Printed")
+    desk.press(b"\x1b", OUTLINE)
+    desk.press(b"pp", b"Printed")
+    desk.quit()
 
 
 def months_left(folder):
