@@ -197,6 +197,8 @@ pub fn App.mark_printed(edit self) {
 }
 
 pub fn App.undo(edit self) {
+  claim if (old @history).last() is some(latest) { @records == latest.records }
+
   version = @history.pop() else {
     limit = if @records.slips_out_since is none { "" } else { " since the slips were printed" }
     return @refuse("There's nothing to undo{limit}.")
@@ -386,6 +388,18 @@ fn App.surviving_row(self, changed: Archive) -> Row? {
 }
 
 pub fn App.confirm(edit self, question: Question) {
+  // Unless it's refused, it's one change, and the next undo restores the archive from before it.
+  claim if @notice is :refused(_) {
+    @records == old @records
+  } else {
+    @history.last() is some(latest) and latest.records == old @records
+  }
+
+  // Just the boxes in the question go, whatever day it is by now.
+  claim if question is :destroy_batch(due) and @notice is not :refused(_) {
+    @records.boxes == (old @records).boxes.filter(box => not due.labels.has(box.label))
+  }
+
   @question = none
   (changed, change) = @outcome(question) catch refusal { return @refuse("{refusal}") }
   if question is :destroy_batch(_) {

@@ -74,8 +74,16 @@ pub fn Archive.destroy_box(edit self, at: Size, today: Date) {
   _ = @boxes.remove(at)
 }
 
-// Returns the labels of the boxes that a planned move goes into or out of.
+// No planned move goes into or out of the box that has this label.
+spec fn is_undisturbed(all_boxes: [Frozen<RecordsBox>], label: Text) -> Bool {
+  every box in all_boxes {
+    every item in box.folders { (box.label == label) == (item.home == label) }
+  }
+}
+
 fn Archive.labels_to_repack(self) -> Set<Text> {
+  claim every label: Text { result.has(label) != is_undisturbed(@boxes, label) }
+
   var labels = Set<Text>()
   for box in @boxes {
     for item in box.folders {
@@ -90,6 +98,12 @@ fn Archive.labels_to_repack(self) -> Set<Text> {
 
 // Returns the boxes whose dates have come, and that no planned move involves.
 pub fn Archive.due_boxes(self, today: Date) -> List<Frozen<RecordsBox>> {
+  claim result == @boxes.filter(
+    box => box.folders.size > 0
+      and is_undisturbed(@boxes, box.label)
+      and every item in box.folders { may_be_shredded(item, today) }
+  )
+
   to_repack = @labels_to_repack()
   @boxes.filter(box => box.is_due(today) and not to_repack.has(box.label))
 }
@@ -97,6 +111,29 @@ pub fn Archive.due_boxes(self, today: Date) -> List<Frozen<RecordsBox>> {
 // Removes all of the boxes that have these labels, or none. Calling `destroy_box` for each would
 // search the whole archive each time.
 pub fn Archive.destroy_boxes(edit self, labels: Set<Text>, today: Date) {
+  // It's accepted just when each of them has wholly expired, and no move involves it.
+  claim succeeds == every box in old @boxes {
+    every item in box.folders {
+      if labels.has(box.label) or labels.has(item.home) {
+        item.home == box.label and may_be_shredded(item, today)
+      }
+    }
+  }
+
+  // Just those boxes go, and the others stay as they were, in their order.
+  claim @boxes
+    == if succeeds { (old @boxes).filter(box => not labels.has(box.label)) } else { old @boxes }
+  claim @rates == old @rates
+
+  // The harm that mustn't happen: a folder that has to be kept is shredded, or drops off the books.
+  claim if succeeds {
+    every box in old @boxes {
+      every item in box.folders {
+        may_be_shredded(item, today) or (not labels.has(item.home) and @boxes.has(box))
+      }
+    }
+  }
+
   for box in @boxes {
     is_going = labels.has(box.label)
     moving = box.folders.first_where(
