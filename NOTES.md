@@ -1,7 +1,7 @@
 # Notes
 
 ## Open questions about the spec
-- **Should `D` take a box whose date has come, but that a planned move goes into or out of?** The ticket says every due box. We leave such a box, as `d` does, and the screen says how many were left. Its date is only the plan's, so it may really have a held or unexpired folder in it (rule 2), and removing it would spoil the move and its slips (rules 4, 7 and 8). It's left even if both of the move's boxes are due, since README.md promises that neither can be destroyed until `f`. The alternative there is to take both, if no slips are out.
+None.
 
 ## What must always hold
 1. A box has no disposal date while any folder in it is on hold or awaiting its starting event. Otherwise its date is that of its latest folder.
@@ -46,6 +46,7 @@
 - A `hold` of no, n, none or false means that there's no hold. Any other text is a hold.
 - Box labels are unique, and so are folder ids, by their exact spelling. A box can't be renamed. An empty one is removed with `d`.
 - Any clerk may remove a folder that isn't on hold or being moved, even if it has years to run, and its box may then be due. That isn't logged.
+- `D` leaves every box that a planned move goes into or out of, even if both of the move's boxes are due.
 - If the date changes under `D`'s question, the question keeps its boxes. One that has just fallen due waits for the next `D`. If the clock is put back so that one of them is no longer due, `y` is refused, and none goes.
 - A destroyed box leaves the archive, and no log of it is kept. Undo reaches back to the latest printing, or else to the start of the run.
 - If someone else has changed the archive's file, or it can't be read, the screen says OUT OF DATE within a moment, and the clerk has to start again to see the change. That file isn't overwritten, so after a change of their own the screen says NOT SAVED. Whatever is unsaved at the end is printed on the terminal as JSON, with no rescue file, and the exit code is 1.
