@@ -104,3 +104,47 @@ test "a placeholder for no date refuses the spreadsheet, and the first day of 19
     == "Line 3: The event's date can't be before 1920-01-01. If the event is awaited, leave its date blank."
   expect contents(imported("A,,2,,5,7,,1920-01-01,\n")) == "A: 1 2"
 }
+
+const line_break = "A cell has a line break. If there's a ditto mark (\"), write it out in full."
+const no_heading = "There's text under a blank heading."
+
+// Imports into a new archive, with `more` at the end of the headings.
+fn imported_with(more: Str, rows: Str) -> Archive {
+  with_rows(shelved([], []), headings.replace("\n", "{more}\n") + rows)
+}
+
+fn due_labels(records: Archive) -> List<Text> {
+  records.due_boxes(day("2027-01-07")).map(box => box.label)
+}
+
+test "ditto marks under a hold don't swallow a held folder" {
+  rows = """
+    A,300,F1,Loans,30,7,repaid,2010-01-01,Harlow v. Bank
+    A,,F2,Loans,30,7,repaid,2010-01-01,"
+    B,300,F3,Loans,30,7,repaid,2010-01-01,"
+    B,300,F4,Loans,30,7,repaid,2010-01-01,
+    """
+  expect imported_with("", rows) fails Invalid { message: "Line 3: {line_break}" }
+  records = imported_with("", rows.replace(`"`, "Harlow v. Bank"))
+  expect contents(records) == "A: F1 F2; B: F3 F4" and due_labels(records).is_empty()
+}
+
+test "ditto marks in an extra column don't swallow a held folder" {
+  rows = """
+    A,300,F1,Loans,30,7,repaid,2010-01-01,,"
+    B,300,F2,Loans,30,7,repaid,2010-01-01,Harlow v. Bank,"
+    B,300,F3,Loans,30,7,repaid,2010-01-01,,
+    """
+  expect imported_with(",notes", rows) fails Invalid { message: "Line 2: {line_break}" }
+  records = imported_with(",notes", rows.replace(`"`, `"top shelf, ""left"""`))
+  expect contents(records) == "A: F1; B: F2 F3" and due_labels(records) == ["A"]
+}
+
+test "a hold under a blank heading isn't dropped" {
+  row = "A,300,F1,Loans,30,7,repaid,2010-01-01,,"
+  expect imported_with(",", row + "Harlow v. Bank") fails Invalid {
+    message: "Line 2: {no_heading}",
+  }
+
+  expect contents(imported_with(",", row)) == "A: F1"
+}
