@@ -1,3 +1,4 @@
+import random
 import ./folder { Folder }
 import ./samples { contents, day, kept, shelved }
 
@@ -147,4 +148,59 @@ test "a hold under a blank heading isn't dropped" {
   }
 
   expect contents(imported_with(",", row)) == "A: F1"
+}
+
+test "whatever is typed in the cells, an import has each line's folder and hold, or is refused" {
+  var rng = random.new(4), accepted = 0
+  extras: [Str] = ["", ",notes", ",", ",notes, ", ",,notes", `,"`]
+  marks: [Str] = [`"`, `"`, ` "`, `"top shelf`, `12"`, `"Loans, L-Z"`, "audit"]
+  for _ in 0..5000 {
+    more = extras[rng.below(extras.size)]
+    names = "{headings.trim()}{more}".split(',').map(name => copy name.trim())
+    var rows = List.filled_by(
+      rng.between(1, 4),
+      at => "B{at},300,F{at},Loans,30,7,repaid,2010-01-01,{",".repeat(more.count(","))}".split(',')
+        .map(text => "{text}"),
+    )
+
+    // Marks go down one column, as dittos do. It's the title, the event, the hold or an extra one.
+    column = [3, 6, 8, names.size - 1, rng.between(8, names.size - 1)][rng.below(5)]
+    for edit row in rows {
+      if rng.below(2) == 0 { row[column] = marks[rng.below(marks.size)] }
+    }
+
+    records = imported_with(more, rows.map(row => row.join(",")).join("\n")) catch _ { continue }
+    accepted += 1
+    expect records.boxes.flat_map(box => box.folders.map(item => (item.id, item.hold is none)))
+      == rows.map(row => (row[2], row[8].is_empty()))
+    if names[column].is_empty() { expect rows.all(row => row[column].is_empty()) }
+  }
+
+  expect accepted > 1000
+}
+
+test "a line break in any cell or heading is refused, at the line where its row begins" {
+  lines = ["{headings.trim()},notes,", "A,,2,,5,7,,,,,", ",,,,,,,,,,"]
+  (at, column) = (each(0..3), each(0..11))
+  mark = each("\n", "\r\n", "\r", "\u{2028}")
+  var rows = lines.map(line => line.split(',').map(text => "{text}"))
+  rows[at][column] = "\"{rows[at][column]}{mark}\""
+  text = rows.map(row => "\n{row.join(",")}\n").join("")
+  expect with_rows(shelved(["A"], []), text) fails Invalid {
+    message: "Line {2 * at + 2}: {line_break}",
+  }
+}
+
+test "a ditto mark that runs into a later quoted cell is reported at its own row" {
+  expect problem("A,,2,,5,7,,,\"\nA,,3,,5,7,,,\nA,,4,\"Loans, L-Z\",5,7,,,\n")
+    == "Line 2: {line_break}"
+}
+
+test "a heading of spaces is blank, and spaces under it aren't text" {
+  more = ",notes,{each("", " ", "\u{a0}")}"
+  expect imported_with(more, "A,9,,,,,,,,,\n,,,,,,,,,,audit") fails Invalid {
+    message: "Line 3: {no_heading}",
+  }
+
+  expect contents(imported_with(more, "A,9,,,,,,,,top shelf, \u{a0}")) == "A:"
 }
