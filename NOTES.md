@@ -19,6 +19,7 @@ None.
 13. A gathering never overfills a box, and never loses, copies or alters a folder.
 14. After `D`, `y` removes just the boxes that the question counted, and leaves every other box as it was.
 15. One `u` puts the archive back exactly as it was before `D`.
+16. An import takes every row of the spreadsheet, or none.
 
 ## Other rules
 - A folder expires on the anniversary of its event, and may be destroyed from that day. If that month is too short, it's the first of the next. Today is the computer's local date, and moves on while the program is open.
@@ -43,6 +44,7 @@ None.
 - If the date changes under a gathering's preview, it's planned again, and the screen says so.
 - Once accepted, a gathering's moves are like any others. If they're taken back other than by `u`, its new boxes stay, empty.
 - The slip for any box that's empty as shelved says to start with an empty box of that capacity, and to label it.
+- In a spreadsheet, a line break is any of Unicode's, even at the edge of a cell. A heading or a cell that has only spaces is blank.
 - A `hold` of no, n, none or false means that there's no hold. Any other text is a hold.
 - Box labels are unique, and so are folder ids, by their exact spelling. A box can't be renamed. An empty one is removed with `d`.
 - Any clerk may remove a folder that isn't on hold or being moved, even if it has years to run, and its box may then be due. That isn't logged.

@@ -10,10 +10,42 @@ const columns = [
   "hold",
 ]
 
+const broken_cell = "A cell has a line break. If there's a ditto mark (\"), write it out in full."
+
 type Shelf { listings: List<Listing>, positions: Map<Text, Size> }
 
 fn cell(reader: csv.Reader, column: Str) -> Str {
   unicode.trim(reader.get(column) else panic("the headings were checked"))
+}
+
+// Two stray quotes make one cell of all the rows between them, and that's valid CSV.
+fn has_line_break(cells: [Text]) -> Bool {
+  cells.any(
+    text => text.chars.any(char => char is '\n'..='\r' | '\u{85}' | '\u{2028}' | '\u{2029}')
+  )
+}
+
+fn at_row(reader: csv.Reader, message: Str) -> Invalid {
+  Invalid { message: "Line {reader.line}: {message}" }
+}
+
+// Reads the next row, and fails if it may hide another, or has text that belongs to no column.
+fn next_row(edit reader: csv.Reader) -> Bool {
+  has_row = reader.next() catch e {
+    // The reader gets past a row's first line only inside a cell.
+    if e.line > reader.line { fail at_row(reader, broken_cell) }
+    fail e
+  }
+
+  if not has_row { return false }
+  if has_line_break(reader.row) { fail at_row(reader, broken_cell) }
+  for at, heading in reader.names {
+    if unicode.trim(heading).is_empty() and not unicode.trim(reader.row[at]).is_empty() {
+      fail at_row(reader, "There's text under a blank heading.")
+    }
+  }
+
+  true
 }
 
 // Returns the position of the box, which is added if it's new.
@@ -83,6 +115,7 @@ pub fn with_rows(records: Archive, text: Str) -> Archive {
 
   {
     var reader = csv.named_reader(text, csv.guess_separator(text))
+    if has_line_break(reader.names) { fail at_row(reader, broken_cell) }
     reader.rename_columns(heading => heading.trim().lower_ascii())
     for column in columns {
       if not reader.names.any(heading => heading == column) {
@@ -90,8 +123,8 @@ pub fn with_rows(records: Archive, text: Str) -> Archive {
       }
     }
 
-    while reader.next() {
-      shelf.add_row(reader) catch e { fail Invalid { message: "Line {reader.line}: {e.message}" } }
+    while next_row(edit reader) {
+      shelf.add_row(reader) catch e { fail at_row(reader, e.message) }
     }
   } catch csv.ParseError(e) {
     fail Invalid { message: "{e}" }
