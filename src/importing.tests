@@ -1,6 +1,6 @@
 import random
 import ./folder { Folder }
-import ./samples { contents, day, kept, shelved }
+import ./samples { contents, day, kept, sample, shelved }
 
 const headings = "Box,capacity_mm,folder,title,thickness_mm,retention,event,event_date,hold\n"
 
@@ -203,4 +203,14 @@ test "a heading of spaces is blank, and spaces under it aren't text" {
   }
 
   expect contents(imported_with(more, "A,9,,,,,,,,top shelf, \u{a0}")) == "A:"
+}
+
+test "a label in another case doesn't split a box" {
+  row = "b-104,{each("380", "")},F9,Loans,30,7,repaid,2010-01-01,Harlow v. Bank"
+  clash = "There's already a box B-104, and b-104 differs from it only in case."
+  expect with_rows(with_rows(shelved([], []), sample), headings + row) fails Invalid {
+    message: "Line 2: {clash}",
+  }
+
+  expect with_rows(shelved([], []), sample + row) fails Invalid { message: "Line 28: {clash}" }
 }

@@ -136,6 +136,27 @@ test "a saved archive with an event before 1920 opens, takes an import, and can 
   })
 }
 
+test "a saved archive whose labels differ only in case opens, and each box takes rows and holds"
+    with scenarios {
+  run_as_written()
+  scenarios.run(main.main, autostart: false, () => {
+    labels: [Str] = ["B-104", "b-104"]
+    write_file("a.json", archive_file.encode(shelved(labels, [])))
+    write_file(
+      "in.csv",
+      "{samples.headings}b-104,,F2,,10,7,,2020-01-15,\nB-104,100,F1,,10,7,,2020-01-15,",
+    )
+    clerk = sit_down("a.json --import in.csv")
+    for id in ["F1", "F2"] {
+      press(clerk, "/{id}\re\t\t\t\t\t\taudit\r", "Put {id} on legal hold.")
+    }
+
+    held =
+      [kept("F1", "B-104", 7), kept("F2", "b-104", 7)].map(item => Folder { ..item, hold: "audit" })
+    expect read_file("a.json") == archive_file.encode(shelved(labels, held))
+  })
+}
+
 test "a hold isn't lost to a second clerk who has yet to see it" with scenarios {
   run_as_written()
   scenarios.run(main.main, autostart: false, () => {

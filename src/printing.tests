@@ -6,9 +6,7 @@ import ./archive { Listing }
 import ./archive_file
 import ./machine { press, screen_of, sit_down }
 import ./main
-import ./samples
-
-const sample: [u8] = embed "../sample/folders.csv"
+import ./samples { sample }
 
 // Imports the sample on 2027-01-06, accepts the first suggestion, and shows its slips.
 fn plan_one_move(options: Str = "") -> HostProcess {

@@ -7,6 +7,7 @@ import ./folder { EventDate, Folder, Millimetres, Retention }
 
 pub const today = Date { year: 2027, month: 1, day: 6 }
 pub const headings = "box,capacity_mm,folder,title,thickness_mm,retention,event,event_date,hold\n"
+pub const sample: Str = embed "../sample/folders.csv"
 
 pub fn day(text: Str) -> EventDate {
   EventDate.of(Date.read(text) else panic("{text} isn't a date")) else panic("{text} is too late")

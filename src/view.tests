@@ -1,9 +1,10 @@
 // A Session runs the view with no terminal.
 import ./archive { Listing }
 import ./billing { Rates }
+import ./importing
 import ./model
 import ./samples {
-  archive_of, box_from, contents, day, full_boxes, kept, seven_boxes, shelved, today,
+  archive_of, box_from, contents, day, full_boxes, kept, sample, seven_boxes, shelved, today,
 }
 
 const down = "\x1b[B"
@@ -397,6 +398,25 @@ test "a preview that's left open is planned again when the date changes" {
   _ = clerk.press("ug\r")
   clerk.state.set_today(day("2051-01-01"))
   expect clerk.press("").contains("No gathering was found") and clerk.state.screen is :outline
+}
+
+fn desk_importing(spreadsheet: Str) -> Desk {
+  desk_with(importing.with_rows(Archive.empty(), spreadsheet))
+}
+
+test "b refuses a label that's in use in another case" {
+  var clerk = desk_importing(sample)
+  expect clerk.press("bb-104\r").contains("There's already a box B-104, and b-104 differs")
+  expect clerk.state.revision == 0
+  expect clerk.press("{clear}b-108\r").contains("Added box b-108.")
+}
+
+test "a gathering skips a label that's in use in another case" {
+  var clerk = desk_importing(sample.replace("B-104", "g-1"))
+  clerk.state.set_today(day("2027-01-07"))
+  screen = clerk.press("g\r")
+  expect screen.contains("G-2 (new box)") and screen.contains("G-3 (new box)")
+  expect screen.contains("Net saving: ~$374.30") and not screen.contains("G-1")
 }
 
 fn Desk.labels(self) -> Text { @state.records.boxes.map(box => box.label).join(" ") }
