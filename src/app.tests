@@ -1,5 +1,6 @@
 // A clerk works at random for years, beside a warehouse that only knows what it's told to do.
 import random { Rng }
+import ./importing
 import ./model
 import ./samples { today }
 
@@ -195,4 +196,31 @@ test "the books always match the warehouse, and nothing is shredded early or on 
       clerk.expect_books_match(paper)
     }
   }
+}
+
+test "however a box is added, it's never one that's already there under another case" {
+  // Only A to Z count, so é and É are different labels, and so are [ and {.
+  names: [Str] = ["box-1", "Box-1", "BOX-1", "box-2", "BOX-2", "é-1", "É-1", "[-1", "\{-1"]
+  (first, second) = (each(names), each(names))
+  is_clash = first.upper_ascii() == second.upper_ascii()
+  start = samples.archive_of(samples.full_boxes("ABC"))
+  text = "{samples.headings}{first},100,N1,,100,1,,2020-01-15,\n"
+  row = "{second},100,,,,,,,\n"
+  var clerk = App.new(importing.with_rows(start, text), today)
+
+  together = importing.with_rows(start, text + row) catch _ { copy clerk.records.value }
+  apart = importing.with_rows(clerk.records, samples.headings + row) catch _ {
+    copy clerk.records.value
+  }
+
+  expect together == apart and apart.boxes.size == if is_clash { 4 } else { 5 }
+
+  expect clerk.fill_in(:gathering, [("First new label", second)])
+  :gathering(_, shown) = copy clerk.screen else panic("a gathering pays")
+  clerk.accept_gathering(shown)
+  expect Set.of(clerk.records.boxes.map(box => box.label.upper_ascii())).size == 5
+  expect (clerk.records.boxes[4].label == second) != is_clash
+
+  clerk.undo()
+  expect clerk.fill_in(:new_box, [("Label", second)]) != is_clash
 }

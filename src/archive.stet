@@ -158,6 +158,10 @@ spec fn changes_only(at: Int, before: Archive, after: Archive) -> Bool {
 }
 
 pub fn Archive.add_box(edit self, label: Str, capacity: Millimetres) {
+  // A label is free just when no box has it, in any case.
+  claim succeeds
+    == (not label.is_blank()
+      and every box in old @boxes { not box.label.bytes.equals_no_case_ascii(label) })
   claim if fails { self == old self }
   claim if succeeds {
     @rates == old @rates
