@@ -40,13 +40,13 @@ None.
 - A gathering starts from the plan as it stands, may send on a folder that's already being moved, and is quoted at what it adds to the plan's saving. That's marked `~` if a box that it takes from has no disposal date.
 - A gathering takes a folder from the box that the plan has it in, both for the limit and for the preview's count. So the limit bounds what it adds to a job, and not the whole job.
 - Leaving out any one folder of a gathering, all that one box gives, or all that one box receives would lower its saving. Folders with near dates share a box, and under a limit the boxes that save most are preferred. The same archive, day and answers give the same gathering.
-- A gathering's form starts afresh each time, with the commonest capacity (the larger on a tie), `G-1` and no limit. Labels count up from the first, keep its leading zeros, and skip any that are in use.
+- A gathering's form starts afresh each time, with the commonest capacity (the larger on a tie), `G-1` and no limit. Labels count up from the first, keep its leading zeros, and skip any that are in use, in any case.
 - If the date changes under a gathering's preview, it's planned again, and the screen says so.
 - Once accepted, a gathering's moves are like any others. If they're taken back other than by `u`, its new boxes stay, empty.
 - The slip for any box that's empty as shelved says to start with an empty box of that capacity, and to label it.
 - In a spreadsheet, a line break is any of Unicode's, even at the edge of a cell. A heading or a cell that has only spaces is blank.
 - A `hold` of no, n, none or false means that there's no hold. Any other text is a hold.
-- Box labels are unique, and so are folder ids, by their exact spelling. A box can't be renamed. An empty one is removed with `d`.
+- Folder ids are unique by their exact spelling. A new box's label has to differ from every other by more than the case of A to Z. A saved archive with a pair such as B-104 and b-104 opens, and a row goes into the one that it spells exactly. A box can't be renamed. An empty one is removed with `d`.
 - Any clerk may remove a folder that isn't on hold or being moved, even if it has years to run, and its box may then be due. That isn't logged.
 - `D` leaves every box that a planned move goes into or out of, even if both of the move's boxes are due.
 - If the date changes under `D`'s question, the question keeps its boxes. One that has just fallen due waits for the next `D`. If the clock is put back so that one of them is no longer due, `y` is refused, and none goes.

@@ -34,6 +34,7 @@ pub data Listing { label: Text, capacity: Millimetres, folders: List<Folder> = [
 pub type Refusal =
   | blank_name
   | box_exists(Text)
+  | differs_in_case(label: Text, existing: Text)
   | folder_exists(Text)
   | unknown_box(Text)
   | too_full(label: Text, excess: Int)
@@ -56,6 +57,8 @@ pub Refusal is Shown {
     match self {
       :blank_name => "Every box needs a label, and every folder needs an id."
       :box_exists(label) => "There's already a box {label}."
+      :differs_in_case(label, existing) =>
+        "There's already a box {existing}, and {label} differs from it only in case."
       :folder_exists(id) => "There's already a folder {id}."
       :unknown_box(label) => "There's no box {label}."
       :too_full(label, excess) => "That's {excess} mm more than fits in {label}."
@@ -88,6 +91,7 @@ spec fn is_as_listed(box: RecordsBox, listing: Listing) -> Bool {
   box.label == listing.label and box.capacity == listing.capacity and box.folders == listing.folders
 }
 
+// Labels may differ only in case here, since a saved archive that has such a pair has to open.
 pub fn Archive.new(listings: [Listing], rates: Rates, slips_out_since: Date? = none) -> Archive {
   claim if succeeds {
     result.rates == rates
@@ -174,6 +178,10 @@ pub fn Archive.add_box(edit self, label: Str, capacity: Millimetres) {
 
   if label.is_blank() { fail Refusal.blank_name }
   if @boxes.any(box => box.label == label) { fail Refusal.box_exists(label) }
+  if @boxes.first_where(box => box.label.bytes.equals_no_case_ascii(label)) is some(box) {
+    fail Refusal.differs_in_case(label, box.label)
+  }
+
   @boxes.push(Frozen.of(packed(label, capacity, [], 0)))
 }
 

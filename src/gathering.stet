@@ -162,7 +162,7 @@ fn picks_of(records: Archive, places: [Place]) -> List<Pick> {
 pub fn plan(records: Archive, terms: Terms, today: Date) -> Gathering? {
   records.check_plan_can_change()
   stock = stock_of(records, terms.capacity, today)
-  in_use = Set.of(records.boxes.map(box => box.label))
+  in_use = Set.of(records.boxes.map(box => box.label.lower_ascii()))
   var series = copy terms.labels, fillings = List<Filling>()
   for boxful in best_packing(stock, terms.limit).into_boxfuls(stock) {
     target: Target = match boxful.empty_box {

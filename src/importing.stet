@@ -12,7 +12,12 @@ const columns = [
 
 const broken_cell = "A cell has a line break. If there's a ditto mark (\"), write it out in full."
 
-type Shelf { listings: List<Listing>, positions: Map<Text, Size> }
+type Shelf {
+  listings: List<Listing>,
+  positions: Map<Text, Size> = Map(),
+  // From each label in lower case to how it's spelled.
+  spellings: Map<Text, Text> = Map(),
+}
 
 fn cell(reader: csv.Reader, column: Str) -> Str {
   unicode.trim(reader.get(column) else panic("the headings were checked"))
@@ -48,10 +53,20 @@ fn next_row(edit reader: csv.Reader) -> Bool {
   true
 }
 
+fn Shelf.index(edit self, at: Size) {
+  label = @listings[at].label
+  @positions[label] = at
+  @spellings[label.lower_ascii()] = label
+}
+
 // Returns the position of the box, which is added if it's new.
 fn Shelf.find_or_add(edit self, label: Str, capacity_text: Str) -> Size {
   if label.is_empty() { fail Invalid { message: "The box is missing." } }
   known = @positions.get(label)
+  if known is none and @spellings.get(label.lower_ascii()) is some(existing) {
+    fail Invalid { message: "{Refusal.differs_in_case(label, existing)}" }
+  }
+
   if known is some(at) and capacity_text.is_blank() { return at }
   capacity = entry.millimetres("capacity", capacity_text)
   if known is some(at) {
@@ -59,8 +74,8 @@ fn Shelf.find_or_add(edit self, label: Str, capacity_text: Str) -> Size {
     fail Invalid { message: "{label} already has a capacity of {@listings[at].capacity} mm." }
   }
 
-  @positions[label] = @listings.size
   @listings.push(Listing { label, capacity })
+  @index(@listings.size - 1)
   @listings.size - 1
 }
 
@@ -110,8 +125,8 @@ fn enlarged(records: Archive, listings: [Listing]) -> Archive {
 
 // Returns the archive with every row added. One bad row refuses them all.
 pub fn with_rows(records: Archive, text: Str) -> Archive {
-  var shelf = Shelf { listings: records.listings(), positions: Map() }
-  for at, box in records.boxes { shelf.positions[box.label] = at }
+  var shelf = Shelf { listings: records.listings() }
+  for at in 0..records.boxes.size { shelf.index(at) }
 
   {
     var reader = csv.named_reader(text, csv.guess_separator(text))

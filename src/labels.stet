@@ -28,11 +28,11 @@ fn Series.count_up(edit self) {
   @digits.insert(0, '1')
 }
 
-// Returns the next label that isn't in use.
+// Returns the next label that isn't in use in any case. Those that are come in lower case.
 pub fn Series.next_free(edit self, in_use: Set<Text>) -> Text {
   loop {
     label = @stem + @digits.utf8_lossy()
     @count_up()
-    if not in_use.has(label) { return label }
+    if not in_use.has(label.lower_ascii()) { return label }
   }
 }

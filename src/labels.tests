@@ -1,7 +1,10 @@
 fn first_three(label: Str, in_use: [Text] = []) -> Text {
   var series = Series.starting_at(label) else panic("{label} doesn't end in a number")
   var found = List<Text>()
-  for _ in 0..3 { found.push(series.next_free(Set.of(in_use))) }
+  for _ in 0..3 {
+    found.push(series.next_free(Set.of(in_use.map(used => used.lower_ascii()))))
+  }
+
   found.join(" ")
 }
 
