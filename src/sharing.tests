@@ -25,7 +25,7 @@ test "a window that's out of date doesn't say that it has set a hold" with scena
     (first, second) = (sit_at_sample(), sit_down())
     press(second, type_hold, "audit")
     press(first, "bN-1\r", "Added box N-1.")
-    saved = read_file("a.json")
+    theirs = read_file("a.json")
     expect_refused(second, "\r")
     for keys in ["/F-1003\rm\r", "\x1bsA", "\x1bbN-2\r", "x", "r\x151\r"] {
       expect_refused(second, keys)
@@ -33,7 +33,7 @@ test "a window that's out of date doesn't say that it has set a hold" with scena
 
     press(second, "z/Elm\r", "F-1063: Keep 25 years")
     second.type_text("q")
-    expect second.wait_for_exit(5s) == 0 and read_file("a.json") == saved
+    expect second.wait_for_exit(5s) == 0 and read_file("a.json") == theirs
     expect not ["NOT SAVED", "Put F-1031", `"boxes"`].any(
       text => second.terminal_output().contains(text)
     )
@@ -41,5 +41,108 @@ test "a window that's out of date doesn't say that it has set a hold" with scena
     press(sit_down(), "{type_hold}\r", "Put F-1031 on legal hold.")
     for key in ["D", "u"] { expect_refused(first, key) }
     expect screen_of(first).contains("8 boxes")
+  })
+}
+
+// The keys that lead up to each kind of change, and the one that makes it.
+const changes: [(Str, Str)] = [
+  ("bN-1", "\r"),
+  ("aN-1\t\t5\t7", "\r"),
+  (type_hold, "\r"),
+  ("e\x15400", "\r"),
+  ("r\x151", "\r"),
+  ("/F-1003\rm", "\r"),
+  ("s", "\r"),
+  ("s", "A"),
+  ("g\r", "\r"),
+  ("/B-104\rd", "y"),
+  ("D", "y"),
+  ("/F-1001\rx", "y"),
+  ("bN-1\r", "u"),
+  ("sA", "u"),
+  ("sA\x1bp", "p"),
+  ("sA\x1bppf", "y"),
+  ("sA\x1bppc", "y"),
+]
+
+fn saved() -> Text { read_file("a.json") else panic("the archive was saved") }
+
+test "every kind of change is refused just when someone else has changed the archive"
+    with scenarios {
+  run_as_written()
+  set_time_limit(120s)
+
+  // If there's another's change, the key may come before the window has had time to notice.
+  ((lead_up, key), pause) = (each(changes), each<Duration?>(none, 0s, 1s))
+  scenarios.run(main.main, autostart: false, () => {
+    clerk = sit_at_sample()
+    press(clerk, lead_up, "boxes on 2027-01-07")
+    (shown, slips) = (saved(), read_file("slips.txt"))
+    delay = pause else {
+      press(clerk, key, "boxes on 2027-01-07")
+      expect saved() != shown and not screen_of(clerk).contains(refusal)
+      return
+    }
+
+    theirs = shown.replace("Harlow v. Bank", "audit")
+    write_file("a.json", theirs)
+    if delay > 0s { wait(delay) }
+    expect_refused(clerk, key)
+    expect saved() == theirs and read_file("slips.txt") == slips
+
+    // A change that was made only in the window would be saved now.
+    write_file("a.json", shown)
+    wait(1s)
+    expect saved() == shown
+  })
+}
+
+test "of two clerks who change the archive at once, one's change is saved and the other is told"
+    with scenarios {
+  run_as_written()
+  gap = each(0ms, 1ms, 100ms, 300ms)
+  scenarios.run(main.main, autostart: false, () => {
+    clerks = [sit_at_sample(), sit_down()]
+    for at, clerk in clerks { press(clerk, "bN-{at}", "N-{at}") }
+    clerks[0].type_text("\r")
+    if gap > 0ms { wait(gap) }
+    clerks[1].type_text("\r")
+    wait(3s)
+
+    expect saved().count(`"N-`) == 1
+    loser = screen_of(clerks[if saved().contains("N-0") { 1 } else { 0 }])
+    expect loser.contains(refusal) or gap == 0ms and loser.contains("NOT SAVED")
+  })
+}
+
+test "a window with unsaved work makes no more changes once someone else has made one"
+    with scenarios {
+  run_as_written()
+  scenarios.run(main.main, autostart: false, () => {
+    clerk = sit_at_sample()
+    theirs = saved().replace("Harlow v. Bank", "audit")
+    scenarios.set_disk_fault(:full)
+    press(clerk, "bN-1\r", "NOT SAVED")
+    press(clerk, "bN-2\r", "Added box N-2.")
+    write_file("a.json", theirs)
+    scenarios.set_disk_fault(:ok)
+    for keys in ["u", "bN-3\r"] { press(clerk, keys, refusal) }
+    expect screen_of(clerk).contains("NOT SAVED") and screen_of(clerk).contains("9 boxes")
+
+    clerk.type_text("q")
+    expect clerk.wait_for_exit(5s) == 1 and saved() == theirs
+    expect clerk.terminal_output().contains(`"label": "N-2"`)
+  })
+}
+
+test "an archive that someone changed before it went isn't made again without their change"
+    with scenarios {
+  run_as_written()
+  scenarios.run(main.main, autostart: false, () => {
+    clerk = sit_at_sample()
+    press(sit_down(), "{type_hold}\r", "Put F-1031 on legal hold.")
+    scenarios.remove_file("a.json")
+    expect_refused(clerk, "bN-1\r")
+    expect read_file("a.json") is none and not screen_of(clerk).contains("make it again")
   })
 }
