@@ -1,7 +1,8 @@
 # Notes
 
 ## Open questions about the spec
-None.
+- **Should an archive that someone else changed, and that has then gone, be made again?** An archive that has gone is made again by the next change, but a window that knows of someone else's change makes none (rule 17). We keep to the rule, since the new file would lack their change, which may be a hold.
+- **Should a window stay refused if the file is put back exactly as it was,** as when the other clerk presses `u`? We let it carry on, since OUT OF DATE goes away and nothing can be lost.
 
 ## What must always hold
 1. A box has no disposal date while any folder in it is on hold or awaiting its starting event. Otherwise its date is that of its latest folder.
@@ -20,6 +21,7 @@ None.
 14. After `D`, `y` removes just the boxes that the question counted, and leaves every other box as it was.
 15. One `u` puts the archive back exactly as it was before `D`.
 16. An import takes every row of the spreadsheet, or none.
+17. A window that knows that someone else has changed the archive makes no change.
 
 ## Other rules
 - A folder expires on the anniversary of its event, and may be destroyed from that day. If that month is too short, it's the first of the next. Today is the computer's local date, and moves on while the program is open.
@@ -51,8 +53,11 @@ None.
 - `D` leaves every box that a planned move goes into or out of, even if both of the move's boxes are due.
 - If the date changes under `D`'s question, the question keeps its boxes. One that has just fallen due waits for the next `D`. If the clock is put back so that one of them is no longer due, `y` is refused, and none goes.
 - A destroyed box leaves the archive, and no log of it is kept. Undo reaches back to the latest printing, or else to the start of the run.
-- If someone else has changed the archive's file, or it can't be read, the screen says OUT OF DATE within a moment, and the clerk has to start again to see the change. That file isn't overwritten, so after a change of their own the screen says NOT SAVED. Whatever is unsaved at the end is printed on the terminal as JSON, with no rescue file, and the exit code is 1.
-- If the archive's file is removed or renamed while it's open, the screen says OUT OF DATE, and the next change makes it again.
+- If someone else has changed the archive's file, or it can't be read, the screen says OUT OF DATE within a moment. Any other contents count as someone else's change, even an empty or damaged file. A file that can't be read doesn't, so a change is then made and NOT SAVED.
+- The file is checked at every key, and a change is saved before it's shown. If someone else saves between the two, their file isn't overwritten, and the screen says NOT SAVED. That gap is as long as the change takes, which is seconds in a very large archive.
+- After someone else's change, forms, lists and previews still open, but questions aren't asked. A form closes when it's refused for that. A window that has unsaved work refuses changes too, and goes on saying NOT SAVED.
+- Whatever is unsaved at the end is printed on the terminal as JSON, with no rescue file, and the exit code is 1.
+- If the archive's file is removed or renamed while it's open, the screen says OUT OF DATE, and the next change makes it again, unless it was last seen with someone else's change.
 - A file counts as earlier slips only if every line is of a kind that the program prints, so one that has had a note added or a box ticked is left alone. So is a device or a pipe.
 - Printing and destroying a box are refused while the screen says NOT SAVED or OUT OF DATE. The file is checked at that moment, both at `d` or `D` and at its `y`.
 - That slips are out is saved before any is written, and a printing that fails leaves that as it was. If the program is killed in between, or a write reports a failure but may have got through, they count as out, and can be printed again or cancelled.

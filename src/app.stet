@@ -58,6 +58,14 @@ OutOfStep is Shown {
   }
 }
 
+pub type Overtaken {}
+
+pub Overtaken is Shown {
+  fn text(self) -> Text {
+    "Nothing was changed. You have to quit and start again, because someone else has changed the archive."
+  }
+}
+
 type NothingDue { footnote: Text }
 
 NothingDue is Shown {
@@ -85,9 +93,15 @@ pub type App {
   pub is_showing_legend: Bool = false,
   pub notice: Notice = :nothing,
   pub standing: Standing = :in_step,
+  // Whether someone else is known to have changed the archive. There may be unsaved work as well.
+  pub readonly is_overtaken: Bool = false,
   folded: Frozen<Set<Text>> = Frozen.of(Set<Text>()),
   history: List<Frozen<Version>> = [],
 }
+  // A window that knows that someone else has changed the archive makes no change.
+  claim every pub method {
+    if old @is_overtaken { @records == old @records and @revision == old @revision }
+  }
 
 fn is_undated(box: RecordsBox, today: Date) -> Bool {
   box.folders.any(item => item.expiry(today) is none)
@@ -181,8 +195,16 @@ pub fn App.fold_all(edit self) {
   @go_to(Row { box: row.box })
 }
 
+pub fn App.set_overtaken(edit self, is_overtaken: Bool) { @is_overtaken = is_overtaken }
+
+pub fn App.check_can_change(self) {
+  if @is_overtaken { fail Overtaken {} }
+}
+
 // Every change that can be undone comes through here. `change` says what was done.
 pub fn App.commit(edit self, take changed: Archive, change: Str) {
+  proved require not @is_overtaken
+
   @history.push(Frozen.of(Version { records: replace(edit @records, Frozen.of(changed)), change }))
   @revision += 1
   @notice = :done("{change}.")
@@ -191,14 +213,19 @@ pub fn App.commit(edit self, take changed: Archive, change: Str) {
 
 // Paper can't be called back, so undo stops here.
 pub fn App.mark_printed(edit self) {
+  proved require not @is_overtaken
+
   @records.edit_value(records => records.mark_printed(@today))
   @history.clear()
   @revision += 1
 }
 
 pub fn App.undo(edit self) {
-  claim if (old @history).last() is some(latest) { @records == latest.records }
+  claim if not @is_overtaken and (old @history).last() is some(latest) {
+    @records == latest.records
+  }
 
+  @check_can_change() catch refusal { return @refuse("{refusal}") }
   version = @history.pop() else {
     limit = if @records.slips_out_since is none { "" } else { " since the slips were printed" }
     return @refuse("There's nothing to undo{limit}.")
@@ -239,6 +266,7 @@ pub fn App.choose_target(edit self) {
 }
 
 pub fn App.make_move(edit self, move: Move) {
+  @check_can_change() catch refusal { return @refuse("{refusal}") }
   var changed = copy @records.value
   changed.make_move(move) catch refusal { return @refuse("{refusal}") }
   last_slot = changed.boxes[move.to].folders.size - 1
@@ -252,6 +280,7 @@ pub fn App.make_move(edit self, move: Move) {
 }
 
 pub fn App.accept_all(edit self) {
+  @check_can_change() catch refusal { return @refuse("{refusal}") }
   var changed = copy @records.value
   count = advice.accept_all(edit changed, @overview.suggestions, @today) catch refusal {
     return @refuse("{refusal}")
@@ -273,6 +302,7 @@ fn App.plan_gathering(edit self, terms: Terms) {
 }
 
 pub fn App.accept_gathering(edit self, shown: Preview) {
+  @check_can_change() catch refusal { return @refuse("{refusal}") }
   var changed = copy @records.value
   changed.gather(shown.gathering, @today) catch refusal { return @refuse("{refusal}") }
   @commit(changed, "Gathered {shown.extent}")
@@ -291,9 +321,13 @@ pub fn App.edit_selected(edit self) {
   @open_form(if row.slot is some(slot) { :folder(row.box, slot) } else { :box(row.box) })
 }
 
-// A form that's refused stays open, to be corrected.
+// A form that's refused stays open, unless no correction would help.
 pub fn App.submit_form(edit self) {
   var form = @form.take() else return
+  if form.subject is not :gathering {
+    @check_can_change() catch refusal { return @refuse("{refusal}") }
+  }
+
   var changed = copy @records.value
   submission = form.apply(edit changed) catch e {
     form.problem = match e {
@@ -331,6 +365,7 @@ fn App.outcome(self, question: Question) -> (Archive, Text) {
   claim before Archive.destroy_box(_, _, _) { @standing is :in_step }
   claim before Archive.destroy_boxes(_, _, _) { @standing is :in_step }
 
+  @check_can_change()
   var changed = copy @records.value
   change = match question {
     :finish_repacking => {

@@ -18,7 +18,10 @@ pub type ArchiveFile {
   // Digests of what the file may hold if nobody else has changed it. There are several only if a
   // save failed partway, and the file couldn't be read to see whether it got through.
   expected: List<[u8; 32]> = [],
-  // How the file looked when it was last found unchanged, so that it needn't be read every time.
+  // Whether the file held someone else's change when it was last read. Removing it doesn't clear
+  // this, since making it again would lose that change.
+  pub readonly is_overtaken: Bool = false,
+  // How the file looked when it was last checked, so that it needn't be read every time.
   checked: system.Stat? = none,
 }
 
@@ -52,8 +55,10 @@ pub fn ArchiveFile.save(edit self, records: Archive) {
   bytes = encode(records).into_bytes()
   digest = sha256.sha256(bytes)
   var has_begun_writing = false
-  io.update(@path, wait: 2s, f: found => {
-    if found is some(current) and current != bytes { @check_unchanged(current) }
+  @checked = none
+  io.update(copy @path, wait: 2s, f: found => {
+    if found is some(current) { @is_overtaken = current != bytes and not @expects(current) }
+    @check_not_overtaken()
     has_begun_writing = true
     copy bytes
   }) catch io.Error(e) {
@@ -68,20 +73,26 @@ pub fn ArchiveFile.save(edit self, records: Archive) {
 pub fn ArchiveFile.check_current(edit self) {
   {
     stat = io.stat(@path) else {
+      @check_not_overtaken()
       if @expected.is_empty() { return }
       fail Problem { message: "the file has gone, and your next change will make it again" }
     }
 
-    if stat == @checked { return }
-    @check_unchanged(io.read(@path))
-    @checked = stat
+    if stat != @checked {
+      @is_overtaken = not @expects(io.read(@path))
+      @checked = stat
+    }
+
+    @check_not_overtaken()
   } catch io.Error(e) {
     fail Problem { message: "{e}" }
   }
 }
 
-fn ArchiveFile.check_unchanged(self, current: [u8]) {
-  if not @expected.has(sha256.sha256(current)) {
+fn ArchiveFile.expects(self, current: [u8]) -> Bool { @expected.has(sha256.sha256(current)) }
+
+fn ArchiveFile.check_not_overtaken(self) {
+  if @is_overtaken {
     fail Problem { message: "someone else has changed the file" }
   }
 }

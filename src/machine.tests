@@ -6,6 +6,8 @@ import ./folder { Folder }
 import ./main
 import ./samples { day, kept, shelved }
 
+pub const refusal = "Nothing was changed. You have to quit and start again"
+
 pub fn screen_of(clerk: HostProcess) -> Text {
   var pane = tui.Pane.new(80, 24, 0)
   _ = pane.push(clerk.terminal_output().bytes)
@@ -27,6 +29,8 @@ pub fn sit_down(arguments: Str = "a.json") -> HostProcess {
 pub fn write_archive(folders: [Folder]) {
   write_file("a.json", archive_file.encode(shelved(["A", "B"], folders)))
 }
+
+fn held(id: Str, home: Str) -> Folder { Folder { ..kept(id, home, 1), hold: "audit" } }
 
 test "a box falls due at local midnight, while the program is open" with scenarios {
   run_as_written()
@@ -144,16 +148,15 @@ test "a saved archive whose labels differ only in case opens, and each box takes
     write_file("a.json", archive_file.encode(shelved(labels, [])))
     write_file(
       "in.csv",
-      "{samples.headings}b-104,,F2,,10,7,,2020-01-15,\nB-104,100,F1,,10,7,,2020-01-15,",
+      "{samples.headings}b-104,,F2,,10,1,,2020-01-15,\nB-104,100,F1,,10,1,,2020-01-15,",
     )
     clerk = sit_down("a.json --import in.csv")
     for id in ["F1", "F2"] {
       press(clerk, "/{id}\re\t\t\t\t\t\taudit\r", "Put {id} on legal hold.")
     }
 
-    held =
-      [kept("F1", "B-104", 7), kept("F2", "b-104", 7)].map(item => Folder { ..item, hold: "audit" })
-    expect read_file("a.json") == archive_file.encode(shelved(labels, held))
+    expect read_file("a.json")
+      == archive_file.encode(shelved(labels, [held("F1", "B-104"), held("F2", "b-104")]))
   })
 }
 
@@ -163,9 +166,10 @@ test "a hold isn't lost to a second clerk who has yet to see it" with scenarios 
     write_archive([kept("A1", "A", 1)])
     (first, second) = (sit_down(), sit_down())
     press(first, "/A1\re\t\t\t\t\t\taudit\r", "Put A1 on legal hold.")
-    press(second, "/A1\rxy", "NOT SAVED: someone else has changed the file")
+    press(second, "/A1\rx", refusal)
+    press(second, "y", "OUT OF DATE: someone else has changed the file")
     second.type_text("q")
-    expect second.wait_for_exit(5s) == 1
+    expect second.wait_for_exit(5s) == 0
     press(sit_down(), "d", "A1 is on legal hold.")
   })
 }
@@ -213,13 +217,18 @@ test "a clerk whose save was refused doesn't later wipe out the same holds set b
   run_as_written()
   scenarios.run(main.main, autostart: false, () => {
     write_archive([kept("A1", "A", 1), kept("B1", "B", 1)])
-    (first, second) = (sit_down(), sit_down())
-    press(first, "/A1\re\t\t\t\t\t\taudit\r", "Put A1 on legal hold.")
+    clerk = sit_down()
 
-    // The second clerk sets both holds, sees the warning, and takes them back.
-    press(second, "/B1\re\t\t\t\t\t\taudit\r/A1\re\t\t\t\t\t\taudit\r", "NOT SAVED")
-    press(second, "uu", "NOT SAVED")
-    press(first, "/B1\re\t\t\t\t\t\taudit\r", "Put B1 on legal hold.")
+    // The clerk sets both holds, sees the warning, and takes one back.
+    scenarios.set_disk_fault(:full)
+    press(clerk, "/B1\re\t\t\t\t\t\taudit\r/A1\re\t\t\t\t\t\taudit\r", "NOT SAVED")
+    press(clerk, "u", "Undone: Put A1")
+
+    // Someone else sets one, and then both.
+    write_archive([held("A1", "A"), kept("B1", "B", 1)])
+    scenarios.set_disk_fault(:ok)
+    press(clerk, "", "NOT SAVED: someone else has changed the file")
+    write_archive([held("A1", "A"), held("B1", "B")])
     wait(1s)
     press(sit_down(), "d", "A1 is on legal hold.")
   })
@@ -272,11 +281,14 @@ test "slips aren't printed for a plan that the archive will never have" with sce
   run_as_written()
   scenarios.run(main.main, autostart: false, () => {
     write_archive([kept("A1", "A", 30)])
-    (first, second) = (sit_down(), sit_down())
-    press(first, "/A1\re\t\t\t\t\t\taudit\r", "Put A1 on legal hold.")
-    press(second, "/A1\rm\rpp", "NOT SAVED")
+    clerk = sit_down()
+    scenarios.set_disk_fault(:full)
+    press(clerk, "/A1\rm\r", "NOT SAVED")
+    write_archive([held("A1", "A")])
+    scenarios.set_disk_fault(:ok)
+    press(clerk, "pp", "NOT SAVED")
     expect read_file("slips.txt") is none
-    expect screen_of(second).contains("Can't print the slips")
+    expect screen_of(clerk).contains("Can't print the slips")
   })
 }
 
@@ -314,7 +326,7 @@ test "an out-of-date window doesn't offer a box that's been put on hold for dest
     (first, second) = (sit_down(), sit_down())
     press(second, "/A1\re\t\t\t\t\t\taudit\r", "Put A1 on legal hold.")
     press(first, "", "OUT OF DATE")
-    press(first, "d", "No box can be destroyed")
+    press(first, "d", refusal)
     press(first, "y", "2 boxes")
   })
 }
@@ -350,7 +362,7 @@ test "a box is offered and recorded as destroyed only while the file has what's 
     press(
       clerk,
       if is_asking and trouble is not :unsaved { "y" } else { key },
-      "No box can be destroyed",
+      if trouble is :changed | :damaged { refusal } else { "No box can be destroyed" },
     )
     expect screen_of(clerk).contains("2 boxes")
       and not screen_of(clerk).contains("Record {subject}")

@@ -10,7 +10,7 @@ import time { Date }
 import zone { Zone }
 import extra/term_ui as ui
 import extra/tui { Style }
-import ./app { App, Notice }
+import ./app { App, Notice, Standing }
 import ./archive_file { ArchiveFile }
 import ./importing
 import ./slips_file
@@ -59,29 +59,36 @@ fn load(options: Options, today: Date) -> State {
     fail Failure { message: "nothing was imported: {e.message}" }
   }
 
+  state.look()
+  state.app.check_can_change() catch e { fail Failure { message: "nothing was imported: {e}" } }
   state.app.commit(enlarged, "Imported the spreadsheet")
   state
 }
 
+fn State.is_saved(self) -> Bool { @app.revision == @saved_revision }
+
+// Looks for someone else's change. While there's unsaved work, that stays the warning.
+fn State.look(edit self) {
+  var standing: Standing = :in_step
+  @file.check_current() catch e { standing = :out_of_date(e.message) }
+  @app.set_overtaken(@file.is_overtaken)
+  if @is_saved() { @app.standing = standing }
+}
+
 // Saves the clerk's changes. If there are none, it looks for someone else's.
 fn State.sync(edit self) {
+  if @is_saved() { return @look() }
   @app.standing = :in_step
-  if @app.revision == @saved_revision {
-    @file.check_current() catch e { @app.standing = :out_of_date(e.message) }
-    return
-  }
-
-  @file.save(@app.records) catch e {
-    @app.standing = :not_saved(e.message)
-    return
-  }
-
-  @saved_revision = @app.revision
+  @file.save(@app.records) catch e { @app.standing = :not_saved(e.message) }
+  @app.set_overtaken(@file.is_overtaken)
+  if @app.standing is :in_step { @saved_revision = @app.revision }
 }
 
 // Saves that the slips are out, and then writes them. If either fails, they're out only if they
 // were before.
 fn State.hand_out(edit self, path: Path, lines: [Text]) -> Notice {
+  proved require not @app.is_overtaken
+
   // No slip is written until the archive's file says that they're out.
   claim before slips_file.write(_, _) {
     last ArchiveFile.save(_, saved) returned _ and saved.slips_out_since is not none
@@ -115,6 +122,7 @@ fn State.print_slips(edit self, options: Options, lines: [Text]) -> Notice {
   }
 
   @sync()
+  @app.check_can_change() catch e { return :refused("Can't print the slips. {e}") }
   if @app.standing is :not_saved(problem) | :out_of_date(problem) {
     return :refused("Can't print the slips, since the archive may not have this plan: {problem}")
   }
@@ -128,9 +136,15 @@ fn State.print_slips(edit self, options: Options, lines: [Text]) -> Notice {
 }
 
 fn show(edit state: State, options: Options, local: Zone) {
-  // A destruction can't go by the timer's last look at the file.
+  // A change is saved before it's shown, so that no other window can start from the old file after
+  // that. If the save fails, the timer tries again.
+  if not state.is_saved() and state.app.standing is not :not_saved(_) { state.sync() }
+
+  // Any key may make a change, which can't go by the timer's last look at the file. A destruction
+  // also needs any unsaved work to be saved.
   ui.intercept_keys(event => {
     if event is :key(:char('d' | 'D' | 'y'), _) and state.app.form is none { state.sync() }
+    state.look()
     false
   })
 

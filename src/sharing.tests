@@ -1,10 +1,9 @@
 // Two windows on one archive, through main on a simulated machine.
 import server/scenarios { HostProcess, move_clock, read_file, wait, write_file }
-import ./machine { press, screen_of, sit_down }
+import ./machine { press, refusal, screen_of, sit_down }
 import ./main
 import ./samples { sample }
 
-const refusal = "Nothing was changed. You have to quit and start again"
 const type_hold = "/F-1031\re\t\t\t\t\t\taudit"
 
 // Imports the sample on 2027-01-07.
@@ -111,7 +110,9 @@ test "of two clerks who change the archive at once, one's change is saved and th
 
     expect saved().count(`"N-`) == 1
     loser = screen_of(clerks[if saved().contains("N-0") { 1 } else { 0 }])
-    expect loser.contains(refusal) or gap == 0ms and loser.contains("NOT SAVED")
+
+    // A save takes a few milliseconds, so only within that time can two of them cross.
+    expect loser.contains(refusal) or gap <= 1ms and loser.contains("NOT SAVED")
   })
 }
 
