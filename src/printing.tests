@@ -207,6 +207,63 @@ test "printing replaces an empty file, or earlier slips" with scenarios {
   })
 }
 
+// Imports the sample on 2027-01-07, accepts every suggestion, and prints the slips.
+fn print_all_suggestions() -> HostProcess {
+  move_clock(-24h * 53)
+  write_file("in.csv", sample)
+  clerk = sit_down("a.json --import in.csv")
+  press(clerk, "sA\x1bpp", "Printed the slips")
+  clerk
+}
+
+fn slips_text() -> Text { read_file("slips.txt") else panic("the slips were printed") }
+
+test "printing again doesn't erase what was written on the slips" with scenarios {
+  run_as_written()
+  folder = "F-1003 for B-102  (Okafor mortgage, 35 mm)"
+  date = "New disposal date: 2027-12-31"
+  (before, after): (Text, Text) = each(
+    (folder, "{folder}  NOT FOUND, ask Dana"),
+    (folder, "{folder} (really 45 mm)"),
+    (folder, folder.replace("35 mm", "45 mm")),
+    (date, "{date}\nBOX B-101 is water-damaged, do not move"),
+    (date, "{date} (check)"),
+    ("{date}\n", ""),
+  )
+  scenarios.run(main.main, autostart: false, () => {
+    clerk = print_all_suggestions()
+    edited = slips_text().replace(before, after)
+    write_file("slips.txt", edited)
+    press(clerk, "p", "would overwrite")
+    expect slips_text() == edited and are_saved_as_out()
+    expect screen_of(clerk).contains("Slips have been out since 2027-01-07.")
+  })
+}
+
+test "untouched slips are replaced after a hold, a restart, a new day, and c or f" with scenarios {
+  run_as_written()
+  key = each("c", "f")
+  scenarios.run(main.main, autostart: false, () => {
+    clerk = print_all_suggestions()
+    press(clerk, "\x1b/F-1022\re\t\t\t\t\t\taudit\r", "Put F-1022 on legal hold.")
+    clerk.type_text("q")
+    expect clerk.wait_for_exit(5s) == 0
+
+    move_clock(24h)
+    next_day = sit_down()
+    press(next_day, "pp", "Printed the slips")
+    expect slips_text().starts_with("Repacking slips, 2027-01-08.")
+    expect slips_text()
+      .split_text("BOX ")
+      .any(
+        slip => slip.starts_with("B-103") and slip.contains("New disposal date: none, LEGAL HOLD")
+      )
+
+    press(next_day, "{key}y/F-1044\rm\rpp", "Printed the slips")
+    expect slips_text().contains("F-1044")
+  })
+}
+
 test "slips stay out if printing them again fails" with scenarios {
   run_as_written()
   scenarios.run(main.main, autostart: false, () => {
