@@ -46,6 +46,43 @@ test "any slips are replaced, unless something else has been put in their file" 
   }
 }
 
+// Returns the file that printing these lines makes.
+fn printed(lines: [Text]) -> List<u8> {
+  _ = Fs.files.swap_remove("out")
+  expect write("out", lines) is :written
+  Fs.files["out"]
+}
+
+// Returns the items with one typed in, cut out, typed over or moved, or with their end cut off.
+fn edited<T: Copy>(items: [T], edit rng: Rng) -> List<T> {
+  var changed = copy items
+  (at, other) = (rng.below(items.size), rng.below(items.size))
+  match rng.below(6) {
+    0 => changed.insert(at, items[other])
+    1 => changed.push(items[other])
+    2 => _ = changed.remove(at)
+    3 => changed[at] = items[other]
+    4 => changed.swap(at, other)
+    else => changed.truncate(at)
+  }
+
+  changed
+}
+
+test "slips that have been edited in any way are kept, unless nothing is left of them" {
+  var rng = random.new(6)
+  for _ in 0..3000 {
+    original = printed(random_slips(edit rng))
+    found: List<u8> = if rng.below(2) == 0 {
+      edited(original, edit rng)
+    } else {
+      edited(original.split('\n').map(line => copy line), edit rng).join("\n")
+    }
+
+    expect_printing(found, found == original or found.is_empty(), edit rng)
+  }
+}
+
 test "slips are replaced whatever their boxes and folders are called" (name: Text) {
   var rng = random.new(2), records = shelved(["A{name}", "B"], [kept("1{name}", "A{name}", 7)])
   samples.shuffle(edit records, [(0, 0, 1)])
