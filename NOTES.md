@@ -13,7 +13,7 @@
 6. The saving that I'm quoted for a move is just what my bill falls by.
 7. Following the slips leaves every folder where the screen says it is.
 8. `f` records exactly the moves on the slips that are out, whatever I've pressed and however often I've restarted since printing.
-9. Printing destroys no file but earlier slips.
+9. Printing never erases anything that a person wrote. It replaces only an empty file, or slips that are exactly as they were printed.
 10. No suggestion takes a disposal date from a box by putting a held or awaiting folder in it.
 11. An accepted gathering lowers my whole bill, fees included, by exactly what its preview said, which is more than nothing.
 12. A gathering never puts a held or awaiting folder in a box with a dated one.
@@ -58,7 +58,7 @@
 - After someone else's change, forms, lists and previews still open, but questions aren't asked. A form closes when it's refused for that. A window that has unsaved work refuses changes too, and goes on saying NOT SAVED.
 - Whatever is unsaved at the end is printed on the terminal as JSON, with no rescue file, and the exit code is 1.
 - If the archive's file is removed or renamed while it's open, the screen says OUT OF DATE, and the next change makes it again, unless it was last seen with someone else's change.
-- A file counts as earlier slips only if every line is of a kind that the program prints, so one that has had a note added or a box ticked is left alone. So is a device or a pipe.
+- Any change to a slips file's bytes keeps it from being replaced, even an editor's change of line endings. A device or a pipe is left alone too. Untouched slips are replaced even if they're another archive's.
 - Printing and destroying a box are refused while the screen says NOT SAVED or OUT OF DATE. The file is checked at that moment, both at `d` or `D` and at its `y`.
 - That slips are out is saved before any is written, and a printing that fails leaves that as it was. If the program is killed in between, or a write reports a failure but may have got through, they count as out, and can be printed again or cancelled.
 - A folder's id can't be changed while it's on slips that are out, though every other edit is allowed.

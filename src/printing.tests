@@ -136,7 +136,8 @@ test "a gathering is printed, stops another while its slips are out, and is fini
     press(next_day, "g", "The plan can't change while its slips are out")
     press(next_day, "/G-1\rd", "A2 has a planned move.")
     press(next_day, "pp", "Printed the slips")
-    expect read_file("slips.txt") == printed.replace("2027-01-06", "2027-01-07")
+    expect slips_text().cut_text("Check code").0
+      == printed.cut_text("Check code").0.replace("2027-01-06", "2027-01-07")
     press(next_day, "fy", "$195.60 as shelved, $195.60 as planned")
     press(next_day, "g\r", "No gathering was found")
   })
@@ -171,7 +172,7 @@ test "printing over another archive is refused, and no slips are out" with scena
   })
 }
 
-// The program printed these before it kept track of printings.
+// Slips of another archive and day, without their check code.
 const earlier_slips = """
   Repacking slips, 2026-11-30. Take every folder out before you put any in.
 
@@ -199,11 +200,21 @@ const earlier_slips = """
 
 test "printing replaces an empty file, or earlier slips" with scenarios {
   run_as_written()
-  found = each("", earlier_slips)
+  found = each<Text>("", "{earlier_slips}\nCheck code: ab3e4914e72d5e53\n")
   scenarios.run(main.main, autostart: false, () => {
     write_file("slips.txt", found)
     _ = print_one_move()
     expect printed_moves() == ["F-1003 B-101 B-102"]
+  })
+}
+
+test "slips with no check code are kept, since there's no telling if they were edited"
+    with scenarios {
+  run_as_written()
+  scenarios.run(main.main, autostart: false, () => {
+    write_file("slips.txt", earlier_slips)
+    press(plan_one_move(), "p", "would overwrite")
+    expect read_file("slips.txt") == earlier_slips and not are_saved_as_out()
   })
 }
 

@@ -6,9 +6,7 @@ import ./boxes { RecordsBox }
 import ./folder { Folder }
 
 pub const opening = "Repacking slips, "
-const instruction = ". Take every folder out before you put any in."
 const divider = "- ".repeat(35) + "-"
-const fresh_start = "Start with an empty box of "
 const signature = "Repacked by ____________________ on ____________"
 
 // A folder, and the box that it's going to.
@@ -32,7 +30,7 @@ fn folder_line(item: Folder, route: Str) -> Text {
 fn slip(box: RecordsBox, departures: [Departure], today: Date) -> List<Text> {
   var lines = List<Text>()
   if box.shelved_count == 0 {
-    lines.push("{fresh_start}{box.capacity} mm, and label it {box.label}.")
+    lines.push("Start with an empty box of {box.capacity} mm, and label it {box.label}.")
   }
 
   if not departures.is_empty() { lines.push("Take out:") }
@@ -71,33 +69,11 @@ pub fn all(records: Archive, today: Date) -> List<Text> {
   if opened.is_empty() { return [] }
 
   // Two full boxes may be trading folders, so the order matters.
-  var lines: List<Text> = ["{opening}{today}{instruction}"]
+  var lines: List<Text> = ["{opening}{today}. Take every folder out before you put any in."]
   for number, box in opened {
     lines.append(["", divider, "BOX {box.label}  (slip {number + 1} of {opened.size})"])
     lines.append(slip(box, departures.get_or_insert(box.label, []), today))
   }
 
   lines.map(line => printf.replace_control_chars(line))
-}
-
-// Returns true if this is a file of slips, with no line of any other kind.
-pub fn is_printout(text: Str) -> Bool {
-  lines = text.lines()
-  heading = lines.first() else return false
-  heading.starts_with(opening)
-    and heading.ends_with(instruction)
-    and lines[1..].all(line => is_slip_line(line))
-}
-
-fn is_slip_line(line: Str) -> Bool {
-  whole: [Str] = ["", divider, "Take out:", "Put in:", signature]
-  starts = [
-    "BOX ",
-    fresh_start,
-    "  [ ] ",
-    "Afterwards: ",
-    "Old disposal date: ",
-    "New disposal date: ",
-  ]
-  whole.has(line) or starts.any(start => line.starts_with(start))
 }

@@ -31,7 +31,7 @@ test "each box that's opened gets a slip" {
     """
 }
 
-test "the slip for a box that's empty as shelved says to start with one, and is known again" {
+test "the slip for a box that's empty as shelved says to start with one" {
   // A is empty only as planned, and C only as shelved.
   var records = shelved(["A"], [kept("F1", "A", 8)])
   records.add_box("C", 90)
@@ -41,7 +41,6 @@ test "the slip for a box that's empty as shelved says to start with one, and is 
     "BOX C  (slip 2 of 2)\nStart with an empty box of 90 mm, and label it C.\nPut in:"
   )
   expect text.count("Start with") == 1
-  expect is_printout(text) and not is_printout("{text}\nStart with B-103")
 }
 
 // Returns the label of the box that each folder is in, by its id.

@@ -1,13 +1,25 @@
-// Prints the slips to a file, and replaces nothing but an empty file or earlier slips.
+// Prints the slips to a file, and replaces nothing but an empty file or slips just as they were
+// printed.
+import codec
 import io
+import sha256
 import ./archive_file { Problem }
 import ./slips
 
 // A write that reports a failure may still have got through.
 pub type Outcome = written | doubtful(Text)
 
+// A file ends with a digest of the rest, so that any edit shows, whoever printed it and whenever.
+fn check_code(body: [u8]) -> Text { "\nCheck code: {codec.hex(sha256.sha256(body)[..8])}\n" }
+
+fn printout(lines: [Text]) -> List<u8> {
+  body = lines.join("\n") + "\n"
+  concat([body, check_code(body)])
+}
+
 fn is_replaceable(found: [u8]) -> Bool {
-  found.is_empty() or found.utf8() is some(text) and slips.is_printout(text)
+  end = Size.of(found.size - check_code([]).size) else return found.is_empty()
+  found[end..] == check_code(found[..end]).bytes
 }
 
 fn in_the_way(path: Path) -> Problem {
@@ -31,7 +43,7 @@ pub fn check_replaceable(path: Path) {
 
 // Fails only if these slips weren't written.
 pub fn write(path: Path, lines: [Text]) -> Outcome {
-  bytes = (lines.join("\n") + "\n").into_bytes()
+  bytes = printout(lines)
   var has_begun_writing = false
   io.update(path, wait: 2s, f: found => {
     if found is some(current) and not is_replaceable(current) { fail in_the_way(path) }

@@ -15,13 +15,22 @@ fn random_slips(edit rng: Rng) -> List<Text> {
 
 fn text_of(lines: [Text]) -> Text { lines.join("\n") + "\n" }
 
+// Returns the file that printing these lines makes.
+fn printed(lines: [Text]) -> List<u8> {
+  _ = Fs.files.swap_remove("out")
+  expect write("out", lines) is :written
+  Fs.files["out"]
+}
+
 // Prints over a file that has these bytes, and checks what becomes of it.
 fn expect_printing(found: [u8], is_replaced: Bool, edit rng: Rng) {
   lines = random_slips(edit rng)
   Fs.files["out"] = copy found
   if is_replaced {
     check_replaceable("out")
-    expect write("out", lines) is :written and Fs.files["out"] == text_of(lines)
+    expect write("out", lines) is :written
+    (body, code) = Fs.files["out"].cut_bytes("\nCheck code: ")
+    expect body == text_of(lines) and code?.size == 17
   } else {
     expect check_replaceable("out") fails Problem { .. }
     expect write("out", lines) fails Problem { .. }
@@ -39,18 +48,12 @@ test "any slips are replaced, unless something else has been put in their file" 
   other_archive = archive_file.encode(shelved(["A"], [kept("1", "A", 7)]))
   others: List<Text> = [other_archive, samples.headings, "Ring Jo about B-103", "  [x] F2 for C"]
   for _ in 0..300 {
-    var earlier = random_slips(edit rng)
-    expect_printing(text_of(earlier), true, edit rng)
+    original = printed(random_slips(edit rng))
+    expect_printing(original, true, edit rng)
+    var earlier: List<Text> = original.utf8_lossy().lines().map(line => copy line)
     earlier.insert(rng.below(earlier.size + 1), others[rng.below(others.size)])
     expect_printing(text_of(earlier), false, edit rng)
   }
-}
-
-// Returns the file that printing these lines makes.
-fn printed(lines: [Text]) -> List<u8> {
-  _ = Fs.files.swap_remove("out")
-  expect write("out", lines) is :written
-  Fs.files["out"]
 }
 
 // Returns the items with one typed in, cut out, typed over or moved, or with their end cut off.
@@ -86,7 +89,7 @@ test "slips that have been edited in any way are kept, unless nothing is left of
 test "slips are replaced whatever their boxes and folders are called" (name: Text) {
   var rng = random.new(2), records = shelved(["A{name}", "B"], [kept("1{name}", "A{name}", 7)])
   samples.shuffle(edit records, [(0, 0, 1)])
-  expect_printing(text_of(slips.all(records, today)), true, edit rng)
+  expect_printing(printed(slips.all(records, today)), true, edit rng)
 }
 
 test "a file that can't be read, a folder and a device are refused" {
