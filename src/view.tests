@@ -531,6 +531,45 @@ test "D takes half of 5,000 boxes" {
   expect clerk.state.records.listings() == List.filled_by(2500, at => listings[2 * at + 1])
 }
 
+// Returns the column at which this text ends, if the row has it as whole words.
+fn end_of(text: Str, row: Str) -> Int? {
+  (before, some(_)) = " {row.replace("┃", " ")} ".cut_text(" {text} ") else return none
+  tui.display_width(before) + tui.display_width(text)
+}
+
+fn line_with(screen: Str, text: Str) -> Text {
+  screen.lines().first_where(row => row.contains(text)) else panic("no line has {text}")
+}
+
+// Checks that the text is whole, has a space on each side, and ends where its heading does.
+fn expect_under(heading: Str, text: Str, row: Str, screen: Str) {
+  expect end_of(text, row) is some(end) and end == end_of(heading, line_with(screen, "  {heading}"))
+}
+
+test "large boxes and costs are shown whole, in their columns" {
+  rows = "A,12000,F1,Deed,11000,30,sold,2022-01-01,\nB,300,F2,Loans,30,7,repaid,2020-12-31,\n"
+  (more, keys, expected): (Str, Text, List<(Str, Str, Str)>) = each(
+    ("", "", [("11000/12000", "2052-01-01", "$180.00"), ("30/300", "2027-12-31", "$6.60")]),
+    (
+      "C,99999,F3,Charter,99999,999,founded,9000-01-01,",
+      "r{clear}10000\r",
+      [
+        ("11000/12000", "2052-01-01", "$3,000,000.00"),
+        ("30/300", "2027-12-31", "$110,000.00"),
+        ("99999/99999", "awaiting", "~$956,640,000.00"),
+      ],
+    ),
+  )
+  var clerk = desk_importing(samples.headings + rows + more)
+  screen = clerk.press(keys)
+  for (size, date, cost) in expected {
+    row = line_with(screen, size)
+    expect_under("mm", size, row, screen)
+    expect_under("Storage", cost, row, screen)
+    expect row.contains("{size}  {date} ") and screen.contains("mm  Disposal")
+  }
+}
+
 const phrases: [Str] = [
   "m",
   "m\r",
