@@ -1,6 +1,7 @@
 // A Session runs the view with no terminal.
+import random { Rng }
 import ./archive { Listing }
-import ./billing { Rates }
+import ./billing { Price, Rates }
 import ./importing
 import ./model
 import ./samples {
@@ -45,11 +46,13 @@ fn busy_desk() -> Desk {
 
 fn Desk.bill(self) -> Money { model.bill(@state.records, @state.today) }
 
-// Returns the words of the row that's highlighted.
-fn Desk.selected_words(edit self) -> Text {
+fn Desk.highlighted(edit self) -> Text {
   frame = @session.render((edit provider) => with ui.View = edit provider { show(edit @state) })
-  ui.highlighted_text(frame).words().list().join(" ")
+  ui.highlighted_text(frame)
 }
+
+// Returns the words of the row that's highlighted.
+fn Desk.selected_words(edit self) -> Text { @highlighted().words().list().join(" ") }
 
 // Types the keys, and returns the text on the screen.
 fn Desk.press(edit self, keys: Str) -> Text {
@@ -567,6 +570,102 @@ test "large boxes and costs are shown whole, in their columns" {
     expect_under("mm", size, row, screen)
     expect_under("Storage", cost, row, screen)
     expect row.contains("{size}  {date} ") and screen.contains("mm  Disposal")
+  }
+}
+
+fn any_price(edit rng: Rng) -> Price {
+  prices: [Price] = [0, 0.60, 5, 99.99, 1000, 10_000]
+  prices[rng.below(prices.size)]
+}
+
+// Returns five boxes with numbers of every length, names that may be too long, and a move or two.
+fn any_sizes(edit rng: Rng) -> Archive {
+  tails: [Text] = ["", "-long".repeat(12), "箱".repeat(30)]
+  var records = archive_of(List.filled_by(5, at => {
+    (label, capacity) = ("B{at}{tails[rng.below(3)]}", [9, 380, 1000, 12_000, 99_999][rng.below(5)])
+    folders = List.filled_by(rng.below(3), slot => Folder {
+      ..kept("F{at}{slot}", label, [0, 8, 30, 999][rng.below(4)], rng.between(1, capacity / 2)),
+      title: tails[rng.below(3)],
+      event_date: if rng.below(5) == 0 {
+        none
+      } else {
+        day(["2020-01-15", "9000-01-01"][rng.below(4) / 3])
+      },
+    })
+
+    Listing { label, capacity, folders }
+  }))
+
+  records.rates = Rates {
+    monthly: any_price(edit rng),
+    box_fee: any_price(edit rng),
+    folder_fee: any_price(edit rng),
+  }
+
+  samples.shuffle(edit records, List.filled_by(2, _ => (rng.below(4), 0, rng.below(4))))
+  records
+}
+
+// Checks the highlighted row, whose figures are given with their headings.
+fn Desk.expect_figures(edit self, figures: [(Str, Text)]) {
+  screen = @press("")
+  row = line_with(screen, @highlighted().trim())
+  for (heading, text) in figures { expect_under(heading, text, row, screen) }
+}
+
+test "at 80 columns, every list shows each of its figures whole, under its heading" {
+  set_time_limit(120s)
+  var rng = random.new(9)
+  for _ in 0..150 {
+    records = any_sizes(edit rng)
+    var clerk = desk_with(records)
+    for at, row in copy clerk.state.rows.value {
+      box = records.boxes[row.box]
+      clerk.state.selected = at
+      slot = row.slot else {
+        cost = dollars(billing.storage_cost(box, records.rates, today))
+        clerk.expect_figures([
+          ("mm", "{boxes.thickness(box.folders)}/{box.capacity}"),
+          ("Storage", outline.estimate_mark(box.folders, today) + cost),
+        ])
+        continue
+      }
+
+      clerk.expect_figures([("mm", "{box.folders[slot].thickness}")])
+      _ = clerk.press("m")
+      :targets(_, choices) = copy clerk.state.screen else panic("there are other boxes")
+      for move in choices.value {
+        saving = records.quote(move, today)
+          .map(quote => move_mark(clerk.state, move) + dollars(quote.net()))
+        clerk.expect_figures([
+          ("Room", "{records.boxes[move.to].room()} mm"),
+          ("Net saving", saving else "doesn't fit"),
+        ])
+        _ = clerk.press(down)
+      }
+
+      _ = clerk.press(escape)
+    }
+
+    _ = clerk.press("s")
+    for found in copy clerk.state.overview.suggestions {
+      saving = move_mark(clerk.state, found.move) + dollars(found.quote.net())
+      clerk.expect_figures([("Net saving", saving)])
+      _ = clerk.press(down)
+    }
+
+    screen = clerk.press("{escape}g{clear}99999\r")
+    :gathering(_, shown) = copy clerk.state.screen else continue
+    rows = screen.cut_text("  From").1 else panic("the preview has headings")
+    var sizes = List<Text>()
+    for filling in shown.gathering.fillings {
+      folders = filling.picks.flat_map(pick => records.picked(pick))
+      capacity = if filling.target is :empty_box(at) { records.boxes[at].capacity } else { 99_999 }
+      sizes.push("{boxes.thickness(folders)}/{capacity}")
+      sizes.append(folders.map(item => "{item.thickness}"))
+    }
+
+    for at, size in sizes.first_items(10) { expect_under("mm", size, rows.lines()[at + 1], screen) }
   }
 }
 
