@@ -64,5 +64,6 @@
 - A folder's id can't be changed while it's on slips that are out, though every other edit is allowed.
 - An event date before 1920 that's already saved stays, so its box may show as due. The form refuses any edit to that folder, even a hold, until the date is corrected or blanked.
 - A saved archive that doesn't say that slips are out has none out. One that says so with no move planned is refused.
+- At 80 columns, every list shows its thicknesses, capacities and amounts whole, under their headings and with a space between columns. The columns are sized for the whole archive, so they don't shift as a list scrolls, and names and bars give way.
 - An archive is expected to have up to about 20,000 boxes. The search for suggestions runs after every change, and its time grows with the square of their number.
 - Thicknesses and capacities are 1 to 99,999 mm, rates at most $10,000, periods at most 999 years, and events no later than the year 9000. These keep dates and sums in range.

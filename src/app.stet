@@ -26,7 +26,12 @@ pub data Bill {
 }
 
 // What's worked out from the whole archive, once for each change and not for each frame.
-pub data Overview { bill: Bill, scale_months: Int, suggestions: List<Suggestion> }
+pub data Overview {
+  bill: Bill,
+  scale_months: Int,
+  largest_capacity: Int,
+  suggestions: List<Suggestion>,
+}
 
 pub type Notice = nothing | done(Text) | refused(Text)
 
@@ -123,6 +128,7 @@ fn overview_of(records: Archive, today: Date) -> Overview {
         .map(box => billing.box_months(box.folders, records.rates, today))
         .max()
       else 0,
+    largest_capacity: records.boxes.map(box => box.capacity).max() else 0,
   }
 }
 
@@ -144,6 +150,9 @@ pub fn App.new(take records: Archive, today: Date) -> App {
 }
 
 pub fn App.current_row(self) -> Row? { @rows.value.get(@selected) }
+
+// Returns what the longest-lived box costs to store.
+pub fn App.highest_cost(self) -> Money { @records.rates.monthly * @overview.scale_months }
 
 pub fn App.is_folded(self, label: Str) -> Bool { @folded.value.has(label) }
 

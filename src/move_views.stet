@@ -1,9 +1,12 @@
 // Choosing a box for a folder by hand, the list of suggested moves, and a gathering's preview.
 part of view
 
-fn signed_dollars(amount: Money, mark: Str) -> Run {
+// Returns the width of a column of savings, of which none is longer than this one.
+fn saving_width(longest: Money) -> Size { outline.column_width("~{dollars(longest)}", 12) }
+
+fn signed_dollars(amount: Money, mark: Str, width: Size) -> Run {
   color: tui.Color = if amount > 0 { :green } else if amount < 0 { :red } else { :usual }
-  Run { text: (mark + dollars(amount)).pad_start(12), style: Style { color } }
+  Run { text: (mark + dollars(amount)).pad_start(width), style: Style { color } }
 }
 
 fn move_mark(state: App, move: Move) -> Str {
@@ -31,15 +34,24 @@ fn date_change(box: RecordsBox, folders: [Folder], today: Date) -> Text {
 
 fn target_screen(edit state: App, choices: List<Move>, item: Folder) {
   ui.label("Move {item.id} {item.title} ({item.thickness} mm) to which box?", style: bold)
-  ui.label("{outline.fitted("Box", 24)}    Room  Disposal    Net saving", style: dim)
+
+  // Quoting every box at each frame would be slow. But one folder's move can't gain or lose more
+  // than a box's storage and its own fees.
+  rates = state.records.rates
+  width = saving_width(-(state.highest_cost() + rates.box_fee * 2 + rates.folder_fee))
+  room_width = outline.column_width("{state.overview.largest_capacity} mm", 8)
+  ui.label(
+    "{outline.fitted("Box", 24)}{"Room".pad_start(room_width)}  Disposal  {"Net saving".pad_start(width)}",
+    style: dim,
+  )
   state.choice = ui.list("targets", choices.size, state.choice, at => {
     move = choices[at]
     target = state.records.boxes[move.to]
-    room = "{target.room()} mm".pad_start(8)
+    room = "{target.room()} mm".pad_start(room_width)
     date = outline.disposal_text(boxes.disposal(target.folders, state.today)).pad_end(10)
     verdict = match state.records.quote(move, state.today) {
-      some(quote) => signed_dollars(quote.net(), move_mark(state, move))
-      none => Run { text: " doesn't fit", style: dim }
+      some(quote) => signed_dollars(quote.net(), move_mark(state, move), width)
+      none => Run { text: "doesn't fit".pad_start(width), style: dim }
     }
 
     ui.styled_text(
@@ -63,7 +75,9 @@ fn target_screen(edit state: App, choices: List<Move>, item: Folder) {
 fn suggestion_screen(edit state: App) {
   overview = copy state.overview
   found = overview.suggestions
-  ui.label("{outline.fitted("Suggested move", 63)}  Net saving", style: dim)
+  width = saving_width(found.map(suggestion => suggestion.quote.net()).max() else 0)
+  name_width = 75 - width
+  ui.label(outline.fitted("Suggested move", name_width) + "Net saving".pad_start(width), style: dim)
   if found.is_empty() {
     ui.text(
       "No move was found that fits, saves more than its fees, and leaves every dated box with a date."
@@ -81,8 +95,11 @@ fn suggestion_screen(edit state: App) {
     }
 
     route = "{state.records.boxes[move.from].label} → {state.records.boxes[move.to].label}"
-    saving = signed_dollars(found[at].quote.net(), move_mark(state, move))
-    ui.styled_text([Run { text: outline.fitted("{route}  {what}", 63) }, saving], wraps: false)
+    saving = signed_dollars(found[at].quote.net(), move_mark(state, move), width)
+    ui.styled_text(
+      [Run { text: outline.fitted("{route}  {what}", name_width) }, saving],
+      wraps: false,
+    )
   })
 
   if found.get(state.choice) is some(suggestion) {

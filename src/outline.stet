@@ -1,7 +1,7 @@
 // The text of the outline: a line for each box and folder, with a bar for its time in storage.
 import time { Date }
 import extra/tui { Run, Style }
-import ./billing { Rates, dollars }
+import ./billing { Money, Rates, dollars }
 import ./boxes { Disposal, RecordsBox }
 import ./entry
 import ./folder { Folder }
@@ -13,12 +13,37 @@ const notable_months = 12
 pub data Stragglers { count: Size, rest_months: Int, extra_months: Int }
 
 // The widths of the columns that stretch, and how many months a whole bar stands for.
-pub data Layout { name_width: Size, bar_width: Size, scale_months: Int }
+pub data Layout {
+  name_width: Size,
+  size_width: Size,
+  bar_width: Size,
+  cost_width: Size,
+  scale_months: Int,
+}
 
-pub fn Layout.new(columns: Size, scale_months: Int) -> Layout {
-  spare = max(columns - 34, 26)
+// Returns the width of a column for figures as long as this one, with a space before them.
+pub fn column_width(longest: Str, usual_width: Size) -> Size { max(longest.size + 1, usual_width) }
+
+// The figures get the room that they need, and the names and bars share the rest.
+pub fn Layout.new(
+  columns: Size,
+  scale_months: Int,
+  largest_capacity: Int,
+  highest_cost: Money,
+) -> Layout {
+  size_width = column_width("{largest_capacity}/{largest_capacity}", 9)
+  cost_width = column_width("~{dollars(highest_cost)}", 10)
+
+  // The dates take 14 columns, and the scroll bar takes one.
+  spare = max(columns - size_width - cost_width - 15, 26)
   bar_width = spare * 2 / 5 - 1
-  Layout { name_width: spare - bar_width, bar_width, scale_months: max(scale_months, 1) }
+  Layout {
+    name_width: spare - bar_width,
+    size_width,
+    bar_width,
+    cost_width,
+    scale_months: max(scale_months, 1),
+  }
 }
 
 // Finds the longest gap between expiries that at most half of the folders outlast.
@@ -60,7 +85,11 @@ pub fn fitted(text: Str, width: Size) -> Text {
 pub fn heading(layout: Layout, today: Date) -> Text {
   last_year = "{(folder.month_number(today) - 1 + layout.scale_months) / 12}"
   axis = "{today.year} ".pad_end(max(layout.bar_width - 5, 0), '.') + " " + last_year
-  "{fitted("Box and folder", layout.name_width)}       mm  Disposal    {fitted(axis, layout.bar_width)}   Storage"
+  fitted("Box and folder", layout.name_width)
+    + "mm".pad_start(layout.size_width)
+    + "  Disposal    "
+    + fitted(axis, layout.bar_width)
+    + "Storage".pad_start(layout.cost_width)
 }
 
 fn Layout.cells(self, months: Int) -> Size {
@@ -116,11 +145,14 @@ pub fn box_line(
   note = if not is_due { "" } else if box.needs_repacking() { "once repacked" } else { "due now" }
   cost = estimate_mark(box.folders, today) + dollars(billing.storage_cost(box, rates, today))
   var runs: List<Run> = [
-    Run { text: fitted(name, layout.name_width) + size.pad_start(9), style: Style { bold: true } },
+    Run {
+      text: fitted(name, layout.name_width) + size.pad_start(layout.size_width),
+      style: Style { bold: true },
+    },
     date_run(disposal, today),
   ]
   runs.append(bar(layout, months, rest_months, disposal, note))
-  runs.push(Run { text: cost.pad_start(10), style: Style { bold: true } })
+  runs.push(Run { text: cost.pad_start(layout.cost_width), style: Style { bold: true } })
   runs
 }
 
@@ -140,7 +172,7 @@ pub fn folder_line(
   name = "  {if is_straggler { "◆" } else { " " }} {item.id} {origin}{item.title}"
   var runs: List<Run> = [
     Run {
-      text: fitted(name, layout.name_width) + "{item.thickness}".pad_start(9),
+      text: fitted(name, layout.name_width) + "{item.thickness}".pad_start(layout.size_width),
       style: Style { color: if is_straggler { :red } else { :usual } },
     },
     date_run(disposal, today),

@@ -1,7 +1,14 @@
 import ./samples { kept, shelved, today }
 
 const rates = Rates {}
-const layout = Layout { name_width: 12, bar_width: 10, scale_months: 276 }
+
+const layout = Layout {
+  name_width: 12,
+  size_width: 9,
+  bar_width: 10,
+  cost_width: 10,
+  scale_months: 276,
+}
 
 fn box_of(folders: [Folder]) -> RecordsBox { shelved(["A"], folders).boxes[0] }
 

@@ -134,7 +134,9 @@ const outline_keys: [(Str, Str)] = [
 
 fn outline_screen(edit state: App) {
   ui.with_size((columns, _) => {
-    layout = Layout.new(columns, state.overview.scale_months)
+    overview = state.overview
+    layout =
+      Layout.new(columns, overview.scale_months, overview.largest_capacity, state.highest_cost())
     ui.label(outline.heading(layout, state.today), style: dim)
     state.selected = ui.list("outline", state.rows.value.size, state.selected, at => {
       ui.styled_text(line(state, state.rows.value[at], layout), wraps: false)
