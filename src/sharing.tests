@@ -147,3 +147,18 @@ test "an archive that someone changed before it went isn't made again without th
     expect read_file("a.json") is none and not screen_of(clerk).contains("make it again")
   })
 }
+
+test "an import is refused if someone else saves while the spreadsheet is being read"
+    with scenarios {
+  run_as_written()
+  scenarios.run(main.main, autostart: false, () => {
+    write_file("in.csv", sample)
+    scenarios.set_disk_fault(:stalled("in.csv"))
+    importer = scenarios.start_command("a.json --import in.csv", has_terminal: true)
+    wait(1s)
+    press(sit_down(), "bN-1\t100\r", "Added box N-1.")
+    scenarios.set_disk_fault(:ok)
+    expect importer.wait_for_exit(5s) == 1 and not saved().contains("B-101")
+    expect importer.terminal_output().contains("nothing was imported: {refusal}")
+  })
+}
