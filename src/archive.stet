@@ -177,9 +177,9 @@ pub fn Archive.add_box(edit self, label: Str, capacity: Millimetres) {
   }
 
   if label.is_blank() { fail Refusal.blank_name }
-  if @boxes.any(box => box.label == label) { fail Refusal.box_exists(label) }
-  if @boxes.first_where(box => box.label.bytes.equals_no_case_ascii(label)) is some(box) {
-    fail Refusal.differs_in_case(label, box.label)
+  if @boxes.first_where(box => box.label.bytes.equals_no_case_ascii(label)) is some(alike) {
+    if @boxes.any(box => box.label == label) { fail Refusal.box_exists(label) }
+    fail Refusal.differs_in_case(label, alike.label)
   }
 
   @boxes.push(Frozen.of(packed(label, capacity, [], 0)))
