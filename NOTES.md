@@ -19,7 +19,7 @@
 12. A gathering never puts a held or awaiting folder in a box with a dated one.
 13. A gathering never overfills a box, and never loses, copies or alters a folder.
 14. After `D`, `y` removes just the boxes that the question counted, and leaves every other box as it was.
-15. One `u` puts the archive back exactly as it was before `D`.
+15. One `u` puts the archive back exactly as it was before `D`, unless rule 17 refuses it.
 16. An import takes every row of the spreadsheet, or none.
 17. A window that knows that someone else has changed the archive makes no change.
 
