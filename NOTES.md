@@ -1,27 +1,17 @@
 # Notes
 
-## Open questions about the spec
-- **Should an archive that someone else changed, and that has then gone, be made again?** An archive that has gone is made again by the next change, but a window that knows of someone else's change makes none (rule 17). We keep to the rule, since the new file would lack their change, which may be a hold.
-- **Should a window stay refused if the file is put back exactly as it was,** as when the other clerk presses `u`? We let it carry on, since OUT OF DATE goes away and nothing can be lost.
-
 ## What must always hold
 1. A box has no disposal date while any folder in it is on hold or awaiting its starting event. Otherwise its date is that of its latest folder.
 2. No folder is destroyed while it's on hold or before its time is up, even if it has been moved out of the box only on paper.
-3. A box never holds more than fits in it, either now or as planned.
-4. Moving never loses, copies or alters a folder.
-5. A move is suggested only if it fits and the savings exceed the fees.
-6. The saving that I'm quoted for a move is just what my bill falls by.
-7. Following the slips leaves every folder where the screen says it is.
-8. `f` records exactly the moves on the slips that are out, whatever I've pressed and however often I've restarted since printing.
-9. Printing never erases anything that a person wrote. It replaces only an empty file, or slips that are exactly as they were printed.
-10. No suggestion takes a disposal date from a box by putting a held or awaiting folder in it.
-11. An accepted gathering lowers my whole bill, fees included, by exactly what its preview said, which is more than nothing.
-12. A gathering never puts a held or awaiting folder in a box with a dated one.
-13. A gathering never overfills a box, and never loses, copies or alters a folder.
-14. After `D`, `y` removes just the boxes that the question counted, and leaves every other box as it was.
-15. One `u` puts the archive back exactly as it was before `D`, unless rule 17 refuses it.
-16. An import takes every row of the spreadsheet, or none.
-17. A window that knows that someone else has changed the archive makes no change.
+3. A box never holds more than fits in it, either now or as planned, and no move or gathering loses, copies or alters a folder.
+4. A move is suggested only if it fits, its savings exceed its fees, and it takes no disposal date from a box by putting a held or awaiting folder in it.
+5. The saving that I'm quoted for a move or a gathering is exactly what my whole bill falls by, fees included. An accepted gathering saves more than nothing.
+6. A gathering never puts a held or awaiting folder in a box with a dated one.
+7. Following the slips leaves every folder where the screen says it is. `f` records exactly the moves on the slips that are out, whatever I've pressed and however often I've restarted since printing.
+8. Printing never erases anything that a person wrote. It replaces only an empty file, or slips that are exactly as they were printed.
+9. After `D`, `y` removes just the boxes that the question counted, and leaves every other box as it was. One `u` then puts the archive back exactly as it was, unless rule 11 refuses it.
+10. An import takes every row of the spreadsheet, or none.
+11. A window that knows that someone else has changed the archive makes no change.
 
 ## Other rules
 - A folder expires on the anniversary of its event, and may be destroyed from that day. If that month is too short, it's the first of the next. Today is the computer's local date, and moves on while the program is open.
@@ -30,7 +20,7 @@
 - Storage is charged on the first of each month, from next month through the month of the disposal date. A box that's due or empty costs nothing more. There's no charge for destruction, and no discounting.
 - The rates start at $0.60 a box a month, $5.00 a box opened and $1.50 a folder moved. They're placeholders for the bank's own.
 - There's one fee for each box that's opened, and one for each folder that ends up in another box. Fees are for where folders end up. A box is opened once for the whole plan, and a move that's taken back costs nothing.
-- A fee that's no longer needed is a saving. So a planned move that achieves nothing is suggested for taking back, even if it was made by hand, and `A` accepts that with the rest, unless it would break rule 10.
+- A fee that's no longer needed is a saving. So a planned move that achieves nothing is suggested for taking back, even if it was made by hand, and `A` accepts that with the rest, unless it would break rule 4.
 - A move is of one or more folders, from one box to one other, and has to fit and pay as a whole.
 - A folder that has left only on paper still takes up its room, so a new or thicker folder can't have that room, and the box can't be shrunk by it, until the repacking is finished. Another planned move can have it. A saved file that already breaks this still opens, so that it can be repacked.
 - A folder on hold may be moved. By hand, a clerk may make any move that fits, even at a loss.
@@ -57,7 +47,8 @@
 - The file is checked at every key, and a change is saved before it's shown. If someone else saves between the two, their file isn't overwritten, and the screen says NOT SAVED. That gap is as long as the change takes, which is seconds in a very large archive.
 - After someone else's change, forms, lists and previews still open, but questions aren't asked. A form closes when it's refused for that. A window that has unsaved work refuses changes too, and goes on saying NOT SAVED.
 - Whatever is unsaved at the end is printed on the terminal as JSON, with no rescue file, and the exit code is 1.
-- If the archive's file is removed or renamed while it's open, the screen says OUT OF DATE, and the next change makes it again, unless it was last seen with someone else's change.
+- If the archive's file is removed or renamed while it's open, the screen says OUT OF DATE, and the next change makes it again. One that was last seen with someone else's change isn't made again, since the new file would lack that change.
+- A window may carry on if the file is put back exactly as it was, as when the other clerk presses `u`.
 - Any change to a slips file's bytes keeps it from being replaced, even an editor's change of line endings. A device or a pipe is left alone too. Untouched slips are replaced even if they're another archive's.
 - Printing and destroying a box are refused while the screen says NOT SAVED or OUT OF DATE. The file is checked at that moment, both at `d` or `D` and at its `y`.
 - That slips are out is saved before any is written, and a printing that fails leaves that as it was. If the program is killed in between, or a write reports a failure but may have got through, they count as out, and can be printed again or cancelled.
