@@ -3,7 +3,8 @@ import ./archive { Listing }
 import ./folder { Folder, Millimetres }
 import ./model { Model, bill }
 import ./samples {
-  BoxNumber, Occasion, Sketch, SmallRates, Span, contents, kept, shelved, sketched, today,
+  BoxNumber, Occasion, Sketch, SmallRates, Span, awaiting, contents, expired_but_held, held, kept,
+  kept_from, shelved, sketched, today,
 }
 
 fn repacked(take records: Archive) -> Text {
@@ -39,8 +40,12 @@ test "two folders that expire together move together" {
 }
 
 test "of two equally cheap boxes, a dated folder goes to the dated one" {
-  held = Folder { ..kept("3", "B", 30, 90), hold: "audit" }
-  folders = [kept("1", "A", 3, 80), kept("2", "A", 30), held, kept("4", "C", 30, 90)]
+  folders = [
+    kept("1", "A", 3, 80),
+    kept("2", "A", 30),
+    held(kept("3", "B", 30, 90)),
+    kept("4", "C", 30, 90),
+  ]
   expect repacked(shelved(["A", "B", "C"], folders)) == "A: 1; B: 3; C: 4 2"
 }
 
@@ -263,14 +268,6 @@ test "a first move into an empty box is built on, and not taken back" {
   expect repacked(records) == "A: 1; B: 3; C: 2 4"
 }
 
-fn folder_of(id: Str, home: Str, thickness: Millimetres, years: Int, start: Str?) -> Folder {
-  Folder { ..kept(id, home, years, thickness), event_date: start.map(text => samples.day(text)) }
-}
-
-fn held_folder(id: Str, home: Str) -> Folder {
-  Folder { ..folder_of(id, home, 30, 5, "2018-02-09"), hold: "audit" }
-}
-
 fn box_of(capacity: Millimetres, take folders: List<Folder>) -> Listing {
   Listing { label: folders[0].home, capacity, folders }
 }
@@ -278,8 +275,8 @@ fn box_of(capacity: Millimetres, take folders: List<Folder>) -> Listing {
 test "a held folder isn't sent back to the box that was given a date by taking it out" {
   var records = Archive.new(
     [
-      box_of(60, [folder_of("F1", "A", 30, 7, "2025-12-31"), held_folder("F2", "A")]),
-      box_of(80, [folder_of("F3", "B", 50, 10, none)]),
+      box_of(60, [kept_from("F1", "A", 7, 30, "2025-12-31"), expired_but_held("F2", "A")]),
+      box_of(80, [awaiting(kept("F3", "B", 10, 50))]),
     ],
     Rates {},
   )
@@ -291,8 +288,8 @@ test "a held folder isn't sent back to the box that was given a date by taking i
 test "a held folder is suggested only for a box with no date, but can go in any by hand" {
   var records = Archive.new(
     [
-      box_of(60, [folder_of("F4", "C", 30, 3, "2020-12-31"), held_folder("F5", "C")]),
-      box_of(80, [folder_of("F6", "D", 50, 30, "2022-03-04")]),
+      box_of(60, [kept_from("F4", "C", 3, 30, "2020-12-31"), expired_but_held("F5", "C")]),
+      box_of(80, [kept_from("F6", "D", 30, 50, "2022-03-04")]),
     ],
     Rates {},
   )
@@ -301,7 +298,7 @@ test "a held folder is suggested only for a box with no date, but can go in any 
   expect contents(archive.moved(records, to_dated)) == "C: F4; D: F6 F5"
 
   records.add_box("E", 80)
-  records.add_folder(folder_of("F7", "E", 50, 10, none))
+  records.add_folder(awaiting(kept("F7", "E", 10, 50)))
   expect suggestions(records, today).map(found => (found.move, found.quote.net()))
     == [(Move { ..to_dated, to: 2 }, 24.50)]
 }
@@ -309,7 +306,7 @@ test "a held folder is suggested only for a box with no date, but can go in any 
 test "an empty box isn't offered both a held folder and one that would give it a date" {
   // Both folders would be spared their fees by going home, in either order.
   (first, second) = each((0, 1), (1, 0))
-  leaving: List<Folder> = [kept("1", "A", 1), held_folder("2", "A")]
+  leaving: List<Folder> = [kept("1", "A", 1), expired_but_held("2", "A")]
   folders: List<Folder> = [leaving[first], leaving[second], kept("3", "B", 1), kept("4", "C", 1)]
   var records = shelved(["A", "B", "C"], folders)
   samples.shuffle(edit records, [(0, 0, 1), (0, 0, 2)])
@@ -317,8 +314,10 @@ test "an empty box isn't offered both a held folder and one that would give it a
 }
 
 test "a suggestion is passed over if its box has gained a date since it was made" {
-  awaiting = folder_of("3", "B", 70, 10, none)
-  var records = shelved(["A", "B"], [kept("1", "A", 3, 70), held_folder("2", "A"), awaiting])
+  var records = shelved(
+    ["A", "B"],
+    [kept("1", "A", 3, 70), expired_but_held("2", "A"), awaiting(kept("3", "B", 10, 70))],
+  )
   found = suggestions(records, today)
   records.edit_folder(1, 0, kept("3", "B", 30, 70))
   expect found.size == 1 and accept_all(edit records, found, today) == 0

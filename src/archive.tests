@@ -1,5 +1,5 @@
 import random
-import ./samples { contents, kept, shelved, today }
+import ./samples { awaiting, contents, held, kept, shelved, today }
 
 fn two_boxes() -> Archive {
   shelved(["A", "B"], [kept("1", "A", 8), kept("2", "A", 30), kept("3", "B", 30)])
@@ -33,7 +33,7 @@ test "boxes and folders are added, edited and removed with no fee" {
 
 test "a change that's refused changes nothing" {
   var records = two_boxes()
-  records.edit_folder(1, 0, Folder { ..kept("3", "B", 30), hold: "audit" })
+  records.edit_folder(1, 0, held(kept("3", "B", 30)))
   before = records.listings()
   expect records.add_box("A", 10) fails :box_exists("A")
   expect records.add_box("", 10) fails :blank_name
@@ -95,15 +95,14 @@ test "a box is destroyed on its disposal date, and not the day before" {
 }
 
 test "a hold or an awaited event stops destruction, however old the folder is" {
-  var held = one_box([kept("1", "A", 0), Folder { ..kept("2", "A", 0), hold: "audit" }])
-  expect held.destroy_box(0, samples.day("9000-01-01")) fails :on_hold("2")
-  var awaiting = one_box([Folder { ..kept("1", "A", 0), event_date: none }])
-  expect awaiting.destroy_box(0, samples.day("9000-01-01")) fails :awaiting_event("1")
+  var with_hold = one_box([kept("1", "A", 0), held(kept("2", "A", 0))])
+  expect with_hold.destroy_box(0, samples.day("9000-01-01")) fails :on_hold("2")
+  var with_wait = one_box([awaiting(kept("1", "A", 0))])
+  expect with_wait.destroy_box(0, samples.day("9000-01-01")) fails :awaiting_event("1")
 }
 
 test "a held folder that has left only on paper still protects its box" {
-  var records =
-    shelved(["A", "B"], [kept("1", "A", 1), Folder { ..kept("2", "A", 1), hold: "audit" }])
+  var records = shelved(["A", "B"], [kept("1", "A", 1), held(kept("2", "A", 1))])
   records.make_move(move_of("2", 0, 1))
   expect records.destroy_box(0, today) fails :being_moved("2")
   records.mark_printed(today)
@@ -151,8 +150,8 @@ test "together, just the boxes can go that could go alone, and those with folder
 }
 
 test "recording a repacking keeps the holds, on folders that moved and on those that stayed" {
-  moving = Folder { ..kept("1", "A", 1), title: "Harlow", event: "closed", hold: "audit" }
-  staying = Folder { ..kept("2", "A", 1), hold: "subpoena" }
+  moving = Folder { ..held(kept("1", "A", 1)), title: "Harlow", event: "closed" }
+  staying = held(kept("2", "A", 1), "subpoena")
   var records = shelved(["A", "B"], [moving, staying])
   records.make_move(move_of("1", 0, 1))
   records.mark_printed(today)
@@ -185,11 +184,11 @@ test "a box that an older file has overfilled can still have a hold put on it, a
     ],
     Rates {},
   )
-  held = Folder { ..kept("1", "A", 8, 60), hold: "audit" }
-  records.edit_folder(0, 0, held)
+  item = held(kept("1", "A", 8, 60))
+  records.edit_folder(0, 0, item)
   records.mark_printed(today)
   records.finish_repacking()
-  expect records == shelved(["A", "B"], [held, kept("2", "B", 8, 60)])
+  expect records == shelved(["A", "B"], [item, kept("2", "B", 8, 60)])
 }
 
 test "while slips are out, a folder that's on them keeps its id, and anything else can be edited" {
@@ -197,7 +196,7 @@ test "while slips are out, a folder that's on them keeps its id, and anything el
   records.make_move(move_of("2", 0, 1))
   records.mark_printed(today)
   expect records.edit_folder(1, 1, kept("9", "A", 30)) fails :named_on_slips("2")
-  records.edit_folder(1, 1, Folder { ..kept("2", "A", 31, 20), title: "Harlow", hold: "audit" })
+  records.edit_folder(1, 1, Folder { ..held(kept("2", "A", 31, 20)), title: "Harlow" })
   records.edit_folder(1, 0, kept("8", "B", 30))
   records.cancel_slips()
   records.edit_folder(1, 1, kept("9", "A", 30))

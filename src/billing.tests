@@ -1,5 +1,5 @@
 import ./model
-import ./samples { Occasion, day, kept, today }
+import ./samples { Occasion, awaiting, day, held, kept, kept_from, today }
 
 const rates = Rates {}
 
@@ -15,19 +15,18 @@ test "a folder is paid for on the first of each month until it expires" {
 }
 
 test "holds and undated events are assumed to last for the wait" {
-  expect months_left(Folder { ..kept("F", "A", 1), hold: "audit" }, rates, today) == 60
-  expect months_left(Folder { ..kept("F", "A", 30), hold: "audit" }, rates, today) == 276
-  expect months_left(Folder { ..kept("F", "A", 7), event_date: none }, rates, today) == 60 + 84
-  expect months_left(Folder { ..kept("F", "A", 1), event_date: day("2028-01-06") }, rates, today)
-    == 24
+  expect months_left(held(kept("F", "A", 1)), rates, today) == 60
+  expect months_left(held(kept("F", "A", 30)), rates, today) == 276
+  expect months_left(awaiting(kept("F", "A", 7)), rates, today) == 60 + 84
+  expect months_left(kept_from("F", "A", 1, 10, "2028-01-06"), rates, today) == 24
 }
 
 test "the wait is the one that the clerk has set" {
   years = each(1, 6, 999)
   chosen = Rates { wait_years: years }
   expired = kept("F", "A", 1)
-  expect months_left(Folder { ..expired, hold: "audit" }, chosen, today) == years * 12
-  expect months_left(Folder { ..expired, event_date: none }, chosen, today) == years * 12 + 12
+  expect months_left(held(expired), chosen, today) == years * 12
+  expect months_left(awaiting(expired), chosen, today) == years * 12 + 12
 }
 
 test "a folder's charges agree with the model, at the ends of months and years" {
@@ -46,7 +45,7 @@ test "a folder's charges agree with the model, at the ends of months and years" 
 }
 
 test "a hold never makes a folder look cheaper" (item: Folder, any_rates: Rates, now: Date) {
-  expect months_left(Folder { ..item, hold: "audit" }, any_rates, now)
+  expect months_left(held(item), any_rates, now)
     >= months_left(Folder { ..item, hold: none }, any_rates, now)
 }
 

@@ -1,4 +1,4 @@
-import ./samples { day, kept, today }
+import ./samples { awaiting, day, held, kept, today }
 
 test "a box's date is that of its latest folder, wherever that is" {
   folders = [kept("1", "A", 3), kept("2", "A", 30), kept("3", "A", 7), kept("4", "A", 30)]
@@ -7,11 +7,9 @@ test "a box's date is that of its latest folder, wherever that is" {
 
 test "one folder on hold or awaiting its event leaves the box with no date" {
   expired = kept("1", "A", 1)
-  held = Folder { ..expired, hold: "audit" }
-  awaiting = Folder { ..expired, event_date: none }
-  expect disposal([expired, held], today) == :held
-  expect disposal([expired, awaiting], today) == :awaiting_event
-  expect disposal([awaiting, held], today) == :held
+  expect disposal([expired, held(expired)], today) == :held
+  expect disposal([expired, awaiting(expired)], today) == :awaiting_event
+  expect disposal([awaiting(expired), held(expired)], today) == :held
   expect disposal([], today) == :empty
 }
 

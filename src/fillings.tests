@@ -1,5 +1,5 @@
 import ./model
-import ./samples { contents, kept, shelved, today }
+import ./samples { contents, held, kept, kept_from, shelved, today }
 
 // A and B are each kept by one folder, H has one on hold, and E is empty.
 fn four_boxes() -> Archive {
@@ -8,8 +8,8 @@ fn four_boxes() -> Archive {
     kept("A2", "A", 30, 50),
     kept("B1", "B", 8, 50),
     kept("B2", "B", 30, 50),
-    Folder { ..kept("H1", "H", 30), hold: "audit" },
-    Folder { ..kept("H2", "H", 30), event_date: samples.day("2027-01-07") },
+    held(kept("H1", "H", 30)),
+    kept_from("H2", "H", 30, 10, "2027-01-07"),
   ]
   shelved(["A", "B", "H", "E"], folders)
 }

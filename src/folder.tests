@@ -1,4 +1,4 @@
-import ./samples { day, kept, today }
+import ./samples { awaiting, day, held, kept, today }
 
 test "a period ends on its anniversary" {
   expect period_end(day("2020-03-15"), 84) == day("2027-03-15")
@@ -20,8 +20,8 @@ test "every period has an end" (start: EventDate, retention: Retention) {
 test "a folder has no expiry on hold, or until the day of its event" {
   ledger = kept("F", "A", 7)
   expect ledger.expiry(today) == day("2027-01-15")
-  expect Folder { ..ledger, hold: "Smith v. Bank" }.expiry(today) is none
-  expect Folder { ..ledger, event_date: none }.expiry(today) is none
+  expect held(ledger, "Smith v. Bank").expiry(today) is none
+  expect awaiting(ledger).expiry(today) is none
   expect ledger.expiry(day("2020-01-14")) is none
   expect ledger.expiry(day("2020-01-15")) == day("2027-01-15")
 }

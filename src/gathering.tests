@@ -2,7 +2,9 @@ import random { Rng }
 import ./archive { Listing, Quote }
 import ./folder { Folder }
 import ./model { Model, bill }
-import ./samples { archive_of, contents, day, full_box, full_boxes, today, undated_boxes }
+import ./samples {
+  archive_of, awaiting, contents, day, full_box, full_boxes, held, kept_from, today, undated_boxes,
+}
 import ./boxes
 import ./advice
 
@@ -72,8 +74,8 @@ test "thousands of boxes are gathered with no room to spare" {
   for number in 0..4560 {
     label = "B{number}"
     var folders =
-      List.filled_by(9, slot => samples.kept_from("{number}-{slot}", label, 7, 40, "2020-12-31"))
-    folders.push(samples.kept_from("{number}", label, 10 + number % 3 * 10, 20, "2021-06-18"))
+      List.filled_by(9, slot => kept_from("{number}-{slot}", label, 7, 40, "2020-12-31"))
+    folders.push(kept_from("{number}", label, 10 + number % 3 * 10, 20, "2021-06-18"))
     listings.push(Listing { label, capacity: 380, folders })
   }
 
@@ -204,10 +206,9 @@ fn realistic(edit rng: Rng, box_count: Size) -> Archive {
     for slot in 0..10 {
       years = if rng.below(12) == 0 { rng.between(2, 6) * 5 } else { rng.between(1, 3) * 2 + 1 }
       start = "{rng.between(2019, 2022)}-{rng.between(1, 12).zero_pad(2)}-15"
-      var item =
-        samples.kept_from("{number}-{slot}", listing.label, years, rng.between(34, 38), start)
-      if rng.below(100) == 0 { item.hold = "audit" }
-      if rng.below(100) == 0 { item.event_date = none }
+      var item = kept_from("{number}-{slot}", listing.label, years, rng.between(34, 38), start)
+      if rng.below(100) == 0 { item = held(item) }
+      if rng.below(100) == 0 { item = awaiting(item) }
       listing.folders.push(item)
     }
 
@@ -307,7 +308,7 @@ test "in small archives, a gathering is nearly always the best there is" {
       from = if number < 5 { number } else { rng.below(5) }
       var item =
         samples.kept("{number}", listings[from].label, rng.between(9, 40), rng.between(1, 6) * 10)
-      if rng.below(5) == 0 { item.hold = "audit" }
+      if rng.below(5) == 0 { item = held(item) }
       listings[from].folders.push(item)
       movable.push((from, item))
     }

@@ -1,6 +1,6 @@
 import random
 import ./folder { Folder }
-import ./samples { contents, day, kept, sample, shelved }
+import ./samples { contents, day, held, kept, sample, shelved }
 
 const headings = "Box,capacity_mm,folder,title,thickness_mm,retention,event,event_date,hold\n"
 
@@ -56,7 +56,7 @@ test "a second hold column doesn't hide a hold" {
 }
 
 test "an import keeps the plan, the holds and the rates, and needs room now" {
-  var records = shelved(["A", "B"], [Folder { ..kept("1", "A", 7, 60), hold: "audit" }])
+  var records = shelved(["A", "B"], [held(kept("1", "A", 7, 60))])
   records.rates.wait_years = 9
   samples.shuffle(edit records, [(0, 0, 1)])
   expect with_rows(records, headings + "A,,2,,41,7,,2020-01-15,") fails Invalid {

@@ -4,7 +4,7 @@ import server/scenarios { HostProcess, move_clock, read_file, start_command, wai
 import ./archive_file
 import ./folder { Folder }
 import ./main
-import ./samples { day, kept, shelved }
+import ./samples { day, held, kept, kept_from, shelved }
 
 pub const refusal = "Nothing was changed. You have to quit and start again"
 
@@ -30,14 +30,12 @@ pub fn write_archive(folders: [Folder]) {
   write_file("a.json", archive_file.encode(shelved(["A", "B"], folders)))
 }
 
-fn held(id: Str, home: Str) -> Folder { Folder { ..kept(id, home, 1), hold: "audit" } }
-
 test "a box falls due at local midnight, while the program is open" with scenarios {
   run_as_written()
   (setting, until_midnight): (Str, Duration) =
     each(("TZ=UTC", 15h), ("TZ=JST-9", 6h), ("TZ=EST5", 20h))
   scenarios.run(main.main, autostart: false, settings: [setting], () => {
-    write_archive([Folder { ..kept("A1", "A", 7), event_date: day("2020-03-02") }])
+    write_archive([kept_from("A1", "A", 7, 10, "2020-03-02")])
     clerk = sit_down()
     move_clock(until_midnight - 1m)
     press(clerk, "", "2 boxes on 2027-03-01")
@@ -51,7 +49,7 @@ test "a box falls due at local midnight, while the program is open" with scenari
 test "a clock that's put back stops a destruction that was already being confirmed" with scenarios {
   run_as_written()
   scenarios.run(main.main, autostart: false, () => {
-    write_archive([Folder { ..kept("A1", "A", 7), event_date: day("2020-03-01") }])
+    write_archive([kept_from("A1", "A", 7, 10, "2020-03-01")])
     clerk = sit_down()
     press(clerk, "d", "Record box A as destroyed")
     move_clock(-24h)
@@ -113,10 +111,7 @@ test "D destroys nothing if the clock is put back before one of its boxes is due
 test "slips that were left on the screen overnight are printed as of the new day" with scenarios {
   run_as_written()
   scenarios.run(main.main, autostart: false, () => {
-    write_archive([
-      Folder { ..kept("A1", "A", 7), event_date: day("2027-03-02") },
-      kept("B1", "B", 30, 90),
-    ])
+    write_archive([kept_from("A1", "A", 7, 10, "2027-03-02"), kept("B1", "B", 30, 90)])
     clerk = sit_down()
     press(clerk, "/A1\rm\rp", "awaiting an event")
     move_clock(24h)
@@ -132,7 +127,7 @@ test "a saved archive with an event before 1920 opens, takes an import, and can 
     with scenarios {
   run_as_written()
   scenarios.run(main.main, autostart: false, () => {
-    write_archive([Folder { ..kept("A1", "A", 7), event_date: day("1900-01-01") }])
+    write_archive([kept_from("A1", "A", 7, 10, "1900-01-01")])
     write_file("in.csv", "{samples.headings}B,,B1,,5,7,,,\n")
     clerk = sit_down("a.json --import in.csv")
     press(clerk, "/A1\r", "(1900-01-01)")
@@ -155,8 +150,10 @@ test "a saved archive whose labels differ only in case opens, and each box takes
       press(clerk, "/{id}\re\t\t\t\t\t\taudit\r", "Put {id} on legal hold.")
     }
 
-    expect read_file("a.json")
-      == archive_file.encode(shelved(labels, [held("F1", "B-104"), held("F2", "b-104")]))
+    expect read_file("a.json") == archive_file.encode(shelved(labels, [
+      held(kept("F1", "B-104", 1)),
+      held(kept("F2", "b-104", 1)),
+    ]))
   })
 }
 
@@ -195,8 +192,7 @@ test "whatever fails, the archive is the old one or the new, and a clean exit me
   scenarios.run(main.main, autostart: false, () => {
     write_archive([kept("A1", "A", 1)])
     before = read_file("a.json")
-    after =
-      archive_file.encode(shelved(["A", "B"], [Folder { ..kept("A1", "A", 1), hold: "audit" }]))
+    after = archive_file.encode(shelved(["A", "B"], [held(kept("A1", "A", 1))]))
     clerk = sit_down()
     press(clerk, "/A1\re\t\t\t\t\t\taudit", "audit")
     simulate(() => {
@@ -225,10 +221,10 @@ test "a clerk whose save was refused doesn't later wipe out the same holds set b
     press(clerk, "u", "Undone: Put A1")
 
     // Someone else sets one, and then both.
-    write_archive([held("A1", "A"), kept("B1", "B", 1)])
+    write_archive([held(kept("A1", "A", 1)), kept("B1", "B", 1)])
     scenarios.set_disk_fault(:ok)
     press(clerk, "", "NOT SAVED: someone else has changed the file")
-    write_archive([held("A1", "A"), held("B1", "B")])
+    write_archive([held(kept("A1", "A", 1)), held(kept("B1", "B", 1))])
     wait(1s)
     press(sit_down(), "d", "A1 is on legal hold.")
   })
@@ -284,7 +280,7 @@ test "slips aren't printed for a plan that the archive will never have" with sce
     clerk = sit_down()
     scenarios.set_disk_fault(:full)
     press(clerk, "/A1\rm\r", "NOT SAVED")
-    write_archive([held("A1", "A")])
+    write_archive([held(kept("A1", "A", 1))])
     scenarios.set_disk_fault(:ok)
     press(clerk, "pp", "NOT SAVED")
     expect read_file("slips.txt") is none

@@ -1,4 +1,4 @@
-import ./samples { kept, shelved, today }
+import ./samples { held, kept, kept_from, shelved, today }
 
 const rates = Rates {}
 
@@ -39,10 +39,10 @@ test "stragglers are those beyond the longest gap" {
 }
 
 test "a box on hold shows no date, and its cost is an estimate" {
-  held = Folder { ..kept("F", "A", 1), hold: "audit" }
-  expect plain(box_line(box_of([held]), true, layout, rates, today))
+  item = held(kept("F", "A", 1))
+  expect plain(box_line(box_of([item]), true, layout, rates, today))
     == "▸ A            10/100  on hold     ━━━?         ~$36.00"
-  expect folder_summary(held, today)
+  expect folder_summary(item, today)
     == "F: LEGAL HOLD (audit). Keep 1 year from its event (2020-01-15)."
 }
 
@@ -61,9 +61,8 @@ test "nothing is shown as due or expired before its day, even when no more charg
 }
 
 test "a box that awaits an event shows no date, even if the event has one" {
-  awaiting = Folder { ..kept("F", "A", 0), event_date: samples.day("2027-01-07") }
-  expect plain(box_line(box_of([kept("E", "A", 1), awaiting]), true, layout, rates, today))
+  item = kept_from("F", "A", 0, 10, "2027-01-07")
+  expect plain(box_line(box_of([kept("E", "A", 1), item]), true, layout, rates, today))
     == "▸ A            20/100  awaiting                  ~$0.00"
-  expect folder_summary(awaiting, today)
-    == "F: Keep 0 years from its event (awaited on 2027-01-07)."
+  expect folder_summary(item, today) == "F: Keep 0 years from its event (awaited on 2027-01-07)."
 }

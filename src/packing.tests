@@ -1,5 +1,5 @@
 import ./folder { Folder }
-import ./samples { kept, shelved, today }
+import ./samples { held, kept, shelved, today }
 
 // Each of these has a box to itself, with a thick folder that has expired.
 fn packed(long_lived: [Folder], spares: [Spare] = []) -> (Text, Money) {
@@ -36,8 +36,7 @@ test "a box that doesn't pay is left out, and so is a folder that doesn't" {
 }
 
 test "a held folder isn't packed with dated ones" {
-  held = Folder { ..long("c", 27, 10), hold: "audit" }
-  expect packed([long("a", 27, 10), long("b", 27, 10), held]) == ("ab", 126.00)
+  expect packed([long("a", 27, 10), long("b", 27, 10), held(long("c", 27, 10))]) == ("ab", 126.00)
 }
 
 test "larger empty boxes are used first, and a folder that no box is left for stays" {

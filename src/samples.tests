@@ -15,8 +15,21 @@ pub fn day(text: Str) -> EventDate {
 
 // Returns a folder whose event was on 2020-01-15, and which is kept for this many years.
 pub fn kept(id: Str, home: Str, years: Int, thickness: Millimetres = 10) -> Folder {
+  kept_from(id, home, years, thickness, "2020-01-15")
+}
+
+pub fn kept_from(id: Str, home: Str, years: Int, thickness: Millimetres, start: Str) -> Folder {
   retention = Retention.of(years * 12) else panic("that's too long")
-  Folder { id, home, thickness, retention, event_date: day("2020-01-15") }
+  Folder { id, home, thickness, retention, event_date: day(start) }
+}
+
+pub fn held(item: Folder, reason: Str = "audit") -> Folder { Folder { ..item, hold: reason } }
+
+pub fn awaiting(item: Folder) -> Folder { Folder { ..item, event_date: none } }
+
+// Returns a 30 mm folder that's kept only for its hold.
+pub fn expired_but_held(id: Str, home: Str) -> Folder {
+  held(kept_from(id, home, 5, 30, "2018-02-09"))
 }
 
 // Returns an archive of 100 mm boxes, in which each folder is at home.
@@ -40,7 +53,7 @@ pub fn contents(records: Archive) -> Text {
 // Generated archives are made from these. There are few values, so that ties and full boxes are
 // common.
 pub type BoxNumber = Int where 0 <= it <= 3
-pub type Standing = dated | also_dated | held | awaiting
+pub type Status = dated | also_dated | held | awaiting
 pub type Span = Int where 0 <= it <= 4
 pub type OddMonths = Int where 0 <= it <= 13
 
@@ -63,7 +76,7 @@ pub data Sketch {
   decades: Span,
   months: OddMonths,
   width: Span,
-  standing: Standing,
+  status: Status,
 }
 
 pub type SmallPrice = Price where it <= 8
@@ -96,8 +109,8 @@ pub fn sketched(sketches: [Sketch], prices: SmallRates) -> Archive {
       event_date: sketch.start.date(),
     }
 
-    if sketch.standing is :held { item.hold = "audit" }
-    if sketch.standing is :awaiting { item.event_date = none }
+    if sketch.status is :held { item = held(item) }
+    if sketch.status is :awaiting { item = awaiting(item) }
     if item.thickness <= records.boxes[sketch.box].room() {
       records.add_folder(item) catch e { panic("{e}") }
     }
@@ -139,7 +152,7 @@ pub fn tangled(edit rng: Rng) -> Archive {
       decades: rng.between(0, most_decades),
       months: rng.below(2),
       width: rng.between(0, most_width),
-      standing: pick(edit rng, Standing.all),
+      status: pick(edit rng, Status.all),
     })
   }
 
@@ -147,11 +160,6 @@ pub fn tangled(edit rng: Rng) -> Archive {
   var records = sketched(sketches, prices)
   shuffle(edit records, steps)
   records
-}
-
-// Returns a folder whose event was on this day, or is awaited.
-pub fn kept_from(id: Str, home: Str, years: Int, thickness: Millimetres, start: Str?) -> Folder {
-  Folder { ..kept(id, home, years, thickness), event_date: start.map(text => day(text)) }
 }
 
 // Returns a full box with a short folder, such as A1, and a long one, A2, that's kept this long.
@@ -170,7 +178,7 @@ pub fn full_boxes(letters: Str) -> List<Listing> {
 pub fn undated_boxes() -> List<Listing> {
   var listings = full_boxes("HK")
   listings[0].folders[1].event_date = none
-  listings[1].folders[1] = Folder { ..kept_from("K2", "K", 5, 30, "2018-02-09"), hold: "audit" }
+  listings[1].folders[1] = expired_but_held("K2", "K")
   listings
 }
 
@@ -188,16 +196,17 @@ pub fn box_from(label: Str, starts: [Str]) -> Listing {
 // P is overdue, Q is due today, R tomorrow and S in years. H is on hold, W is awaiting its event
 // and E is empty.
 pub fn seven_boxes() -> Archive {
-  var held = box_from("H", ["2018-12-31"]), awaiting = box_from("W", ["2018-12-31"])
-  held.folders[0].hold = "audit"
-  awaiting.folders[0].event_date = none
   archive_of([
     box_from("P", ["2018-12-31", "2019-06-30"]),
     box_from("R", ["2020-01-07"]),
     box_from("Q", ["2020-01-06"]),
     box_from("S", ["2018-12-31", "2024-06-18"]),
-    held,
-    awaiting,
+    Listing {
+      label: "H",
+      capacity: 300,
+      folders: [held(kept_from("H-1", "H", 7, 30, "2018-12-31"))],
+    },
+    Listing { label: "W", capacity: 300, folders: [awaiting(kept("W-1", "W", 7, 30))] },
     box_from("E", []),
   ])
 }

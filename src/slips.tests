@@ -1,11 +1,11 @@
 import ./archive { Move }
-import ./samples { BoxNumber, Sketch, SmallRates, Span, kept, shelved, today }
+import ./samples { BoxNumber, Sketch, SmallRates, Span, held, kept, shelved, today }
 
 test "each box that's opened gets a slip" {
-  held = Folder { ..kept("F2", "A", 30), title: "Harlow", hold: "audit" }
-  var records = shelved(["A", "B", "C"], [kept("F1", "A", 8), held, kept("F3", "C", 30)])
+  item = Folder { ..held(kept("F2", "A", 30)), title: "Harlow" }
+  var records = shelved(["A", "B", "C"], [kept("F1", "A", 8), item, kept("F3", "C", 30)])
   expect all(records, today).is_empty()
-  records.make_move(Move { from: 0, to: 2, ids: Set.of([held.id]) })
+  records.make_move(Move { from: 0, to: 2, ids: Set.of([item.id]) })
   expect all(records, today).join("\n") == """
     Repacking slips, 2027-01-06. Take every folder out before you put any in.
 

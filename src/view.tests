@@ -5,7 +5,8 @@ import ./billing { Price, Rates }
 import ./importing
 import ./model
 import ./samples {
-  archive_of, box_from, contents, day, full_boxes, kept, sample, seven_boxes, shelved, today,
+  archive_of, awaiting, box_from, contents, day, full_boxes, held, kept, sample, seven_boxes,
+  shelved, today,
 }
 
 const down = "\x1b[B"
@@ -211,7 +212,7 @@ test "new rates change the bill and the suggestions" {
 }
 
 test "each rate is set by its own field, and the wait prices a hold" {
-  var clerk = desk_with(shelved(["A"], [Folder { ..kept("A1", "A", 1), hold: "audit" }]))
+  var clerk = desk_with(shelved(["A"], [held(kept("A1", "A", 1))]))
   expected = Rates { monthly: 1, box_fee: 2, folder_fee: 3, wait_years: 40 }
   expect clerk.press("r{clear}1\t{clear}2\t{clear}3\t{clear}40\r")
     .contains("~$480.00 as shelved, ~$480.00 as planned")
@@ -220,18 +221,18 @@ test "each rate is set by its own field, and the wait prices a hold" {
 }
 
 test "a saving that rests on the assumed wait is marked wherever it's shown" {
-  (held, storage, net): (Str, Str, Str) = each(
+  (held_id, storage, net): (Str, Str, Str) = each(
     ("A1", "~$129.60", "~$118.10"),
     ("A2", "~$158.40", "~$146.90"),
     ("B1", "~$158.40", "~$146.90"),
   )
   var clerk = desk()
-  _ = clerk.press("/{held}\re\t\t\t\t\t\taudit\r")
+  _ = clerk.press("/{held_id}\re\t\t\t\t\t\taudit\r")
   expect clerk.press("/A2\rm").contains("Storage saved: {storage}")
   expect clerk.selected_words().ends_with(" {net}")
 
   // With A2 on hold, the move would take away B's date, so it can only be made by hand.
-  if held != "A2" {
+  if held_id != "A2" {
     expect clerk.press("{escape}s").contains("could save {net}")
     expect clerk.selected_words() == "A → B A2 {net}"
   }
@@ -277,8 +278,7 @@ test "the plan can't be undone from under the slips or the list of boxes" {
 }
 
 test "a move shows that a folder awaiting its event would take away its new box's date" {
-  awaiting = Folder { ..kept("A1", "A", 1), event_date: none }
-  var clerk = desk_with(shelved(["A", "B"], [awaiting, kept("B1", "B", 8)]))
+  var clerk = desk_with(shelved(["A", "B"], [awaiting(kept("A1", "A", 1)), kept("B1", "B", 8)]))
   screen = clerk.press("/A1\rm")
   expect screen.contains("A: awaiting → empty   B: 2028-01-15 → awaiting")
   expect screen.contains("~$50.40 as shelved")
