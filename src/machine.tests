@@ -1,10 +1,14 @@
 // These tests run main on a simulated machine, whose clock starts at 09:00 UTC on 2027-03-01.
 import extra/tui
 import server/scenarios { HostProcess, move_clock, read_file, start_command, wait, write_file }
+import ./archive { Archive }
 import ./archive_file
 import ./folder { Folder }
+import ./keys { clear, escape, open_hold, put_on_hold, to_event_date }
 import ./main
-import ./samples { day, held, kept, kept_from, shelved }
+import ./samples { day, held, kept, kept_from, sample, seven_boxes, shelved }
+
+const first_day = day("2027-03-01")
 
 pub const refusal = "Nothing was changed. You have to quit and start again"
 
@@ -26,9 +30,34 @@ pub fn sit_down(arguments: Str = "a.json") -> HostProcess {
   clerk
 }
 
+// Sets the date of a machine that has just started.
+fn start_on(date: Str) {
+  move_clock(24h * (day(date).day_number() - first_day.day_number()))
+}
+
+pub fn sit_at(records: Archive, date: Str) -> HostProcess {
+  start_on(date)
+  write_file("a.json", archive_file.encode(records))
+  sit_down()
+}
+
+pub fn sit_at_sample(date: Str, options: Str = "") -> HostProcess {
+  start_on(date)
+  write_file("in.csv", sample)
+  sit_down("a.json --import in.csv {options}")
+}
+
+pub fn quit(clerk: HostProcess, exit_code: Int = 0) {
+  clerk.type_text("q")
+  expect clerk.wait_for_exit(5s) == exit_code
+}
+
+// Saves an archive with the boxes A and B, as someone else would.
 pub fn write_archive(folders: [Folder]) {
   write_file("a.json", archive_file.encode(shelved(["A", "B"], folders)))
 }
+
+pub fn saved() -> Text { read_file("a.json") else panic("the archive was saved") }
 
 test "a box falls due at local midnight, while the program is open" with scenarios {
   run_as_written()
@@ -58,22 +87,14 @@ test "a clock that's put back stops a destruction that was already being confirm
   })
 }
 
-// Opens the seven boxes on 2027-01-06.
-fn sit_at_seven_boxes() -> HostProcess {
-  move_clock(-24h * 54)
-  write_file("a.json", archive_file.encode(samples.seven_boxes()))
-  sit_down()
-}
-
 test "the boxes that D took are still gone after a restart" with scenarios {
   run_as_written()
   scenarios.run(main.main, autostart: false, () => {
-    clerk = sit_at_seven_boxes()
+    clerk = sit_at(seven_boxes(), "2027-01-06")
     press(clerk, "/Q\r", "Q has 1 folder")
     press(clerk, "Dy", "Recorded 2 boxes and 3 folders as destroyed.")
     press(clerk, " ", "R has 1 folder")  // Any key uncovers the selection's summary.
-    clerk.type_text("q")
-    expect clerk.wait_for_exit(5s) == 0
+    quit(clerk)
 
     move_clock(24h)
     next_day = sit_down()
@@ -86,7 +107,7 @@ test "the boxes that D took are still gone after a restart" with scenarios {
 test "a box that falls due while D is asking isn't destroyed with those it counted" with scenarios {
   run_as_written()
   scenarios.run(main.main, autostart: false, () => {
-    clerk = sit_at_seven_boxes()
+    clerk = sit_at(seven_boxes(), "2027-01-06")
     press(clerk, "D", "Record 2 boxes and 3 folders")
     move_clock(24h)
     press(clerk, "", "7 boxes on 2027-01-07")
@@ -99,12 +120,12 @@ test "a box that falls due while D is asking isn't destroyed with those it count
 test "D destroys nothing if the clock is put back before one of its boxes is due" with scenarios {
   run_as_written()
   scenarios.run(main.main, autostart: false, () => {
-    clerk = sit_at_seven_boxes()
+    clerk = sit_at(seven_boxes(), "2027-01-06")
     press(clerk, "D", "Record 2 boxes and 3 folders")
     move_clock(-24h)
     press(clerk, "", "7 boxes on 2027-01-05")
     press(clerk, "y", "Q-1 has to be kept until 2027-01-06.")
-    expect read_file("a.json") == archive_file.encode(samples.seven_boxes())
+    expect read_file("a.json") == archive_file.encode(seven_boxes())
   })
 }
 
@@ -131,7 +152,7 @@ test "a saved archive with an event before 1920 opens, takes an import, and can 
     write_file("in.csv", "{samples.headings}B,,B1,,5,7,,,\n")
     clerk = sit_down("a.json --import in.csv")
     press(clerk, "/A1\r", "(1900-01-01)")
-    press(clerk, "e\t\t\t\t\t\x15\rd", "A1 is awaiting its starting event.")
+    press(clerk, "e{to_event_date}{clear}\rd", "A1 is awaiting its starting event.")
   })
 }
 
@@ -146,9 +167,7 @@ test "a saved archive whose labels differ only in case opens, and each box takes
       "{samples.headings}b-104,,F2,,10,1,,2020-01-15,\nB-104,100,F1,,10,1,,2020-01-15,",
     )
     clerk = sit_down("a.json --import in.csv")
-    for id in ["F1", "F2"] {
-      press(clerk, "/{id}\re\t\t\t\t\t\taudit\r", "Put {id} on legal hold.")
-    }
+    for id in ["F1", "F2"] { press(clerk, put_on_hold(id), "Put {id} on legal hold.") }
 
     expect read_file("a.json") == archive_file.encode(shelved(labels, [
       held(kept("F1", "B-104", 1)),
@@ -162,11 +181,10 @@ test "a hold isn't lost to a second clerk who has yet to see it" with scenarios 
   scenarios.run(main.main, autostart: false, () => {
     write_archive([kept("A1", "A", 1)])
     (first, second) = (sit_down(), sit_down())
-    press(first, "/A1\re\t\t\t\t\t\taudit\r", "Put A1 on legal hold.")
+    press(first, put_on_hold("A1"), "Put A1 on legal hold.")
     press(second, "/A1\rx", refusal)
     press(second, "y", "OUT OF DATE: someone else has changed the file")
-    second.type_text("q")
-    expect second.wait_for_exit(5s) == 0
+    quit(second)
     press(sit_down(), "d", "A1 is on legal hold.")
   })
 }
@@ -194,7 +212,7 @@ test "whatever fails, the archive is the old one or the new, and a clean exit me
     before = read_file("a.json")
     after = archive_file.encode(shelved(["A", "B"], [held(kept("A1", "A", 1))]))
     clerk = sit_down()
-    press(clerk, "/A1\re\t\t\t\t\t\taudit", "audit")
+    press(clerk, "{open_hold("A1")}audit", "audit")
     simulate(() => {
       clerk.type_text("\r")
       wait(1s)
@@ -217,7 +235,7 @@ test "a clerk whose save was refused doesn't later wipe out the same holds set b
 
     // The clerk sets both holds, sees the warning, and takes one back.
     scenarios.set_disk_fault(:full)
-    press(clerk, "/B1\re\t\t\t\t\t\taudit\r/A1\re\t\t\t\t\t\taudit\r", "NOT SAVED")
+    press(clerk, "{put_on_hold("B1")}{put_on_hold("A1")}", "NOT SAVED")
     press(clerk, "u", "Undone: Put A1")
 
     // Someone else sets one, and then both.
@@ -237,13 +255,12 @@ test "a box isn't shown as due, with no warning, after another clerk has put it 
     write_archive([kept("A1", "A", 1)])
     (first, second) = (sit_down(), sit_down())
     press(second, "", "due now")
-    press(first, "/A1\re\t\t\t\t\t\taudit\r", "Put A1 on legal hold.")
+    press(first, put_on_hold("A1"), "Put A1 on legal hold.")
     press(second, "", "OUT OF DATE: someone else has changed the file")
     expect not screen_of(first).contains("OUT OF DATE")
 
     // Nothing of theirs is unsaved.
-    second.type_text("q")
-    expect second.wait_for_exit(5s) == 0
+    quit(second)
   })
 }
 
@@ -256,7 +273,7 @@ test "on any screen, there's a warning just while the file differs from what's s
     clerk = sit_down()
     clerk.type_text(keys)
     wait(1s)
-    shown = read_file("a.json") else panic("it was just written")
+    shown = saved()
     versions: List<Text> = [
       shown,
       shown.replace(`"home"`, `"hold": "audit", "home"`),
@@ -309,7 +326,7 @@ test "an archive that's removed while it's open is missed, until the next change
     scenarios.remove_file("a.json")
     press(clerk, "p", "OUT OF DATE: the file has gone")
     expect read_file("slips.txt") is none
-    press(clerk, "\x1bbC\rpp", "Printed the slips")
+    press(clerk, "{escape}bC\rpp", "Printed the slips")
     press(sit_down(), "p", "[ ] A1 for B")
   })
 }
@@ -320,7 +337,7 @@ test "an out-of-date window doesn't offer a box that's been put on hold for dest
   scenarios.run(main.main, autostart: false, () => {
     write_archive([kept("A1", "A", 1)])
     (first, second) = (sit_down(), sit_down())
-    press(second, "/A1\re\t\t\t\t\t\taudit\r", "Put A1 on legal hold.")
+    press(second, put_on_hold("A1"), "Put A1 on legal hold.")
     press(first, "", "OUT OF DATE")
     press(first, "d", refusal)
     press(first, "y", "2 boxes")
@@ -338,11 +355,11 @@ test "a box is offered and recorded as destroyed only while the file has what's 
   (key, subject): (Str, Str) = each(("d", "box A"), ("D", "1 box and 1 folder"))
   scenarios.run(main.main, autostart: false, () => {
     write_archive([kept("A1", "A", 1)])
-    shown = read_file("a.json") else panic("it was just written")
+    shown = saved()
     clerk = sit_down()
     if trouble is :unsaved {
       scenarios.set_disk_fault(:full)
-      clerk.type_text("r\x151\r")
+      clerk.type_text("r{clear}1\r")
     } else if is_asking {
       press(clerk, key, "Record {subject} as destroyed")
     }

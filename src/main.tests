@@ -2,6 +2,7 @@
 import sockets { FakeSignals }
 import system { FakeDisk, FakeEnv, FakeLog, FakeStdin, FakeStdout }
 import unix { FakeTerminal }
+import ./keys { escape }
 import ./samples { contents }
 
 const spreadsheet = """
@@ -78,7 +79,7 @@ test "it says so if there's no terminal, and imports nothing" {
 
 test "a suggestion is accepted and its slips are printed" {
   run_as_written()
-  Stdin.after(1s, "s\r\x1bppq")
+  Stdin.after(1s, "s\r{escape}ppq")
   expect main() == 0 and saved() == "A: A1; B: B1 A2"
   expect Fs.files["slips.txt"].contains("[ ] A2 for B")
 }
@@ -86,7 +87,7 @@ test "a suggestion is accepted and its slips are printed" {
 test "slips are never printed over the records" {
   run_as_written()
   Env.arguments.append(["--slips", each("a.json", "in.csv")])
-  Stdin.after(100ms, "s\r\x1bpp")
+  Stdin.after(100ms, "s\r{escape}pp")
   Stdin.after(1s, "q")
   expect main() == 0 and Stdout.out.contains("would overwrite")
   expect saved() == "A: A1; B: B1 A2" and Fs.files["in.csv"] == spreadsheet
@@ -95,7 +96,7 @@ test "slips are never printed over the records" {
 test "slips that can't be written are reported, though the plan is saved" {
   run_as_written()
   Env.arguments.append(["--slips", "nowhere/slips.txt"])
-  Stdin.after(100ms, "s\r\x1bpp")
+  Stdin.after(100ms, "s\r{escape}pp")
   Stdin.after(1s, "q")
   expect main() == 0 and saved() == "A: A1; B: B1 A2"
   expect Stdout.out.contains("nowhere/slips.txt") and not Stdout.out.contains("Printed")

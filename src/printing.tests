@@ -4,17 +4,16 @@ import random { Rng }
 import server/scenarios { HostProcess, move_clock, read_file, wait, write_file }
 import ./archive { Listing }
 import ./archive_file
-import ./machine { press, screen_of, sit_down }
+import ./keys { clear, escape, put_on_hold }
+import ./machine { press, quit, saved, screen_of, sit_at, sit_at_sample, sit_down }
 import ./main
-import ./samples { sample }
+import ./samples
 
-// Imports the sample on 2027-01-06, accepts the first suggestion, and shows its slips.
+// Accepts the sample's first suggestion, and shows its slips.
 fn plan_one_move(options: Str = "") -> HostProcess {
-  move_clock(-24h * 54)
-  write_file("in.csv", sample)
-  clerk = sit_down("a.json --import in.csv {options}")
+  clerk = sit_at_sample("2027-01-06", options)
   press(clerk, "s\r", "Moved F-1003 from B-101 to B-102.")
-  press(clerk, "\x1bp", "(slip 1 of 2)")
+  press(clerk, "{escape}p", "(slip 1 of 2)")
   clerk
 }
 
@@ -29,7 +28,7 @@ test "a held folder's box can't be destroyed on the strength of a move that was 
   run_as_written()
   scenarios.run(main.main, autostart: false, () => {
     clerk = print_one_move()
-    press(clerk, "\x1bsA\x1bpfy", "Recorded the repacking as done.")
+    press(clerk, "{escape}sA{escape}pfy", "Recorded the repacking as done.")
     press(clerk, "/B-103\rd", "F-1023 is on legal hold.")
     expect screen_of(clerk).contains("~$606.00 as shelved, ~$606.00 as planned")
   })
@@ -42,19 +41,18 @@ test "while slips are out the plan can't change, even after a restart" with scen
   scenarios.run(main.main, autostart: false, () => {
     clerk = print_one_move()
     for keys in ["s\r", "sA", "/F-1023\rm"] {
-      press(clerk, "\x1b{keys}", "The plan can't change while its slips are out")
+      press(clerk, "{escape}{keys}", "The plan can't change while its slips are out")
     }
 
     press(clerk, "u", "There's nothing to undo since the slips were printed.")
     expect screen_of(clerk).contains("The plan saves $157.70")
-    clerk.type_text("q")
-    expect clerk.wait_for_exit(5s) == 0
+    quit(clerk)
 
     move_clock(24h)
     next_day = sit_down()
     expect screen_of(next_day).contains(out_notice)
     press(next_day, "sA", "The plan can't change while its slips are out")
-    press(next_day, "\x1bpfy", "~$606.00 as shelved, ~$606.00 as planned")
+    press(next_day, "{escape}pfy", "~$606.00 as shelved, ~$606.00 as planned")
     expect saved_boxes()[1].folders.last() is some(item)
       and item.id == "F-1003"
       and item.home == "B-102"
@@ -86,7 +84,7 @@ test "cancelling the slips keeps the plan, which can change and then has to be p
     press(clerk, "u", out_notice)
     press(clerk, "pcysA", "Accepted 3 suggestions.")
     expect screen_of(clerk).contains("The plan saves ~$393.30 after $37.50 in fees.")
-    press(clerk, "\x1bpf", "No slips are out")
+    press(clerk, "{escape}pf", "No slips are out")
     press(clerk, "p", "Printed the slips")
     expect read_file("slips.txt")?.count("\nBOX ") == 6
     press(clerk, "fy", "Recorded the repacking as done.")
@@ -98,7 +96,7 @@ test "slips can be printed again, and undo stops at the latest printing" with sc
   scenarios.run(main.main, autostart: false, () => {
     clerk = print_one_move()
     expect screen_of(clerk).contains(out_notice)
-    press(clerk, "\x1b/F-1003\re\t\t\t\t\t\taudit\r", "Put F-1003 on legal hold.")
+    press(clerk, "{escape}{put_on_hold("F-1003")}", "Put F-1003 on legal hold.")
     move_clock(24h)
     press(clerk, "pp", "Printed the slips")
     expect read_file("slips.txt")?.count("35 mm)  LEGAL HOLD") == 2
@@ -119,17 +117,14 @@ test "a gathering is printed, stops another while its slips are out, and is fini
     with scenarios {
   run_as_written()
   scenarios.run(main.main, autostart: false, () => {
-    move_clock(-24h * 54)
-    write_file("a.json", archive_file.encode(samples.archive_of(samples.full_boxes("ABC"))))
-    clerk = sit_down()
+    clerk = sit_at(samples.archive_of(samples.full_boxes("ABC")), "2027-01-06")
     press(clerk, "g\r\rpp", "Printed the slips")
     printed = read_file("slips.txt") else panic("the slips were printed")
     expect printed.contains(
       "BOX G-1  (slip 4 of 4)\nStart with an empty box of 100 mm, and label it"
     )
-    press(clerk, "\x1bg", "The plan can't change while its slips are out")
-    clerk.type_text("q")
-    expect clerk.wait_for_exit(5s) == 0
+    press(clerk, "{escape}g", "The plan can't change while its slips are out")
+    quit(clerk)
 
     move_clock(24h)
     next_day = sit_down()
@@ -156,7 +151,7 @@ test "a printing that fails leaves the archive, and undo, as they were" with sce
     expect not ["Slips have been out", "NOT SAVED", "OUT OF DATE"].any(
       text => screen_of(clerk).contains(text)
     )
-    press(clerk, "\x1bu", "Undone: Moved F-1003")
+    press(clerk, "{escape}u", "Undone: Moved F-1003")
   })
 }
 
@@ -218,12 +213,9 @@ test "slips with no check code are kept, since there's no telling if they were e
   })
 }
 
-// Imports the sample on 2027-01-07, accepts every suggestion, and prints the slips.
 fn print_all_suggestions() -> HostProcess {
-  move_clock(-24h * 53)
-  write_file("in.csv", sample)
-  clerk = sit_down("a.json --import in.csv")
-  press(clerk, "sA\x1bpp", "Printed the slips")
+  clerk = sit_at_sample("2027-01-07")
+  press(clerk, "sA{escape}pp", "Printed the slips")
   clerk
 }
 
@@ -256,9 +248,8 @@ test "untouched slips are replaced after a hold, a restart, a new day, and c or 
   key = each("c", "f")
   scenarios.run(main.main, autostart: false, () => {
     clerk = print_all_suggestions()
-    press(clerk, "\x1b/F-1022\re\t\t\t\t\t\taudit\r", "Put F-1022 on legal hold.")
-    clerk.type_text("q")
-    expect clerk.wait_for_exit(5s) == 0
+    press(clerk, "{escape}{put_on_hold("F-1022")}", "Put F-1022 on legal hold.")
+    quit(clerk)
 
     move_clock(24h)
     next_day = sit_down()
@@ -315,9 +306,7 @@ data Books { boxes: List<Listing> }
 
 Books is Json
 
-fn saved_boxes() -> List<Listing> {
-  json.decode<Books>(read_file("a.json") else panic("the archive was saved")).boxes
-}
+fn saved_boxes() -> List<Listing> { json.decode<Books>(saved()).boxes }
 
 // Returns lines such as "F-1003 B-101 B-102", for the paper that's in a different box afterwards.
 fn recorded_moves(before: [Listing], after: [Listing]) -> List<Text> {
@@ -352,8 +341,8 @@ fn random_keys(edit rng: Rng, new_name: Str) -> Text {
     7 | 8 => "pfy"
     9 => "pcy"
     10 | 11 => "u"
-    12 => "/{id}\re\x15{new_name}\r"
-    13 => "/{id}\re\t\t\t\t\t\taudit\r"
+    12 => "/{id}\re{clear}{new_name}\r"
+    13 => put_on_hold(id)
     14 => "/{id}\r{if rng.below(2) == 0 { "d" } else { "x" }}y"
     15 | 16 => "g\r\r"
     else => "q"
@@ -367,7 +356,7 @@ test "whatever is pressed, f records just the moves on the slips that are out" w
   scenarios.run(main.main, autostart: false, () => {
     var clerk = print_one_move(), are_out = true
     for step in 0..60 {
-      press(clerk, "\x1b", "Box and folder")
+      press(clerk, escape, "Box and folder")
       keys = random_keys(edit rng, "N{step}")
       (before, at_warehouse) = (saved_boxes(), if are_out { printed_moves() } else { List<Text>() })
       clerk.type_text(keys)

@@ -1,17 +1,9 @@
 // Two windows on one archive, through main on a simulated machine.
-import server/scenarios { HostProcess, move_clock, read_file, wait, write_file }
-import ./machine { press, refusal, screen_of, sit_down }
+import server/scenarios { HostProcess, read_file, wait, write_file }
+import ./keys { clear, escape, open_hold, put_on_hold }
+import ./machine { press, quit, refusal, saved, screen_of, sit_at_sample, sit_down }
 import ./main
 import ./samples { sample }
-
-const type_hold = "/F-1031\re\t\t\t\t\t\taudit"
-
-// Imports the sample on 2027-01-07.
-fn sit_at_sample() -> HostProcess {
-  move_clock(-24h * 53)
-  write_file("in.csv", sample)
-  sit_down("a.json --import in.csv")
-}
 
 fn expect_refused(clerk: HostProcess, keys: Str) {
   press(clerk, keys, refusal)
@@ -21,35 +13,35 @@ fn expect_refused(clerk: HostProcess, keys: Str) {
 test "a window that's out of date doesn't say that it has set a hold" with scenarios {
   run_as_written()
   scenarios.run(main.main, autostart: false, () => {
-    (first, second) = (sit_at_sample(), sit_down())
-    press(second, type_hold, "audit")
+    (first, second) = (sit_at_sample("2027-01-07"), sit_down())
+    press(second, "{open_hold("F-1031")}audit", "audit")
     press(first, "bN-1\r", "Added box N-1.")
     theirs = read_file("a.json")
     expect_refused(second, "\r")
-    for keys in ["/F-1003\rm\r", "\x1bsA", "\x1bbN-2\r", "x", "r\x151\r"] {
+    for keys in ["/F-1003\rm\r", "{escape}sA", "{escape}bN-2\r", "x", "r{clear}1\r"] {
       expect_refused(second, keys)
     }
 
     press(second, "z/Elm\r", "F-1063: Keep 25 years")
-    second.type_text("q")
-    expect second.wait_for_exit(5s) == 0 and read_file("a.json") == theirs
+    quit(second)
+    expect read_file("a.json") == theirs
     expect not ["NOT SAVED", "Put F-1031", `"boxes"`].any(
       text => second.terminal_output().contains(text)
     )
 
-    press(sit_down(), "{type_hold}\r", "Put F-1031 on legal hold.")
+    press(sit_down(), put_on_hold("F-1031"), "Put F-1031 on legal hold.")
     for key in ["D", "u"] { expect_refused(first, key) }
     expect screen_of(first).contains("8 boxes")
   })
 }
 
 // The keys that lead up to each kind of change, and the one that makes it.
-const changes: [(Str, Str)] = [
+const changes: List<(Text, Text)> = [
   ("bN-1", "\r"),
   ("aN-1\t\t5\t7", "\r"),
-  (type_hold, "\r"),
-  ("e\x15400", "\r"),
-  ("r\x151", "\r"),
+  ("{open_hold("F-1031")}audit", "\r"),
+  ("e{clear}400", "\r"),
+  ("r{clear}1", "\r"),
   ("/F-1003\rm", "\r"),
   ("s", "\r"),
   ("s", "A"),
@@ -59,12 +51,10 @@ const changes: [(Str, Str)] = [
   ("/F-1001\rx", "y"),
   ("bN-1\r", "u"),
   ("sA", "u"),
-  ("sA\x1bp", "p"),
-  ("sA\x1bppf", "y"),
-  ("sA\x1bppc", "y"),
+  ("sA{escape}p", "p"),
+  ("sA{escape}ppf", "y"),
+  ("sA{escape}ppc", "y"),
 ]
-
-fn saved() -> Text { read_file("a.json") else panic("the archive was saved") }
 
 test "every kind of change is refused just when someone else has changed the archive"
     with scenarios {
@@ -74,7 +64,7 @@ test "every kind of change is refused just when someone else has changed the arc
   // If there's another's change, the key may come before the window has had time to notice.
   ((lead_up, key), pause) = (each(changes), each<Duration?>(none, 0s, 1s))
   scenarios.run(main.main, autostart: false, () => {
-    clerk = sit_at_sample()
+    clerk = sit_at_sample("2027-01-07")
     press(clerk, lead_up, "boxes on 2027-01-07")
     (shown, slips) = (saved(), read_file("slips.txt"))
     delay = pause else {
@@ -101,7 +91,7 @@ test "of two clerks who change the archive at once, one's change is saved and th
   run_as_written()
   gap = each(0ms, 1ms, 100ms, 300ms)
   scenarios.run(main.main, autostart: false, () => {
-    clerks = [sit_at_sample(), sit_down()]
+    clerks = [sit_at_sample("2027-01-07"), sit_down()]
     for at, clerk in clerks { press(clerk, "bN-{at}", "N-{at}") }
     clerks[0].type_text("\r")
     if gap > 0ms { wait(gap) }
@@ -120,7 +110,7 @@ test "a window with unsaved work makes no more changes once someone else has mad
     with scenarios {
   run_as_written()
   scenarios.run(main.main, autostart: false, () => {
-    clerk = sit_at_sample()
+    clerk = sit_at_sample("2027-01-07")
     theirs = saved().replace("Harlow v. Bank", "audit")
     scenarios.set_disk_fault(:full)
     press(clerk, "bN-1\r", "NOT SAVED")
@@ -130,8 +120,8 @@ test "a window with unsaved work makes no more changes once someone else has mad
     for keys in ["u", "bN-3\r"] { press(clerk, keys, refusal) }
     expect screen_of(clerk).contains("NOT SAVED") and screen_of(clerk).contains("9 boxes")
 
-    clerk.type_text("q")
-    expect clerk.wait_for_exit(5s) == 1 and saved() == theirs
+    quit(clerk, exit_code: 1)
+    expect saved() == theirs
     expect clerk.terminal_output().contains(`"label": "N-2"`)
   })
 }
@@ -140,8 +130,8 @@ test "an archive that someone changed before it went isn't made again without th
     with scenarios {
   run_as_written()
   scenarios.run(main.main, autostart: false, () => {
-    clerk = sit_at_sample()
-    press(sit_down(), "{type_hold}\r", "Put F-1031 on legal hold.")
+    clerk = sit_at_sample("2027-01-07")
+    press(sit_down(), put_on_hold("F-1031"), "Put F-1031 on legal hold.")
     scenarios.remove_file("a.json")
     expect_refused(clerk, "bN-1\r")
     expect read_file("a.json") is none and not screen_of(clerk).contains("make it again")

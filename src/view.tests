@@ -3,17 +3,14 @@ import random { Rng }
 import ./archive { Listing }
 import ./billing { Price, Rates }
 import ./importing
+import ./keys {
+  clear, down, escape, left, open_hold, put_on_hold, right, to_end, to_event_date, to_hold, up,
+}
 import ./model
 import ./samples {
   archive_of, awaiting, box_from, contents, day, full_boxes, held, kept, sample, seven_boxes,
   shelved, today,
 }
-
-const down = "\x1b[B"
-const escape = "\x1b"
-const clear = "\x15"
-const right = "\x1b[C"
-const left = "\x1b[D"
 
 type Desk { state: App, session: ui.Session }
 
@@ -191,7 +188,8 @@ test "a form that's refused stays open, and Esc drops it" {
 
 test "the form refuses an event before 1920, and stays open" {
   var clerk = desk()
-  screen = clerk.press("{each("aA3\t\t5\t7", "/A1\re\t\t\t")}\t\t{clear}1919-12-31\r")
+  screen =
+    clerk.press("{each<Text>("aA3\t\t5\t7\t\t", "/A1\re{to_event_date}")}{clear}1919-12-31\r")
   expect screen.contains("can't be before 1920-01-01") and clerk.state.revision == 0
   _ = clerk.press("{clear}1920-01-01\r")
   expect clerk.press(right).contains("(1920-01-01)")
@@ -199,9 +197,9 @@ test "the form refuses an event before 1920, and stays open" {
 
 test "a hold takes away the box's date, and lifting it brings it back" {
   var clerk = desk()
-  screen = clerk.press(down + "e\t\t\t\t\t\taudit\r")
+  screen = clerk.press(down + "e{to_hold}audit\r")
   expect screen.contains("Put A1 on legal hold.") and screen.contains("90/100  on hold")
-  expect clerk.press("e\t\t\t\t\t\t{clear}\r").contains("Lifted the legal hold on A1.")
+  expect clerk.press("e{to_hold}{clear}\r").contains("Lifted the legal hold on A1.")
   expect clerk.state.records == desk().state.records
 }
 
@@ -227,7 +225,7 @@ test "a saving that rests on the assumed wait is marked wherever it's shown" {
     ("B1", "~$158.40", "~$146.90"),
   )
   var clerk = desk()
-  _ = clerk.press("/{held_id}\re\t\t\t\t\t\taudit\r")
+  _ = clerk.press(put_on_hold(held_id))
   expect clerk.press("/A2\rm").contains("Storage saved: {storage}")
   expect clerk.selected_words().ends_with(" {net}")
 
@@ -259,7 +257,7 @@ test "the slips are shown, and the repacking counts as done only after y" {
 test "only a box that's due can be destroyed" {
   var clerk = desk()
   expect clerk.press("d").contains("A1 has to be kept until 2028-01-15.")
-  expect clerk.press("\x1b[Fd").contains("Record box C as destroyed")
+  expect clerk.press("{to_end}d").contains("Record box C as destroyed")
   expect clerk.press("y").contains("2 boxes")
   expect contents(clerk.state.records) == "A: A1 A2; B: B1"
 }
@@ -470,7 +468,7 @@ test "after D, the selection stays on any line that's left, or else goes to the 
 
 test "D takes a box once its hold is lifted" {
   var clerk = desk_with(seven_boxes())
-  expect clerk.question_after("/H-1\re\t\t\t\t\t\t{clear}\rD")
+  expect clerk.question_after("{open_hold("H-1")}{clear}\rD")
     == "Record 3 boxes and 4 folders as destroyed? / P, Q, H"
 }
 
@@ -669,15 +667,15 @@ test "at 80 columns, every list shows each of its figures whole, under its headi
   }
 }
 
-const phrases: [Str] = [
+const phrases: List<Text> = [
   "m",
   "m\r",
   "s",
   "s\r",
   "sA",
   "g",
-  "g\x15200\r",
-  "g\x15200\r\r",
+  "g{clear}200\r",
+  "g{clear}200\r\r",
   "p",
   "pfy",
   "pcy",
@@ -696,13 +694,13 @@ const phrases: [Str] = [
   "y",
   "bD\r",
   "aN\t\t5\t1\t\t2001-01-01\r",
-  "e\t\t\t\t\t\theld\r",
-  "r\x150\r",
+  "e{to_hold}held\r",
+  "r{clear}0\r",
   down,
   down,
   down,
-  "\x1b[A",
-  "\x1b[F",
+  up,
+  to_end,
   left,
   right,
   escape,
