@@ -123,7 +123,9 @@ fn all_folders(records: Archive) -> List<Folder> {
   records.boxes.flat_map(box => copy box.folders).sorted_by(item => item.id[..])
 }
 
-// Checks the ticket's rules by the two archives and the model's bill, and nothing of the search's.
+// Checks that a gathering loses nothing, saves its quote, keeps to its terms, uses empty boxes
+// first, keeps near dates together and wastes nothing. It goes by the two archives and the model's
+// bill, and by nothing of the search's.
 fn expect_rules_kept(before: Archive, after: Archive, terms: Terms, quote: Quote) {
   expect all_folders(after) == all_folders(before)
   expect Archive.new(after.listings(), after.rates) == after
@@ -218,8 +220,8 @@ fn realistic(edit rng: Rng, box_count: Size) -> Archive {
   archive_of(listings)
 }
 
-// The owner's plan: from the boxes that save most, put every folder that outlasts this many months
-// in new boxes, in order of expiry. Returns its saving.
+// Returns what a clerk would save by a simple method: from the boxes that save most, put every
+// folder that outlasts this many months in new boxes, in order of expiry.
 fn saving_by_hand(records: Archive, terms: Terms, months: Int) -> Money {
   rates = records.rates
   life = Map.of(all_folders(records), item => (item.id, billing.months_left(item, rates, today)))
@@ -251,7 +253,7 @@ fn saving_by_hand(records: Archive, terms: Terms, months: Int) -> Money {
   saving
 }
 
-test "a gathering does at least as well as the owner's plan, wherever that draws the line" {
+test "a gathering does at least as well as packing all the long-lived folders in order of expiry" {
   set_time_limit(120s)
   var rng = random.new(each(1, 2))
   records = realistic(edit rng, 300)

@@ -1,9 +1,9 @@
 // Two windows on one archive, through main on a simulated machine.
 import server/scenarios { HostProcess, read_file, wait, write_file }
 import ./keys { clear, escape, open_hold, put_on_hold }
-import ./machine { press, quit, refusal, saved, screen_of, sit_at_sample, sit_down }
+import ./machine { press, quit, refusal, saved, screen_of, sit_at_sample, sit_down, write_archive }
 import ./main
-import ./samples { sample }
+import ./samples { held, kept, sample }
 
 fn expect_refused(clerk: HostProcess, keys: Str) {
   press(clerk, keys, refusal)
@@ -150,5 +150,122 @@ test "an import is refused if someone else saves while the spreadsheet is being 
     scenarios.set_disk_fault(:ok)
     expect importer.wait_for_exit(5s) == 1 and not saved().contains("B-101")
     expect importer.terminal_output().contains("nothing was imported: {refusal}")
+  })
+}
+
+test "a hold isn't lost to a second clerk who has yet to see it" with scenarios {
+  run_as_written()
+  scenarios.run(main.main, autostart: false, () => {
+    write_archive([kept("A1", "A", 1)])
+    (first, second) = (sit_down(), sit_down())
+    press(first, put_on_hold("A1"), "Put A1 on legal hold.")
+    press(second, "/A1\rx", refusal)
+    press(second, "y", "OUT OF DATE: someone else has changed the file")
+    quit(second)
+    press(sit_down(), "d", "A1 is on legal hold.")
+  })
+}
+
+test "a clerk whose save was refused doesn't later wipe out the same holds set by another"
+    with scenarios {
+  run_as_written()
+  scenarios.run(main.main, autostart: false, () => {
+    write_archive([kept("A1", "A", 1), kept("B1", "B", 1)])
+    clerk = sit_down()
+
+    // The clerk sets both holds, sees the warning, and takes one back.
+    scenarios.set_disk_fault(:full)
+    press(clerk, "{put_on_hold("B1")}{put_on_hold("A1")}", "NOT SAVED")
+    press(clerk, "u", "Undone: Put A1")
+
+    // Someone else sets one, and then both.
+    write_archive([held(kept("A1", "A", 1)), kept("B1", "B", 1)])
+    scenarios.set_disk_fault(:ok)
+    press(clerk, "", "NOT SAVED: someone else has changed the file")
+    write_archive([held(kept("A1", "A", 1)), held(kept("B1", "B", 1))])
+    wait(1s)
+    press(sit_down(), "d", "A1 is on legal hold.")
+  })
+}
+
+test "a box isn't shown as due, with no warning, after another clerk has put it on hold"
+    with scenarios {
+  run_as_written()
+  scenarios.run(main.main, autostart: false, () => {
+    write_archive([kept("A1", "A", 1)])
+    (first, second) = (sit_down(), sit_down())
+    press(second, "", "due now")
+    press(first, put_on_hold("A1"), "Put A1 on legal hold.")
+    press(second, "", "OUT OF DATE: someone else has changed the file")
+    expect not screen_of(first).contains("OUT OF DATE")
+
+    // Nothing of theirs is unsaved.
+    quit(second)
+  })
+}
+
+test "on any screen, there's a warning just while the file differs from what's shown"
+    with scenarios {
+  run_as_written()
+  keys = each("", "s", "/B1\rm", "/B1\rm\rp", "d", "e", "bC\ru")
+  scenarios.run(main.main, autostart: false, () => {
+    write_archive([kept("A1", "A", 1), kept("B1", "B", 30)])
+    clerk = sit_down()
+    clerk.type_text(keys)
+    wait(1s)
+    shown = saved()
+    versions: List<Text> = [
+      shown,
+      shown.replace(`"home"`, `"hold": "audit", "home"`),
+      shown.replace("2020-01-15", "2026-01-15"),  // This one is the same size.
+      shown,
+      "",
+      shown,
+    ]
+    for version in versions {
+      write_file("a.json", version)
+      wait(1s)
+      expect screen_of(clerk).contains("OUT OF DATE") == (version != shown)
+    }
+  })
+}
+
+test "slips aren't printed for a plan that the archive will never have" with scenarios {
+  run_as_written()
+  scenarios.run(main.main, autostart: false, () => {
+    write_archive([kept("A1", "A", 30)])
+    clerk = sit_down()
+    scenarios.set_disk_fault(:full)
+    press(clerk, "/A1\rm\r", "NOT SAVED")
+    write_archive([held(kept("A1", "A", 1))])
+    scenarios.set_disk_fault(:ok)
+    press(clerk, "pp", "NOT SAVED")
+    expect read_file("slips.txt") is none
+    expect screen_of(clerk).contains("Can't print the slips")
+  })
+}
+
+test "slips aren't printed for a plan that another clerk has since taken back" with scenarios {
+  run_as_written()
+  scenarios.run(main.main, autostart: false, () => {
+    write_archive([kept("A1", "A", 30)])
+    first = sit_down()
+    press(first, "/A1\rm\rp", "[ ] A1 for B")
+    press(sit_down(), "/A1\rm\r", "Moved A1 from B to A.")
+    press(first, "p", "OUT OF DATE")
+    expect read_file("slips.txt") is none
+  })
+}
+
+test "an out-of-date window doesn't offer a box that's been put on hold for destruction"
+    with scenarios {
+  run_as_written()
+  scenarios.run(main.main, autostart: false, () => {
+    write_archive([kept("A1", "A", 1)])
+    (first, second) = (sit_down(), sit_down())
+    press(second, put_on_hold("A1"), "Put A1 on legal hold.")
+    press(first, "", "OUT OF DATE")
+    press(first, "d", refusal)
+    press(first, "y", "2 boxes")
   })
 }

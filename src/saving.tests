@@ -1,0 +1,58 @@
+// What becomes of a change when the disk fails, or the file goes.
+import server/scenarios { read_file, wait }
+import ./archive_file
+import ./keys { escape, open_hold }
+import ./machine { press, screen_of, sit_down, write_archive }
+import ./main
+import ./samples { held, kept, shelved }
+
+test "a full disk is reported, and the work is saved by itself once there's room" with scenarios {
+  run_as_written()
+  scenarios.run(main.main, autostart: false, () => {
+    write_archive([kept("A1", "A", 30)])
+    clerk = sit_down()
+    scenarios.set_disk_fault(:full)
+    press(clerk, "/A1\rm\r", "NOT SAVED")
+    press(clerk, "pp", "Can't print the slips")
+    scenarios.set_disk_fault(:ok)
+    wait(1s)
+    expect not screen_of(clerk).contains("NOT SAVED")
+    scenarios.power_loss()
+    press(sit_down(), "p", "[ ] A1 for B")
+  })
+}
+
+test "whatever fails, the archive is the old one or the new, and a clean exit means the new"
+    with scenarios {
+  scenarios.run(main.main, autostart: false, () => {
+    write_archive([kept("A1", "A", 1)])
+    before = read_file("a.json")
+    after = archive_file.encode(shelved(["A", "B"], [held(kept("A1", "A", 1))]))
+    clerk = sit_down()
+    press(clerk, "{open_hold("A1")}audit", "audit")
+    simulate(() => {
+      clerk.type_text("\r")
+      wait(1s)
+      clerk.type_text("q")
+      _ = clerk.wait_for_exit(10s)
+    })
+
+    is_clean = clerk.exit_code() == 0
+    scenarios.power_loss()
+    expect read_file("a.json") == after or read_file("a.json") == before and not is_clean
+  })
+}
+
+test "an archive that's removed while it's open is missed, until the next change" with scenarios {
+  run_as_written()
+  scenarios.run(main.main, autostart: false, () => {
+    clerk = sit_down()
+    expect not screen_of(clerk).contains("OUT OF DATE")
+    press(clerk, "bA\t100\raA1\t\t5\t7\rbB\r/A1\rm\rp", "[ ] A1 for B")
+    scenarios.remove_file("a.json")
+    press(clerk, "p", "OUT OF DATE: the file has gone")
+    expect read_file("slips.txt") is none
+    press(clerk, "{escape}bC\rpp", "Printed the slips")
+    press(sit_down(), "p", "[ ] A1 for B")
+  })
+}
