@@ -1,65 +1,12 @@
-// A Session runs the view with no terminal.
-import random { Rng }
+// The outline and the legend, and whatever a clerk might type.
 import ./archive { Listing }
-import ./billing { Price, Rates }
-import ./importing
-import ./keys {
-  clear, down, escape, left, open_hold, put_on_hold, right, to_end, to_event_date, to_hold, up,
-}
-import ./model
-import ./samples {
-  archive_of, awaiting, box_from, contents, day, full_boxes, held, kept, sample, seven_boxes,
-  shelved, today,
-}
-
-type Desk { state: App, session: ui.Session }
-
-fn desk_with(take records: Archive) -> Desk {
-  Desk { state: App.new(records, today), session: ui.Session.new((80, 24)) }
-}
-
-// A is kept by one folder, B is long-lived and has room for it, and C is due.
-fn desk() -> Desk {
-  records = shelved(
-    ["A", "B", "C"],
-    [kept("A1", "A", 8, 80), kept("A2", "A", 30), kept("B1", "B", 30, 90), kept("C1", "C", 3, 95)],
-  )
-  desk_with(records)
-}
-
-// A, B and C are full, and each is kept by one folder. D outlasts them all, and E only some.
-fn busy_desk() -> Desk {
-  folders = [
-    kept("A1", "A", 3, 90),
-    kept("A2", "A", 30),
-    kept("B1", "B", 3, 90),
-    kept("B2", "B", 20),
-    kept("C1", "C", 3, 90),
-    kept("C2", "C", 10),
-    kept("D1", "D", 40, 70),
-    kept("E1", "E", 15, 70),
-  ]
-  desk_with(shelved(["A", "B", "C", "D", "E"], folders))
-}
-
-fn Desk.bill(self) -> Money { model.bill(@state.records, @state.today) }
-
-fn Desk.highlighted(edit self) -> Text {
-  frame = @session.render((edit provider) => with ui.View = edit provider { show(edit @state) })
-  ui.highlighted_text(frame)
-}
-
-// Returns the words of the row that's highlighted.
-fn Desk.selected_words(edit self) -> Text { @highlighted().words().list().join(" ") }
-
-// Types the keys, and returns the text on the screen.
-fn Desk.press(edit self, keys: Str) -> Text {
-  @session.send_keys(keys, uses_alt: false)
-  @session.render((edit provider) => with ui.View = edit provider { show(edit @state) }).text()
-}
+import ./billing { Rates }
+import ./desk { busy_desk, desk_importing, desk_with, small_desk, words_of }
+import ./keys { clear, down, escape, left, put_on_hold, right, to_end, to_event_date, to_hold, up }
+import ./samples { archive_of, awaiting, contents, day, full_boxes, held, kept, sample, shelved }
 
 test "the first screen has the bill, and says what keeps the first box" {
-  var clerk = desk()
+  var clerk = small_desk()
   screen = clerk.press("")
   expect screen.contains("Future storage: $331.20 as shelved, $331.20 as planned")
   expect screen.contains("A2 alone keeps A 22 years longer, which costs $158.40.")
@@ -67,7 +14,7 @@ test "the first screen has the bill, and says what keeps the first box" {
 }
 
 test "the list of keys wraps only between its entries" {
-  var clerk = desk()
+  var clerk = small_desk()
   screen = clerk.press("").replace("\u{a0}", " ")
   for (key, action) in outline_keys {
     expect screen.contains("{key} {action}".replace("\u{a0}", " "))
@@ -75,7 +22,7 @@ test "the list of keys wraps only between its entries" {
 }
 
 test "boxes fold and unfold" {
-  var clerk = desk()
+  var clerk = small_desk()
   expect not clerk.press(down + left).contains("A1") and clerk.state.selected == 0
   expect clerk.press(right).contains("A1")
   expect not clerk.press("z").contains("B1")
@@ -83,19 +30,19 @@ test "boxes fold and unfold" {
 }
 
 test "the bill falls when a new month begins" {
-  var clerk = desk()
+  var clerk = small_desk()
   clerk.state.set_today(day("2027-02-01"))
   expect clerk.press("").contains("$330.00 as shelved")
 }
 
 test "a screen of any size can be drawn" (columns: u8, rows: u8) {
-  var clerk = desk()
+  var clerk = small_desk()
   clerk.session.resize((Int(columns), Int(rows)))
   _ = clerk.press("")
 }
 
 test "a folder is moved by hand, after a look at what each box would save" {
-  var clerk = desk()
+  var clerk = small_desk()
   expect clerk.press("m").contains("Select a folder to move.")
   targets = clerk.press(down + down + "m")
   expect targets.contains("A: 2050-01-15 → 2028-01-15   B stays 2050-01-15")
@@ -108,17 +55,17 @@ test "a folder is moved by hand, after a look at what each box would save" {
   expect clerk.state.current_row() == Row { box: 1, slot: 1 }
 
   expect clerk.press("u").contains("Undone: Moved A2 from A to B.")
-  expect clerk.state.records == desk().state.records
+  expect clerk.state.records == small_desk().state.records
 }
 
 test "a move that doesn't fit is refused" {
-  var clerk = desk()
+  var clerk = small_desk()
   expect clerk.press(down + down + "m" + down + "\r").contains("That's 5 mm more than fits in C.")
   expect clerk.press(escape).contains("Box and folder") and clerk.state.revision == 0
 }
 
 test "a suggestion is accepted, alone or with all the rest" {
-  var clerk = desk()
+  var clerk = small_desk()
   screen = clerk.press("s")
   expect screen.contains("1 move could save $146.90 more.") and screen.contains("A → B  A2")
   expect clerk.press(each("\r", "A")).contains("No move was found")
@@ -171,7 +118,7 @@ test "d, x and e act on the highlighted line" {
 }
 
 test "a box and a folder are entered by hand" {
-  var clerk = desk()
+  var clerk = small_desk()
   expect clerk.press("bD\r").contains("Added box D.")
   expect clerk.press("aD1\tquarterly\t25\t18m\tpaid off\t2026-08-31\r").contains("Added D1 to D.")
   screen = clerk.press(right)
@@ -180,14 +127,14 @@ test "a box and a folder are entered by hand" {
 }
 
 test "a form that's refused stays open, and Esc drops it" {
-  var clerk = desk()
+  var clerk = small_desk()
   expect clerk.press("aA3\r").contains("The thickness has to be")
   expect clerk.press(down + down + "11\t7\r").contains("That's 1 mm more than fits in A.")
   expect not clerk.press(escape).contains("New folder") and clerk.state.revision == 0
 }
 
 test "the form refuses an event before 1920, and stays open" {
-  var clerk = desk()
+  var clerk = small_desk()
   screen =
     clerk.press("{each<Text>("aA3\t\t5\t7\t\t", "/A1\re{to_event_date}")}{clear}1919-12-31\r")
   expect screen.contains("can't be before 1920-01-01") and clerk.state.revision == 0
@@ -196,15 +143,15 @@ test "the form refuses an event before 1920, and stays open" {
 }
 
 test "a hold takes away the box's date, and lifting it brings it back" {
-  var clerk = desk()
+  var clerk = small_desk()
   screen = clerk.press(down + "e{to_hold}audit\r")
   expect screen.contains("Put A1 on legal hold.") and screen.contains("90/100  on hold")
   expect clerk.press("e{to_hold}{clear}\r").contains("Lifted the legal hold on A1.")
-  expect clerk.state.records == desk().state.records
+  expect clerk.state.records == small_desk().state.records
 }
 
 test "new rates change the bill and the suggestions" {
-  var clerk = desk()
+  var clerk = small_desk()
   screen = clerk.press("r{clear}1\t{clear}200\r")
   expect screen.contains("$552.00 as shelved") and not screen.contains("could save")
 }
@@ -224,7 +171,7 @@ test "a saving that rests on the assumed wait is marked wherever it's shown" {
     ("A2", "~$158.40", "~$146.90"),
     ("B1", "~$158.40", "~$146.90"),
   )
-  var clerk = desk()
+  var clerk = small_desk()
   _ = clerk.press(put_on_hold(held_id))
   expect clerk.press("/A2\rm").contains("Storage saved: {storage}")
   expect clerk.selected_words().ends_with(" {net}")
@@ -239,13 +186,13 @@ test "a saving that rests on the assumed wait is marked wherever it's shown" {
 }
 
 test "a box can be made larger, but not smaller than its folders" {
-  var clerk = desk()
+  var clerk = small_desk()
   expect clerk.press("e{clear}89\r").contains("That's 1 mm more than fits in A.")
   expect clerk.press("{clear}120\r").contains("90/120")
 }
 
 test "the slips are shown, and the repacking counts as done only after y" {
-  var clerk = desk()
+  var clerk = small_desk()
   expect clerk.press("p").contains("No moves are planned")
   expect clerk.press("s\r{escape}p").contains("[ ] A2 for B")
   clerk.state.mark_printed()
@@ -254,23 +201,8 @@ test "the slips are shown, and the repacking counts as done only after y" {
   expect screen.contains("$172.80 as shelved") and not screen.contains("to repack")
 }
 
-test "only a box that's due can be destroyed" {
-  var clerk = desk()
-  expect clerk.press("d").contains("A1 has to be kept until 2028-01-15.")
-  expect clerk.press("{to_end}d").contains("Record box C as destroyed")
-  expect clerk.press("y").contains("2 boxes")
-  expect contents(clerk.state.records) == "A: A1 A2; B: B1"
-}
-
-test "no key but y confirms a destruction" {
-  var clerk = desk()
-  expect clerk.press("/C1\rd").contains("Record box C as destroyed")
-  _ = clerk.press(each("n", escape, "\r", " ", "d"))
-  expect clerk.state.records == desk().state.records
-}
-
 test "the plan can't be undone from under the slips or the list of boxes" {
-  var clerk = desk()
+  var clerk = small_desk()
   _ = clerk.press("s\r{escape}{each("p", "m")}u")
   expect contents(clerk.state.records) == "A: A1; B: B1 A2; C: C1"
 }
@@ -283,14 +215,14 @@ test "a move shows that a folder awaiting its event would take away its new box'
 }
 
 test "a folder that was entered by mistake is removed" {
-  var clerk = desk()
+  var clerk = small_desk()
   expect clerk.press("x").contains("Select a folder to remove.")
   expect clerk.press(down + "xy").contains("Removed A1")
   expect contents(clerk.state.records) == "A: A2; B: B1; C: C1"
 }
 
 test "a search looks inside folded boxes, and goes round" {
-  var clerk = desk()
+  var clerk = small_desk()
   _ = clerk.press("z/1\r")
   expect clerk.state.current_row() == Row { box: 0, slot: 0 }
   _ = clerk.press("n")
@@ -301,19 +233,14 @@ test "a search looks inside folded boxes, and goes round" {
 }
 
 test "a search picks the box to move to" {
-  var clerk = desk()
+  var clerk = small_desk()
   expect clerk.press("/a2\rm/c\r\r").contains("more than fits in C")
 }
 
 test "the legend says what an estimate assumes" {
-  var clerk = desk()
+  var clerk = small_desk()
   expect clerk.press("?").contains("ended in 5 years")
   expect not clerk.press(escape).contains("Legend")
-}
-
-// Returns the screen with single spaces, and " / " between its lines.
-fn words_of(screen: Str) -> Text {
-  screen.lines().map(text => text.words().list().join(" ")).join(" / ")
 }
 
 test "a gathering is previewed, accepted as a whole and undone as a whole" {
@@ -401,10 +328,6 @@ test "a preview that's left open is planned again when the date changes" {
   expect clerk.press("").contains("No gathering was found") and clerk.state.screen is :outline
 }
 
-fn desk_importing(spreadsheet: Str) -> Desk {
-  desk_with(importing.with_rows(Archive.empty(), spreadsheet))
-}
-
 test "b refuses a label that's in use in another case" {
   var clerk = desk_importing(sample)
   expect clerk.press("bb-104\r").contains("There's already a box B-104, and b-104 differs")
@@ -418,253 +341,6 @@ test "a gathering skips a label that's in use in another case" {
   screen = clerk.press("g\r")
   expect screen.contains("G-2 (new box)") and screen.contains("G-3 (new box)")
   expect screen.contains("Net saving: ~$374.30") and not screen.contains("G-1")
-}
-
-fn Desk.labels(self) -> Text { @state.records.boxes.map(box => box.label).join(" ") }
-
-// Types the keys, and returns the lines of the question on the screen with " / " between them.
-fn Desk.question_after(edit self, keys: Str) -> Text {
-  inside = @press(keys)
-    .lines()
-    .filter_map(text => text.split_text("│").get(1).map(cell => copy cell.trim()))
-  inside.filter(text => not text.is_empty() and not text.contains("y\u{a0}yes")).join(" / ")
-}
-
-test "D asks once about all the due boxes, and only y says yes" {
-  var clerk = desk_with(seven_boxes())
-  expect clerk.press("").contains("D\u{a0}destroy\u{a0}all\u{a0}due")
-  for keys in ["D", "\r", " ", "D", "Y"] {
-    expect clerk.question_after(keys) == "Record 2 boxes and 3 folders as destroyed? / P, Q"
-  }
-
-  expect clerk.question_after(each("n", escape)) == ""
-  expect clerk.state.records.value == seven_boxes() and clerk.state.revision == 0
-}
-
-test "D takes folded boxes too, leaves the selection and the bill, and is undone as a whole" {
-  var clerk = desk_with(seven_boxes())
-  bill = "~$154.20 as shelved, ~$154.20 as planned"
-  expect clerk.press("{left}/S-2\r").contains(bill)
-  screen = clerk.press("Dy")
-  expect screen.contains("Recorded 2 boxes and 3 folders as destroyed.") and screen.contains(bill)
-  expect clerk.labels() == "R S H W E" and clerk.selected_words().contains("S-2")
-  expect clerk.press("D").contains("There's no box to destroy.") and clerk.state.question is none
-  expect clerk.press("u").contains("Undone: Recorded 2 boxes and 3 folders as destroyed.")
-  expect clerk.state.records.value == seven_boxes()
-}
-
-test "after D, the selection stays on any line that's left, or else goes to the first" {
-  var clerk = desk_with(seven_boxes())
-  _ = clerk.press(each("", "z") + down.repeat(each(0..15)))
-  before = clerk.selected_words()
-  is_going = clerk.state.current_row()?.box is some(0 | 2)
-  _ = clerk.press("Dy")
-  if is_going {
-    expect clerk.state.selected == 0 and clerk.selected_words().contains(" R 30/300")
-  } else {
-    expect clerk.selected_words() == before
-  }
-}
-
-test "D takes a box once its hold is lifted" {
-  var clerk = desk_with(seven_boxes())
-  expect clerk.question_after("{open_hold("H-1")}{clear}\rD")
-    == "Record 3 boxes and 4 folders as destroyed? / P, Q, H"
-}
-
-test "D leaves alone a plan for other boxes, and its slips" {
-  var clerk = desk_with(seven_boxes())
-  expect clerk.press("/H-1\rm/W\r\r").contains("Moved H-1 from H to W.")
-  clerk.state.mark_printed()
-  screen = clerk.press("Dy")
-  expect clerk.labels() == "R S H W E"
-  expect screen.contains("Slips have been out") and screen.contains("The plan saves ~$24.50")
-  expect clerk.press("pfy").contains("~$118.20 as shelved, ~$118.20 as planned")
-}
-
-test "D leaves a box that's due only as planned until it's repacked, and says so" {
-  (id, to, question, left_now, left_later): (Str, Str, Str, Str, Str) = each(
-    ("S-2", "W", "2 boxes and 3 folders as destroyed? / P, Q", "R S H W E", "R H W E"),
-    ("S-1", "P", "1 box and 1 folder as destroyed? / Q", "P R S H W E", "R S H W E"),
-    ("P-1", "S", "1 box and 1 folder as destroyed? / Q", "P R S H W E", "R S H W E"),
-  )
-  var clerk = desk_with(seven_boxes())
-  _ = clerk.press("/{id}\rm/{to}\r\r")
-  if each(false, true) { clerk.state.mark_printed() }
-  expect clerk.question_after("D") == "Record {question} / Left out until repacked: 1 box."
-  _ = clerk.press("y")
-  expect clerk.labels() == left_now
-  clerk.state.mark_printed()
-  _ = clerk.press("pfyDy")
-  expect clerk.labels() == left_later
-}
-
-test "D doesn't ask if every due box is still to be repacked" {
-  var clerk = desk_with(seven_boxes())
-  expect words_of(clerk.press("/P-1\rm/Q\r\rD"))
-    .contains("There's no box to destroy. / Left out until repacked: 2 boxes.")
-  expect clerk.state.question is none
-}
-
-test "D names the first five boxes, and can empty the archive" {
-  (count, rest): (Size, Str) = each((5, ""), (6, " and 1 more"), (8, " and 3 more"))
-  start = archive_of(List.filled_by(count, at => box_from("K{at + 1}", ["2018-12-31"])))
-  var clerk = desk_with(start)
-  expect clerk.question_after("D")
-    == "Record {count} boxes and {count} folders as destroyed? / K1, K2, K3, K4, K5{rest}"
-  expect clerk.press("y").contains("0 boxes on")
-  expect clerk.press("D").contains("There's no box to destroy.")
-  _ = clerk.press("u")
-  expect clerk.state.records.value == start
-}
-
-test "D takes half of 5,000 boxes" {
-  set_time_limit(120s)
-  listings = List.filled_by(5000, at => {
-    start: Str = if at % 2 == 0 { "2018-12-31" } else { "2020-12-31" }
-    box_from("B{at + 1}", List.filled(10, start))
-  })
-
-  var clerk = desk_with(archive_of(listings))
-  expect clerk.question_after("D")
-    == "Record 2,500 boxes and 25,000 folders as destroyed? / B1, B3, B5, B7, B9 and 2,495 more"
-  expect clerk.press("y").contains("$16,500.00 as shelved, $16,500.00 as planned")
-  expect clerk.state.records.listings() == List.filled_by(2500, at => listings[2 * at + 1])
-}
-
-// Returns the column at which this text ends, if the row has it as whole words.
-fn end_of(text: Str, row: Str) -> Int? {
-  (before, some(_)) = " {row.replace("┃", " ")} ".cut_text(" {text} ") else return none
-  tui.display_width(before) + tui.display_width(text)
-}
-
-fn line_with(screen: Str, text: Str) -> Text {
-  screen.lines().first_where(row => row.contains(text)) else panic("no line has {text}")
-}
-
-// Checks that the text is whole, has a space on each side, and ends where its heading does.
-fn expect_under(heading: Str, text: Str, row: Str, screen: Str) {
-  expect end_of(text, row) is some(end) and end == end_of(heading, line_with(screen, "  {heading}"))
-}
-
-test "large boxes and costs are shown whole, in their columns" {
-  rows = "A,12000,F1,Deed,11000,30,sold,2022-01-01,\nB,300,F2,Loans,30,7,repaid,2020-12-31,\n"
-  (more, keys, expected): (Str, Text, List<(Str, Str, Str)>) = each(
-    ("", "", [("11000/12000", "2052-01-01", "$180.00"), ("30/300", "2027-12-31", "$6.60")]),
-    (
-      "C,99999,F3,Charter,99999,999,founded,9000-01-01,",
-      "r{clear}10000\r",
-      [
-        ("11000/12000", "2052-01-01", "$3,000,000.00"),
-        ("30/300", "2027-12-31", "$110,000.00"),
-        ("99999/99999", "awaiting", "~$956,640,000.00"),
-      ],
-    ),
-  )
-  var clerk = desk_importing(samples.headings + rows + more)
-  screen = clerk.press(keys)
-  for (size, date, cost) in expected {
-    row = line_with(screen, size)
-    expect_under("mm", size, row, screen)
-    expect_under("Storage", cost, row, screen)
-    expect row.contains("{size}  {date} ") and screen.contains("mm  Disposal")
-  }
-}
-
-fn any_price(edit rng: Rng) -> Price {
-  prices: [Price] = [0, 0.60, 5, 99.99, 1000, 10_000]
-  prices[rng.below(prices.size)]
-}
-
-// Returns five boxes with numbers of every length, names that may be too long, and a move or two.
-fn any_sizes(edit rng: Rng) -> Archive {
-  tails: [Text] = ["", "-long".repeat(12), "箱".repeat(30)]
-  var records = archive_of(List.filled_by(5, at => {
-    (label, capacity) = ("B{at}{tails[rng.below(3)]}", [9, 380, 1000, 12_000, 99_999][rng.below(5)])
-    folders = List.filled_by(rng.below(3), slot => Folder {
-      ..kept("F{at}{slot}", label, [0, 8, 30, 999][rng.below(4)], rng.between(1, capacity / 2)),
-      title: tails[rng.below(3)],
-      event_date: if rng.below(5) == 0 {
-        none
-      } else {
-        day(["2020-01-15", "9000-01-01"][rng.below(4) / 3])
-      },
-    })
-
-    Listing { label, capacity, folders }
-  }))
-
-  records.rates = Rates {
-    monthly: any_price(edit rng),
-    box_fee: any_price(edit rng),
-    folder_fee: any_price(edit rng),
-  }
-
-  samples.shuffle(edit records, List.filled_by(2, _ => (rng.below(4), 0, rng.below(4))))
-  records
-}
-
-// Checks the highlighted row, whose figures are given with their headings.
-fn Desk.expect_figures(edit self, figures: [(Str, Text)]) {
-  screen = @press("")
-  row = line_with(screen, @highlighted().trim())
-  for (heading, text) in figures { expect_under(heading, text, row, screen) }
-}
-
-test "at 80 columns, every list shows each of its figures whole, under its heading" {
-  set_time_limit(120s)
-  var rng = random.new(9)
-  for _ in 0..150 {
-    records = any_sizes(edit rng)
-    var clerk = desk_with(records)
-    for at, row in copy clerk.state.rows.value {
-      box = records.boxes[row.box]
-      clerk.state.selected = at
-      slot = row.slot else {
-        cost = dollars(billing.storage_cost(box, records.rates, today))
-        clerk.expect_figures([
-          ("mm", "{boxes.thickness(box.folders)}/{box.capacity}"),
-          ("Storage", outline.estimate_mark(box.folders, today) + cost),
-        ])
-        continue
-      }
-
-      clerk.expect_figures([("mm", "{box.folders[slot].thickness}")])
-      _ = clerk.press("m")
-      :targets(_, choices) = copy clerk.state.screen else panic("there are other boxes")
-      for move in choices.value {
-        saving = records.quote(move, today)
-          .map(quote => move_mark(clerk.state, move) + dollars(quote.net()))
-        clerk.expect_figures([
-          ("Room", "{records.boxes[move.to].room()} mm"),
-          ("Net saving", saving else "doesn't fit"),
-        ])
-        _ = clerk.press(down)
-      }
-
-      _ = clerk.press(escape)
-    }
-
-    _ = clerk.press("s")
-    for found in copy clerk.state.overview.suggestions {
-      saving = move_mark(clerk.state, found.move) + dollars(found.quote.net())
-      clerk.expect_figures([("Net saving", saving)])
-      _ = clerk.press(down)
-    }
-
-    screen = clerk.press("{escape}g{clear}99999\r")
-    :gathering(_, shown) = copy clerk.state.screen else continue
-    rows = screen.cut_text("  From").1 else panic("the preview has headings")
-    var sizes = List<Text>()
-    for filling in shown.gathering.fillings {
-      folders = filling.picks.flat_map(pick => records.picked(pick))
-      capacity = if filling.target is :empty_box(at) { records.boxes[at].capacity } else { 99_999 }
-      sizes.push("{boxes.thickness(folders)}/{capacity}")
-      sizes.append(folders.map(item => "{item.thickness}"))
-    }
-
-    for at, size in sizes.first_items(10) { expect_under("mm", size, rows.lines()[at + 1], screen) }
-  }
 }
 
 const phrases: List<Text> = [
@@ -712,7 +388,7 @@ test "whatever is typed, the books stay sound, and it can all be undone" (
   choices: List<u8>,
   are_slips_out: Bool,
 ) {
-  var clerk = desk()
+  var clerk = small_desk()
   if are_slips_out {
     _ = clerk.press("s\r{escape}")
     clerk.state.mark_printed()
