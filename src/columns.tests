@@ -7,7 +7,7 @@ import ./boxes
 import ./desk { Desk, desk_importing, desk_with }
 import ./folder { Folder }
 import ./keys { clear, down, escape }
-import ./samples { archive_of, awaiting, day, kept, today }
+import ./samples { archive_of, day, kept, today }
 
 // Returns the column at which this text ends, if the row has it as whole words.
 fn end_of(text: Str, row: Str) -> Int? {

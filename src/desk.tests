@@ -1,4 +1,5 @@
 // Helpers for the tests that type keys at the view and read its screen, with no terminal or files.
+import time { Date }
 import extra/term_ui as ui
 import ./app { App }
 import ./archive { Archive }
@@ -10,12 +11,12 @@ import ./view
 
 pub data Desk { state: App, session: ui.Session }
 
-pub fn desk_with(take records: Archive) -> Desk {
-  Desk { state: App.new(records, today), session: ui.Session.new((80, 24)) }
+pub fn desk_with(take records: Archive, date: Date = today) -> Desk {
+  Desk { state: App.new(records, date), session: ui.Session.new((80, 24)) }
 }
 
-pub fn desk_importing(spreadsheet: Str) -> Desk {
-  desk_with(importing.with_rows(Archive.empty(), spreadsheet))
+pub fn desk_importing(spreadsheet: Str, date: Date = today) -> Desk {
+  desk_with(importing.with_rows(Archive.empty(), spreadsheet), date)
 }
 
 // A is kept by one folder, B is long-lived and has room for it, and C is due.

@@ -1,10 +1,10 @@
 // Recording boxes as destroyed, with d and with D.
 import server/scenarios { move_clock, wait, write_file }
-import ./desk { Desk, desk_with, small_desk, words_of }
+import ./desk { Desk, desk_importing, desk_with, small_desk, words_of }
 import ./keys { clear, down, escape, left, open_hold, to_end }
 import ./machine { press, quit, refusal, saved, screen_of, sit_at, sit_down, write_archive }
 import ./main
-import ./samples { archive_of, box_from, contents, kept, seven_boxes }
+import ./samples { archive_of, box_from, contents, day, kept, sample, seven_boxes }
 
 test "only a box that's due can be destroyed" {
   var clerk = small_desk()
@@ -12,6 +12,13 @@ test "only a box that's due can be destroyed" {
   expect clerk.press("{to_end}d").contains("Record box C as destroyed")
   expect clerk.press("y").contains("2 boxes")
   expect contents(clerk.state.records) == "A: A1 A2; B: B1"
+}
+
+test "a box whose held folder has left only on paper is due once repacked, and not before" {
+  var clerk = desk_importing(sample, day("2027-01-07"))
+  _ = clerk.press("sA{escape}/B-103\r")
+  expect clerk.selected_words().ends_with("320/380 2024-12-31 once repacked $0.00")
+  expect clerk.press("d").contains("F-1023 has a planned move. Finish it or take it back first.")
 }
 
 test "no key but y confirms a destruction" {

@@ -2,7 +2,7 @@
 import ./billing { Rates }
 import ./desk { desk_importing, desk_with, small_desk }
 import ./keys { clear, down, escape, right, to_event_date, to_hold }
-import ./samples { contents, held, kept, sample, shelved }
+import ./samples { contents, day, held, kept, sample, shelved }
 
 test "a box and a folder are entered by hand" {
   var clerk = small_desk()
@@ -70,4 +70,14 @@ test "each rate is set by its own field, and the wait prices a hold" {
     .contains("~$480.00 as shelved, ~$480.00 as planned")
   expect clerk.state.records.rates == expected
   expect clerk.press("r\r?").contains("ended in 40 years") and clerk.state.records.rates == expected
+}
+
+test "a rate is in whole cents, and may have a dollar sign" {
+  var clerk = desk_importing(sample, day("2027-01-07"))
+  screen = clerk.press("r{clear}1.005\r")
+  expect clerk.state.form?.problem
+    == "The storage rate has to be dollars and cents, from 0 to 10000."
+  expect screen.contains("The storage rate has to be dollars and cents")
+  expect clerk.press("{clear}$1\r").contains("Changed the rates.")
+  expect clerk.press("").contains("~$1,292.00 as shelved")
 }

@@ -1,4 +1,5 @@
 import random
+import ./archive_file
 import ./folder { Folder }
 import ./samples { contents, day, held, kept, sample, shelved }
 
@@ -29,6 +30,16 @@ test "rows go in old boxes and new ones" {
     hold: "audit",
     home: "B",
   }
+}
+
+test "semicolons, tabs, a byte-order mark and CRLF make no difference to what's saved" {
+  text = each(
+    sample.replace(",", ";"),
+    sample.replace(",", "\t"),
+    "\u{feff}" + sample.replace("\n", "\r\n"),
+  )
+  expect archive_file.encode(with_rows(Archive.empty(), text))
+    == archive_file.encode(with_rows(Archive.empty(), sample))
 }
 
 test "a bad row is reported" {

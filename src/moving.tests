@@ -1,9 +1,9 @@
 // Moving folders by hand and by suggestion, and the slips' screen.
 import ./app { Row }
 import ./billing { Money, dollars }
-import ./desk { busy_desk, desk_with, small_desk }
-import ./keys { down, escape, put_on_hold }
-import ./samples { awaiting, contents, kept, shelved }
+import ./desk { busy_desk, desk_importing, desk_with, small_desk }
+import ./keys { clear, down, escape, put_on_hold }
+import ./samples { awaiting, contents, day, kept, sample, shelved }
 
 test "a folder is moved by hand, after a look at what each box would save" {
   var clerk = small_desk()
@@ -119,4 +119,26 @@ test "the plan can't be undone from under the slips or the list of boxes" {
   var clerk = small_desk()
   _ = clerk.press("s\r{escape}{each("p", "m")}u")
   expect contents(clerk.state.records) == "A: A1; B: B1 A2; C: C1"
+}
+
+test "a folder needs another box to go to, and can go there at a loss" {
+  var clerk =
+    desk_importing("{samples.headings}A,100,F1,Deed,30,30,sold,2022-01-01,", day("2027-01-07"))
+  expect clerk.press("/F1\rm").contains("There's no other box. Press b to add one.")
+  expect clerk.press("bB\t{clear}100\r/F1\rm/zz\r").contains("No box matches zz.")
+  expect clerk.press("\r").contains("The plan saves -$11.50 after $11.50 in fees.")
+  slip = clerk.press("p").cut_text("BOX B").0
+  expect slip.contains("Old disposal date: 2052-01-01")
+  expect slip.contains("New disposal date: none, the box is empty")
+}
+
+test "two folders that keep a box are pointed out, and suggested together" {
+  var clerk = desk_importing(sample, day("2027-01-07"))
+  expect clerk.press("/B-107\r")
+    .contains("◆ F-1063 and 1 more keep B-107 20 years 3 months longer, which costs $145.80.")
+  _ = clerk.press("s{down}")
+  expect clerk.highlighted().contains("B-107 → B-102  F-1063, F-1064")
+  screen = clerk.press("\r")
+  expect screen.contains("Moved 2 folders from B-107 to B-102.")
+  expect screen.contains("The plan saves $132.80 after $13.00 in fees.")
 }

@@ -2,7 +2,7 @@
 import ./archive { Listing }
 import ./desk { desk_importing, desk_with, words_of }
 import ./keys { clear, escape }
-import ./samples { archive_of, awaiting, contents, day, full_boxes, sample, shelved }
+import ./samples { archive_of, contents, day, full_boxes, sample }
 
 test "a gathering is previewed, accepted as a whole and undone as a whole" {
   start = archive_of(full_boxes("ABC"))
@@ -90,8 +90,7 @@ test "a preview that's left open is planned again when the date changes" {
 }
 
 test "a gathering skips a label that's in use in another case" {
-  var clerk = desk_importing(sample.replace("B-104", "g-1"))
-  clerk.state.set_today(day("2027-01-07"))
+  var clerk = desk_importing(sample.replace("B-104", "g-1"), day("2027-01-07"))
   screen = clerk.press("g\r")
   expect screen.contains("G-2 (new box)") and screen.contains("G-3 (new box)")
   expect screen.contains("Net saving: ~$374.30") and not screen.contains("G-1")

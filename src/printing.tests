@@ -221,6 +221,21 @@ fn print_all_suggestions() -> HostProcess {
 
 fn slips_text() -> Text { read_file("slips.txt") else panic("the slips were printed") }
 
+test "a folder on the slips keeps its id, and the slips stay out if it's edited" with scenarios {
+  run_as_written()
+  scenarios.run(main.main, autostart: false, () => {
+    clerk = print_all_suggestions()
+    press(
+      clerk,
+      "{escape}/F-1003\re{clear}F-9\r",
+      "F-1003 is on the slips that are out, so its id can't change",
+    )
+    expect screen_of(clerk).contains("yet.") and screen_of(clerk).contains("Starting event")
+    press(clerk, "{clear}F-1003\t{clear}Okafor loan\r", "Edited F-1003.")
+    expect screen_of(clerk).contains("Slips have been out since 2027-01-07.") and are_saved_as_out()
+  })
+}
+
 test "printing again doesn't erase what was written on the slips" with scenarios {
   run_as_written()
   folder = "F-1003 for B-102  (Okafor mortgage, 35 mm)"

@@ -2,7 +2,7 @@
 import server/scenarios { read_file, wait }
 import ./archive_file
 import ./keys { escape, open_hold }
-import ./machine { press, screen_of, sit_down, write_archive }
+import ./machine { press, quit, saved, screen_of, sit_at_sample, sit_down, write_archive }
 import ./main
 import ./samples { held, kept, shelved }
 
@@ -54,5 +54,40 @@ test "an archive that's removed while it's open is missed, until the next change
     expect read_file("slips.txt") is none
     press(clerk, "{escape}bC\rpp", "Printed the slips")
     press(sit_down(), "p", "[ ] A1 for B")
+  })
+}
+
+test "a change is in the file from the first moment that it's on the screen" with scenarios {
+  run_as_written()
+  scenarios.run(main.main, autostart: false, () => {
+    clerk = sit_at_sample("2027-01-07")
+    for number in 1..=20 {
+      press(clerk, "bN-{number}", "New box")
+
+      // Each Enter comes at a different point between the timer's beats.
+      wait(13ms * number)
+      drawn = clerk.terminal_output().size
+      clerk.type_text("\r")
+      while clerk.terminal_output().size == drawn { wait(1ms) }
+      expect screen_of(clerk).contains("Added box N-{number}.")
+      expect saved().contains("\"N-{number}\"")
+    }
+  })
+}
+
+test "a clerk who looks around an empty archive is told what to do, and leaves no file"
+    with scenarios {
+  run_as_written()
+  scenarios.run(main.main, autostart: false, () => {
+    clerk = sit_down()
+    press(
+      clerk,
+      "",
+      "There are no boxes yet. Press b to add one, or start again with --import FILE.",
+    )
+    press(clerk, "a", "A folder needs a box. Press b to add one.")
+    press(clerk, "n", "Press / and type what to find.")
+    quit(clerk)
+    expect read_file("a.json") is none
   })
 }

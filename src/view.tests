@@ -1,7 +1,7 @@
 // The outline, finding and the legend, and whatever a clerk might type.
 import ./desk { busy_desk, small_desk }
 import ./keys { clear, down, escape, left, right, to_end, to_hold, up }
-import ./samples { contents, day, held, shelved }
+import ./samples { contents, day }
 
 test "the first screen has the bill, and says what keeps the first box" {
   var clerk = small_desk()
