@@ -13,6 +13,7 @@ import ./forms { Form, Subject }
 import ./gathering { Terms }
 import ./preview { Preview }
 import ./slips
+import ./standing { Mismatch, Standing }
 
 // A line of the outline: a box, or the folder in one of its slots.
 pub data Row { box: Size, slot: Size? = none }
@@ -34,9 +35,6 @@ pub data Overview {
 }
 
 pub type Notice = nothing | done(Text) | refused(Text)
-
-// How what's on the screen compares with what's in the file.
-pub type Standing = in_step | not_saved(Text) | out_of_date(Text)
 
 pub type Screen =
   | outline
@@ -83,8 +81,6 @@ type Version { records: Frozen<Archive>, change: Text }
 pub type App {
   pub readonly records: Frozen<Archive>,
   pub readonly today: Date,
-  // This goes up whenever `records` changes.
-  pub readonly revision: Int = 0,
   pub readonly overview: Frozen<Overview>,
   pub readonly rows: Frozen<List<Row>>,
   pub readonly screen: Screen = :outline,
@@ -97,15 +93,18 @@ pub type App {
   pub is_searching: Bool = false,
   pub is_showing_legend: Bool = false,
   pub notice: Notice = :nothing,
-  pub standing: Standing = :in_step,
-  // Whether someone else is known to have changed the archive. There may be unsaved work as well.
-  pub readonly is_overtaken: Bool = false,
+  pub readonly standing: Standing = :in_step,
   folded: Frozen<Set<Text>> = Frozen.of(Set<Text>()),
   history: List<Frozen<Version>> = [],
 }
   // A window that knows that someone else has changed the archive makes no change.
   claim every pub method {
-    if old @is_overtaken { @records == old @records and @revision == old @revision }
+    if (old @standing).is_overtaken() { @records == old @records }
+  }
+
+  // It goes on knowing that, with nothing new to save, until the file says otherwise.
+  claim every pub method except [note_look, note_save] {
+    if (old @standing).is_overtaken() { @standing == old @standing }
   }
 
 fn is_undated(box: RecordsBox, today: Date) -> Bool {
@@ -204,33 +203,35 @@ pub fn App.fold_all(edit self) {
   @go_to(Row { box: row.box })
 }
 
-pub fn App.set_overtaken(edit self, is_overtaken: Bool) { @is_overtaken = is_overtaken }
+pub fn App.note_look(edit self, found: Mismatch?) { @standing.note_look(found) }
+
+pub fn App.note_save(edit self, failure: Mismatch?) { @standing.note_save(failure) }
 
 pub fn App.check_can_change(self) {
-  if @is_overtaken { fail Overtaken {} }
+  if @standing.is_overtaken() { fail Overtaken {} }
 }
 
 // Every change that can be undone comes through here. `change` says what was done.
 pub fn App.commit(edit self, take changed: Archive, change: Str) {
-  proved require not @is_overtaken
+  proved require not @standing.is_overtaken()
 
   @history.push(Frozen.of(Version { records: replace(edit @records, Frozen.of(changed)), change }))
-  @revision += 1
+  @standing.note_change()
   @notice = :done("{change}.")
   @refresh()
 }
 
 // Paper can't be called back, so undo stops here.
 pub fn App.mark_printed(edit self) {
-  proved require not @is_overtaken
+  proved require not @standing.is_overtaken()
 
   @records.edit_value(records => records.mark_printed(@today))
   @history.clear()
-  @revision += 1
+  @standing.note_change()
 }
 
 pub fn App.undo(edit self) {
-  claim if not @is_overtaken and (old @history).last() is some(latest) {
+  claim if not (old @standing).is_overtaken() and (old @history).last() is some(latest) {
     @records == latest.records
   }
 
@@ -241,7 +242,7 @@ pub fn App.undo(edit self) {
   }
 
   @records = version.records
-  @revision += 1
+  @standing.note_change()
   @notice = :done("Undone: {version.change}.")
   @refresh()
 }

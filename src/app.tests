@@ -179,11 +179,11 @@ test "the books always match the warehouse, and nothing is shredded early or on 
         Job.all[rng.below(Job.all.size)]
       }
 
-      (before, revision) = (copy paper, clerk.revision)
+      before = copy paper
       clerk.work(job, "N{step}", edit paper, edit printed, edit rng)
 
-      // Only a new revision is saved, so the warehouse may not get ahead of that.
-      if clerk.revision == revision {
+      // Only a change that's noted is saved, so the warehouse may not get ahead of that.
+      if clerk.standing is :in_step {
         expect paper == before
       } else if job is :undo {
         paper = earlier.pop() else panic("there was nothing to undo")
@@ -193,6 +193,7 @@ test "the books always match the warehouse, and nothing is shredded early or on 
         earlier.push(before)
       }
 
+      clerk.note_save(none)
       clerk.expect_books_match(paper)
     }
   }

@@ -6,6 +6,7 @@ import system
 import time { Date }
 import ./archive { Archive, Listing }
 import ./billing { Rates }
+import ./standing { Mismatch }
 
 data Saved { rates: Rates, slips_out_since: Date? = none, boxes: List<Listing> }
 
@@ -20,7 +21,7 @@ pub type ArchiveFile {
   expected: List<[u8; 32]> = [],
   // Whether the file held someone else's change when it was last read. Removing it doesn't clear
   // this, since making it again would lose that change.
-  pub readonly is_overtaken: Bool = false,
+  is_overtaken: Bool = false,
   // How the file looked when it was last checked, so that it needn't be read every time.
   checked: system.Stat? = none,
 }
@@ -63,7 +64,7 @@ pub fn ArchiveFile.save(edit self, records: Archive) {
     copy bytes
   }) catch io.Error(e) {
     if has_begun_writing { @note_failed_write(digest) }
-    fail Problem { message: "{e}" }
+    fail @mismatch("{e}")
   }
 
   @expected = [digest]
@@ -75,7 +76,7 @@ pub fn ArchiveFile.check_current(edit self) {
     stat = io.stat(@path) else {
       @check_not_overtaken()
       if @expected.is_empty() { return }
-      fail Problem { message: "the file has gone, and your next change will make it again" }
+      fail @mismatch("the file has gone, and your next change will make it again")
     }
 
     if stat != @checked {
@@ -85,16 +86,23 @@ pub fn ArchiveFile.check_current(edit self) {
 
     @check_not_overtaken()
   } catch io.Error(e) {
-    fail Problem { message: "{e}" }
+    fail @mismatch("{e}")
   }
+}
+
+pub fn ArchiveFile.is_current(edit self) -> Bool {
+  @check_current() catch _ { return false }
+  true
+}
+
+fn ArchiveFile.mismatch(self, message: Str) -> Mismatch {
+  Mismatch { message, is_overtaken: @is_overtaken }
 }
 
 fn ArchiveFile.expects(self, current: [u8]) -> Bool { @expected.has(sha256.sha256(current)) }
 
 fn ArchiveFile.check_not_overtaken(self) {
-  if @is_overtaken {
-    fail Problem { message: "someone else has changed the file" }
-  }
+  if @is_overtaken { fail @mismatch("someone else has changed the file") }
 }
 
 // A write that reports a failure may still have got through. One that didn't mustn't be expected,

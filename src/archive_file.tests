@@ -153,5 +153,5 @@ test "a changed file that can't be read isn't taken for unchanged" {
   file.check_current()
   expect opens_and_saves("B")
   Fs.denied.push("a.json")
-  expect file.check_current() fails Problem { .. }
+  expect file.check_current() fails Mismatch { .. }
 }

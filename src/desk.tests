@@ -1,6 +1,7 @@
 // Helpers for the tests that type keys at the view and read its screen, with no terminal or files.
 import time { Date }
 import extra/term_ui as ui
+import extra/tui
 import ./app { App }
 import ./archive { Archive }
 import ./billing { Money }
@@ -9,7 +10,8 @@ import ./model
 import ./samples { kept, shelved, today }
 import ./view
 
-pub data Desk { state: App, session: ui.Session }
+// A desk has no file, so it just counts the changes that a window would have saved.
+pub data Desk { state: App, session: ui.Session, save_count: Int = 0 }
 
 pub fn desk_with(take records: Archive, date: Date = today) -> Desk {
   Desk { state: App.new(records, date), session: ui.Session.new((80, 24)) }
@@ -43,17 +45,24 @@ pub fn busy_desk() -> Desk {
   desk_with(shelved(["A", "B", "C", "D", "E"], folders))
 }
 
+fn Desk.render(edit self) -> tui.Frame {
+  @session.render((edit provider) => with ui.View = edit provider {
+    if @state.standing is :just_changed {
+      @state.note_save(none)
+      @save_count += 1
+    }
+
+    view.show(edit @state)
+  })
+}
+
 // Types the keys, and returns the text on the screen.
 pub fn Desk.press(edit self, keys: Str) -> Text {
   @session.send_keys(keys, uses_alt: false)
-  @session.render((edit provider) => with ui.View = edit provider { view.show(edit @state) }).text()
+  @render().text()
 }
 
-pub fn Desk.highlighted(edit self) -> Text {
-  frame =
-    @session.render((edit provider) => with ui.View = edit provider { view.show(edit @state) })
-  ui.highlighted_text(frame)
-}
+pub fn Desk.highlighted(edit self) -> Text { ui.highlighted_text(@render()) }
 
 // Returns the words of the row that's highlighted.
 pub fn Desk.selected_words(edit self) -> Text { @highlighted().words().list().join(" ") }

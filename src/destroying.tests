@@ -46,7 +46,7 @@ test "D asks once about all the due boxes, and only y says yes" {
   }
 
   expect clerk.question_after(each("n", escape)) == ""
-  expect clerk.state.records.value == seven_boxes() and clerk.state.revision == 0
+  expect clerk.state.records.value == seven_boxes() and clerk.save_count == 0
 }
 
 test "D takes folded boxes too, leaves the selection and the bill, and is undone as a whole" {

@@ -17,14 +17,14 @@ test "a form that's refused stays open, and Esc drops it" {
   var clerk = small_desk()
   expect clerk.press("aA3\r").contains("The thickness has to be")
   expect clerk.press(down + down + "11\t7\r").contains("That's 1 mm more than fits in A.")
-  expect not clerk.press(escape).contains("New folder") and clerk.state.revision == 0
+  expect not clerk.press(escape).contains("New folder") and clerk.save_count == 0
 }
 
 test "the form refuses an event before 1920, and stays open" {
   var clerk = small_desk()
   screen =
     clerk.press("{each<Text>("aA3\t\t5\t7\t\t", "/A1\re{to_event_date}")}{clear}1919-12-31\r")
-  expect screen.contains("can't be before 1920-01-01") and clerk.state.revision == 0
+  expect screen.contains("can't be before 1920-01-01") and clerk.save_count == 0
   _ = clerk.press("{clear}1920-01-01\r")
   expect clerk.press(right).contains("(1920-01-01)")
 }
@@ -32,7 +32,7 @@ test "the form refuses an event before 1920, and stays open" {
 test "b refuses a label that's in use in another case" {
   var clerk = desk_importing(sample)
   expect clerk.press("bb-104\r").contains("There's already a box B-104, and b-104 differs")
-  expect clerk.state.revision == 0
+  expect clerk.save_count == 0
   expect clerk.press("{clear}b-108\r").contains("Added box b-108.")
 }
 

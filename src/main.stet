@@ -10,10 +10,11 @@ import time { Date }
 import zone { Zone }
 import extra/term_ui as ui
 import extra/tui { Style }
-import ./app { App, Notice, Standing }
-import ./archive_file { ArchiveFile }
+import ./app { App, Notice }
+import ./archive_file { ArchiveFile, Problem }
 import ./importing
 import ./slips_file
+import ./standing { Mismatch }
 import ./view
 
 // Shows which folders keep boxes in storage, and plans their repacking.
@@ -35,12 +36,7 @@ const warning = Style { color: :red, bold: true, reverse: true }
 
 type Failure { message: Text }
 
-type State {
-  app: App,
-  file: ArchiveFile,
-  // This is none if the file has a printing that failed, and so has to be put back.
-  saved_revision: Int? = 0,
-}
+type State { app: App, file: ArchiveFile }
 
 fn today_in(local: Zone) -> Date { local.to_local(Clock.now()).date }
 
@@ -65,29 +61,26 @@ fn load(options: Options, today: Date) -> State {
   state
 }
 
-fn State.is_saved(self) -> Bool { @app.revision == @saved_revision }
-
-// Looks for someone else's change. While there's unsaved work, that stays the warning.
+// Looks for someone else's change.
 fn State.look(edit self) {
-  var standing: Standing = :in_step
-  @file.check_current() catch e { standing = :out_of_date(e.message) }
-  @app.set_overtaken(@file.is_overtaken)
-  if @is_saved() { @app.standing = standing }
+  @file.check_current() catch found { return @app.note_look(found) }
+  @app.note_look(none)
+}
+
+fn State.save(edit self) {
+  @file.save(@app.records) catch failure { return @app.note_save(failure) }
+  @app.note_save(none)
 }
 
 // Saves the clerk's changes. If there are none, it looks for someone else's.
 fn State.sync(edit self) {
-  if @is_saved() { return @look() }
-  @app.standing = :in_step
-  @file.save(@app.records) catch e { @app.standing = :not_saved(e.message) }
-  @app.set_overtaken(@file.is_overtaken)
-  if @app.standing is :in_step { @saved_revision = @app.revision }
+  if @app.standing.has_unsaved_work() { @save() } else { @look() }
 }
 
 // Saves that the slips are out, and then writes them. If either fails, they're out only if they
 // were before.
 fn State.hand_out(edit self, path: Path, lines: [Text]) -> Notice {
-  proved require not @app.is_overtaken
+  proved require not @app.standing.is_overtaken()
 
   // No slip is written until the archive's file says that they're out.
   claim before slips_file.write(_, _) {
@@ -101,12 +94,16 @@ fn State.hand_out(edit self, path: Path, lines: [Text]) -> Notice {
     slips_file.write(path, lines)
   } catch e {
     // The archive is saved again only if the first save got through, since it may be read-only.
-    earlier_file.check_current() catch _ { @saved_revision = none }
-    @sync()
-    return :refused("Can't print the slips: {e.message}")
+    if earlier_file.is_current() { @look() } else { @save() }
+    reason = match e {
+      Mismatch(mismatch) => mismatch.message
+      Problem(problem) => problem.message
+    }
+
+    return :refused("Can't print the slips: {reason}")
   }
 
-  @saved_revision = printed.revision
+  printed.note_save(none)
   @app = printed
   match outcome {
     :written => :done("Printed the slips to {path.display()}.")
@@ -123,8 +120,10 @@ fn State.print_slips(edit self, options: Options, lines: [Text]) -> Notice {
 
   @sync()
   @app.check_can_change() catch e { return :refused("Can't print the slips. {e}") }
-  if @app.standing is :not_saved(problem) | :out_of_date(problem) {
-    return :refused("Can't print the slips, since the archive may not have this plan: {problem}")
+  if @app.standing is :not_saved(mismatch) | :out_of_date(mismatch) {
+    return :refused(
+      "Can't print the slips, since the archive may not have this plan: {mismatch.message}"
+    )
   }
 
   path: Path = options.slips?.path() else "slips.txt"
@@ -138,7 +137,7 @@ fn State.print_slips(edit self, options: Options, lines: [Text]) -> Notice {
 fn show(edit state: State, options: Options, local: Zone) {
   // A change is saved before it's shown, so that no other window can start from the old file after
   // that. If the save fails, the timer tries again.
-  if not state.is_saved() and state.app.standing is not :not_saved(_) { state.sync() }
+  if state.app.standing is :just_changed { state.sync() }
 
   // Any key may make a change, which can't go by the timer's last look at the file. A destruction
   // also needs any unsaved work to be saved.
@@ -149,9 +148,9 @@ fn show(edit state: State, options: Options, local: Zone) {
   })
 
   match state.app.standing {
-    :in_step => {}
-    :not_saved(problem) => ui.label("NOT SAVED: {problem}", style: warning)
-    :out_of_date(problem) => ui.label("OUT OF DATE: {problem}", style: warning)
+    :in_step | :just_changed => {}
+    :not_saved(mismatch) => ui.label("NOT SAVED: {mismatch.message}", style: warning)
+    :out_of_date(mismatch) => ui.label("OUT OF DATE: {mismatch.message}", style: warning)
   }
 
   view.show(edit state.app)
@@ -188,9 +187,9 @@ fn run(options: Options) -> ui.Ending {
   if received is some(signal) { Signals.exit_with_signal(signal) }
 
   state.sync()
-  if state.app.standing is :not_saved(problem) {
+  if state.app.standing is :not_saved(mismatch) {
     Console.print(archive_file.encode(state.app.records))
-    fail Failure { message: "can't save the archive, so it's printed above: {problem}" }
+    fail Failure { message: "can't save the archive, so it's printed above: {mismatch.message}" }
   }
 
   ending

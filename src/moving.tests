@@ -25,7 +25,7 @@ test "a folder is moved by hand, after a look at what each box would save" {
 test "a move that doesn't fit is refused" {
   var clerk = small_desk()
   expect clerk.press(down + down + "m" + down + "\r").contains("That's 5 mm more than fits in C.")
-  expect clerk.press(escape).contains("Box and folder") and clerk.state.revision == 0
+  expect clerk.press(escape).contains("Box and folder") and clerk.save_count == 0
 }
 
 test "a move shows that a folder awaiting its event would take away its new box's date" {

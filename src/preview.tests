@@ -17,7 +17,7 @@ test "a gathering is previewed, accepted as a whole and undone as a whole" {
   expect screen.contains(
     "G-1 (new box) 90/100 2051-06-18 / A2 30 2051-06-18 A / B2 30 2051-06-18 B / C2 30 2051-06-18 C"
   )
-  expect clerk.press(escape).contains("3 boxes on") and clerk.state.revision == 0
+  expect clerk.press(escape).contains("3 boxes on") and clerk.save_count == 0
 
   accepted = clerk.press("g\r\r")
   expect accepted.contains("The plan saves $307.30 after $24.50 in fees.")
@@ -37,7 +37,7 @@ test "each answer in the gathering's form counts" {
   )
   var clerk = desk_with(archive_of(full_boxes("DABC")))
   expect clerk.press("g{keys}\r").contains(expected)
-  expect clerk.state.form is none and clerk.state.revision == 0
+  expect clerk.state.form is none and clerk.save_count == 0
 }
 
 test "the gathering's form stays open if an answer is wrong" {
