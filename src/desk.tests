@@ -52,7 +52,7 @@ fn Desk.render(edit self) -> tui.Frame {
       @save_count += 1
     }
 
-    view.show(edit @state)
+    view.show(edit @state, sync_file: (edit _) => {})
   })
 }
 

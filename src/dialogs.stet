@@ -39,12 +39,16 @@ fn wording(question: Question, records: Archive) -> Text {
 }
 
 // Only y says yes, so that a stray Enter can't.
-fn question_dialog(edit state: App) {
+fn question_dialog(edit state: App, sync_file: fn(edit App)) {
   question = copy state.question else return
   ui.dialog("question", "Are you sure?", width: :fixed(60), gap: 1, children: () => {
     ui.text(wording(question, state.records))
     key_line([("y", "yes"), ("n", "no")])
-    if ui.is_pressed(:char('y')) { state.confirm(question) }
+    if ui.is_pressed(:char('y')) {
+      sync_file(edit state)
+      state.confirm(question)
+    }
+
     if ui.is_pressed(:char('n')) or ui.is_pressed(:escape) { state.question = none }
   })
 }

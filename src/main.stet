@@ -10,11 +10,11 @@ import time { Date }
 import zone { Zone }
 import extra/term_ui as ui
 import extra/tui { Style }
-import ./app { App, Notice }
-import ./archive_file { ArchiveFile, Problem }
+import ./app { App }
+import ./archive_file { ArchiveFile }
 import ./importing
-import ./slips_file
-import ./standing { Mismatch }
+import ./printing
+import ./saving
 import ./view
 
 // Shows which folders keep boxes in storage, and plans their repacking.
@@ -55,113 +55,43 @@ fn load(options: Options, today: Date) -> State {
     fail Failure { message: "nothing was imported: {e.message}" }
   }
 
-  state.look()
+  saving.look(edit state.app, edit state.file)
   state.app.check_can_change() catch e { fail Failure { message: "nothing was imported: {e}" } }
   state.app.commit(enlarged, "Imported the spreadsheet")
   state
 }
 
-// Looks for someone else's change.
-fn State.look(edit self) {
-  @file.check_current() catch found { return @app.note_look(found) }
-  @app.note_look(none)
-}
-
-fn State.save(edit self) {
-  @file.save(@app.records) catch failure { return @app.note_save(failure) }
-  @app.note_save(none)
-}
-
-// Saves the clerk's changes. If there are none, it looks for someone else's.
-fn State.sync(edit self) {
-  if @app.standing.has_unsaved_work() { @save() } else { @look() }
-}
-
-// Saves that the slips are out, and then writes them. If either fails, they're out only if they
-// were before.
-fn State.hand_out(edit self, path: Path, lines: [Text]) -> Notice {
-  proved require not @app.standing.is_overtaken()
-
-  // No slip is written until the archive's file says that they're out.
-  claim before slips_file.write(_, _) {
-    last ArchiveFile.save(_, saved) returned _ and saved.slips_out_since is not none
-  }
-
-  var printed = copy @app, earlier_file = copy @file
-  printed.mark_printed()
-  outcome = {
-    @file.save(printed.records)
-    slips_file.write(path, lines)
-  } catch e {
-    // The archive is saved again only if the first save got through, since it may be read-only.
-    if earlier_file.is_current() { @look() } else { @save() }
-    reason = match e {
-      Mismatch(mismatch) => mismatch.message
-      Problem(problem) => problem.message
-    }
-
-    return :refused("Can't print the slips: {reason}")
-  }
-
-  printed.note_save(none)
-  @app = printed
-  match outcome {
-    :written => :done("Printed the slips to {path.display()}.")
-    :doubtful(problem) =>
-      :refused("The slips count as out, but may not be in the file, so print them again: {problem}")
-  }
-}
-
-fn State.print_slips(edit self, options: Options, lines: [Text]) -> Notice {
-  // No paper is moved for a plan that the archive's file doesn't have.
-  claim before slips_file.write(_, _) {
-    last ArchiveFile.save returned _ or last ArchiveFile.check_current returned _
-  }
-
-  @sync()
-  @app.check_can_change() catch e { return :refused("Can't print the slips. {e}") }
-  if @app.standing is :not_saved(mismatch) | :out_of_date(mismatch) {
-    return :refused(
-      "Can't print the slips, since the archive may not have this plan: {mismatch.message}"
-    )
-  }
-
-  path: Path = options.slips?.path() else "slips.txt"
-  slips_file.check_replaceable(path) catch e {
-    return :refused("Can't print the slips: {e.message}")
-  }
-
-  @hand_out(path, lines)
-}
-
-fn show(edit state: State, options: Options, local: Zone) {
+// Each check of the file here guards one rule, which its comment gives.
+fn show(edit state: App, edit file: ArchiveFile, options: Options, local: Zone) {
   // A change is saved before it's shown, so that no other window can start from the old file after
-  // that. If the save fails, the timer tries again.
-  if state.app.standing is :just_changed { state.sync() }
+  // that.
+  if state.standing is :just_changed { saving.save(edit state, edit file) }
 
-  // Any key may make a change, which can't go by the timer's last look at the file. A destruction
-  // also needs any unsaved work to be saved.
-  ui.intercept_keys(event => {
-    if event is :key(:char('d' | 'D' | 'y'), _) and state.app.form is none { state.sync() }
-    state.look()
+  // Any key may make a change, which has to be refused if someone else has made one, however
+  // lately.
+  ui.intercept_keys(_ => {
+    saving.look(edit state, edit file)
     false
   })
 
-  match state.app.standing {
+  match state.standing {
     :in_step | :just_changed => {}
     :not_saved(mismatch) => ui.label("NOT SAVED: {mismatch.message}", style: warning)
     :out_of_date(mismatch) => ui.label("OUT OF DATE: {mismatch.message}", style: warning)
   }
 
-  view.show(edit state.app)
-  if copy state.app.screen is :slips(lines) and ui.is_pressed(:char('p')) {
-    state.app.notice = state.print_slips(options, lines)
+  // A destruction is refused while there's unsaved work, but not for a failure that's over.
+  view.show(edit state, sync_file: (edit current) => saving.sync(edit current, edit file))
+  if copy state.screen is :slips(lines) and ui.is_pressed(:char('p')) {
+    path: Path = options.slips?.path() else "slips.txt"
+    state.notice = printing.print_slips(edit state, edit file, path, lines)
   }
 
+  // With no key pressed, a save that failed is still tried again, and a warning comes and goes.
   if ui.every("save", save_interval) {
-    state.sync()
+    saving.sync(edit state, edit file)
     today = today_in(local)
-    if today != state.app.today { state.app.set_today(today) }
+    if today != state.today { state.set_today(today) }
   }
 }
 
@@ -176,7 +106,7 @@ fn run(options: Options) -> ui.Ending {
       edit state,
       ui.Options { uses_alt: false },
       (edit draft, edit provider) => with ui.View = edit provider {
-        show(edit draft, options, local)
+        show(edit draft.app, edit draft.file, options, local)
       },
     )
   }) catch e {
@@ -186,7 +116,7 @@ fn run(options: Options) -> ui.Ending {
   // If a signal stopped the program, it exits by that signal once main has returned.
   if received is some(signal) { Signals.exit_with_signal(signal) }
 
-  state.sync()
+  saving.sync(edit state.app, edit state.file)
   if state.app.standing is :not_saved(mismatch) {
     Console.print(archive_file.encode(state.app.records))
     fail Failure { message: "can't save the archive, so it's printed above: {mismatch.message}" }

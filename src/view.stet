@@ -17,8 +17,9 @@ const bold = Style { bold: true }
 const alarm = Style { color: :red, bold: true }
 
 // This runs again after every key or timer, so change the state only inside a handler, such as
-// `if ui.is_pressed(…)` or `if ui.every(…)`.
-pub fn show(edit state: App) {
+// `if ui.is_pressed(…)` or `if ui.every(…)`. `sync_file` brings the state's standing up to date,
+// which a destruction depends on.
+pub fn show(edit state: App, sync_file: fn(edit App)) {
   // A notice lasts until the next key.
   ui.intercept_keys(_ => {
     state.notice = :nothing
@@ -27,7 +28,7 @@ pub fn show(edit state: App) {
 
   header(state)
   match copy state.screen {
-    :outline => outline_screen(edit state)
+    :outline => outline_screen(edit state, sync_file)
     :targets(item, choices) => target_screen(edit state, choices, item)
     :suggestions => suggestion_screen(edit state)
     :gathering(_, shown) => gathering_screen(edit state, shown)
@@ -44,7 +45,7 @@ pub fn show(edit state: App) {
   if ui.is_pressed(:char('?')) { state.is_showing_legend = true }
   if ui.is_pressed(:char('q')) { ui.quit() }
   form_dialog(edit state)
-  question_dialog(edit state)
+  question_dialog(edit state, sync_file)
   search_dialog(edit state)
   legend_dialog(edit state)
 }
@@ -132,7 +133,7 @@ const outline_keys: [(Str, Str)] = [
   ("q", "quit"),
 ]
 
-fn outline_screen(edit state: App) {
+fn outline_screen(edit state: App, sync_file: fn(edit App)) {
   ui.with_size((columns, _) => {
     overview = state.overview
     layout =
@@ -154,8 +155,16 @@ fn outline_screen(edit state: App) {
   if ui.is_pressed(:char('e')) or ui.is_pressed(:enter) { state.edit_selected() }
   if ui.is_pressed(:char('r')) { state.open_form(:rates) }
   if ui.is_pressed(:char('p')) { state.show_slips() }
-  if ui.is_pressed(:char('d')) { state.destroy_selected() }
-  if ui.is_pressed(:char('D')) { state.destroy_due() }
+  if ui.is_pressed(:char('d')) {
+    sync_file(edit state)
+    state.destroy_selected()
+  }
+
+  if ui.is_pressed(:char('D')) {
+    sync_file(edit state)
+    state.destroy_due()
+  }
+
   if ui.is_pressed(:char('x')) { state.remove_selected() }
   footer(state, summary(state), outline_keys)
 }
@@ -178,7 +187,7 @@ fn summary(state: App) -> Text {
   "{outline.folder_summary(box.folders[slot], state.today)}\n{about_box}"
 }
 
-// The key that prints is handled in main, which has the file.
+// The key that prints is handled in main, which has the files.
 fn slip_screen(edit state: App, lines: [Text]) {
   ui.separator()
   ui.scroll_list(
