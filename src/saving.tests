@@ -1,7 +1,7 @@
 // What becomes of a change when the disk fails, or the file goes.
 import server/scenarios { read_file, wait }
 import ./archive_file
-import ./keys { escape, open_hold }
+import ./keys { clear, escape, open_hold }
 import ./machine { press, quit, saved, screen_of, sit_at_sample, sit_down, write_archive }
 import ./main
 import ./samples { held, kept, shelved }
@@ -89,5 +89,27 @@ test "a clerk who looks around an empty archive is told what to do, and leaves n
     press(clerk, "n", "Press / and type what to find.")
     quit(clerk)
     expect read_file("a.json") is none
+  })
+}
+
+test "a question and its answer don't wait for the timer to retry a save that failed"
+    with scenarios {
+  run_as_written()
+  (lead_up, key, expected): (Str, Str, Str) = each(
+    ("", "d", "Record box A as destroyed"),
+    ("", "D", "Record 1 box and 1 folder as destroyed"),
+    ("/A1\rx", "y", "Removed A1"),
+  )
+  pause = each(0ms, 125ms)
+  scenarios.run(main.main, autostart: false, () => {
+    write_archive([kept("A1", "A", 1)])
+    clerk = sit_down()
+    scenarios.set_disk_fault(:full)
+    press(clerk, "r{clear}1\r{lead_up}", "NOT SAVED")
+    wait(pause)
+    scenarios.set_disk_fault(:ok)
+    clerk.type_text(key)
+    wait(50ms)
+    expect screen_of(clerk).contains(expected) and not screen_of(clerk).contains("NOT SAVED")
   })
 }
