@@ -1,38 +1,21 @@
 // The state of the interface, and what the clerk can do to it. There are no ports here, so the
 // caller says what day it is.
+part rows, finding
+
 import time { Date }
 import unicode
-import ./advice { Suggestion }
+import ./advice
 import ./archive { Archive, Move }
 import ./batch { Batch }
 import ./billing { Money }
-import ./boxes { RecordsBox }
 import ./entry
 import ./folder { Folder }
 import ./forms { Form, Subject }
 import ./gathering { Terms }
+import ./overview { Overview }
 import ./preview { Preview }
 import ./slips
 import ./standing { Mismatch, Standing }
-
-// A line of the outline: a box, or the folder in one of its slots.
-pub data Row { box: Size, slot: Size? = none }
-
-pub data Bill {
-  shelved: Money,
-  planned: Money,
-  fees: Money,
-  is_estimate: Bool,
-  is_saving_estimate: Bool,
-}
-
-// What's worked out from the whole archive, once for each change and not for each frame.
-pub data Overview {
-  bill: Bill,
-  scale_months: Int,
-  largest_capacity: Int,
-  suggestions: List<Suggestion>,
-}
 
 pub type Notice = nothing | done(Text) | refused(Text)
 
@@ -107,61 +90,17 @@ pub type App {
     if (old @standing).is_overtaken() { @standing == old @standing }
   }
 
-fn is_undated(box: RecordsBox, today: Date) -> Bool {
-  box.folders.any(item => item.expiry(today) is none)
-}
-
-fn overview_of(records: Archive, today: Date) -> Overview {
-  Overview {
-    bill: Bill {
-      shelved: records.shelved_storage_cost(today),
-      planned: records.storage_cost(today),
-      fees: records.handling_fees(),
-      is_estimate: records.boxes.any(box => is_undated(box, today)),
-      is_saving_estimate: records.boxes.any(
-        box => box.needs_repacking() and is_undated(box, today)
-      ),
-    },
-    suggestions: advice.suggestions(records, today),
-    scale_months: records.boxes
-        .map(box => billing.box_months(box.folders, records.rates, today))
-        .max()
-      else 0,
-    largest_capacity: records.boxes.map(box => box.capacity).max() else 0,
-  }
-}
-
-fn rows_of(records: Archive, folded: Set<Text>) -> List<Row> {
-  var rows = List<Row>()
-  for at, box in records.boxes {
-    rows.push(Row { box: at })
-    if folded.has(box.label) { continue }
-    for slot in 0..box.folders.size { rows.push(Row { box: at, slot }) }
-  }
-
-  rows
-}
-
 pub fn App.new(take records: Archive, today: Date) -> App {
-  overview = Frozen.of(overview_of(records, today))
+  figures = Frozen.of(Overview.new(records, today))
   rows = Frozen.of(rows_of(records, Set()))
-  App { records: Frozen.of(records), today, overview, rows }
+  App { records: Frozen.of(records), today, overview: figures, rows }
 }
-
-pub fn App.current_row(self) -> Row? { @rows.value.get(@selected) }
 
 // Returns what the longest-lived box costs to store.
 pub fn App.highest_cost(self) -> Money { @records.rates.monthly * @overview.scale_months }
 
-pub fn App.is_folded(self, label: Str) -> Bool { @folded.value.has(label) }
-
-fn App.lay_out(edit self) {
-  @rows = Frozen.of(rows_of(@records, @folded))
-  if @selected >= @rows.value.size { @selected = max(@rows.value.size - 1, 0) }
-}
-
 fn App.refresh(edit self) {
-  @overview = Frozen.of(overview_of(@records, @today))
+  @overview = Frozen.of(Overview.new(@records, @today))
   @lay_out()
 }
 
@@ -173,34 +112,6 @@ pub fn App.set_today(edit self, today: Date) {
     @notice = :done("The date has changed, so the gathering was planned again.")
     @plan_gathering(terms)
   }
-}
-
-// Selects a row, and unfolds its box if it's a folder's.
-pub fn App.go_to(edit self, row: Row) {
-  label = copy @records.boxes[row.box].label
-  if row.slot is not none { @folded.edit_value(labels => _ = labels.swap_remove(label)) }
-  @lay_out()
-  @selected = @rows.value.find(row) else panic("the row's box is unfolded")
-}
-
-pub fn App.fold(edit self, is_folded: Bool) {
-  row = @current_row() else return
-  if row.slot is not none and not is_folded { return }
-  label = copy @records.boxes[row.box].label
-  @folded.edit_value(labels => {
-    if is_folded { _ = labels.add(label) } else { _ = labels.swap_remove(label) }
-  })
-
-  @go_to(Row { box: row.box })
-}
-
-// Folds every box, or unfolds them all if that's been done.
-pub fn App.fold_all(edit self) {
-  row = @current_row() else return
-  is_done = @records.boxes.all(box => @is_folded(box.label))
-  @folded =
-    Frozen.of(if is_done { Set<Text>() } else { Set.of(@records.boxes.map(box => box.label)) })
-  @go_to(Row { box: row.box })
 }
 
 pub fn App.note_look(edit self, found: Mismatch?) { @standing.note_look(found) }
@@ -456,51 +367,4 @@ pub fn App.confirm(edit self, question: Question) {
   }
 
   @show(:outline)
-}
-
-pub fn App.start_search(edit self) { (@query, @is_searching) = ("", true) }
-
-// Returns the first position after `current` that passes the test, going round to the start.
-fn next_where(count: Size, current: Size, is_match: fn(Size) -> Bool) -> Size? {
-  for at in current + 1..count {
-    if is_match(at) { return at }
-  }
-
-  for at in 0..min(current + 1, count) {
-    if is_match(at) { return at }
-  }
-
-  none
-}
-
-fn name_of(records: Archive, row: Row) -> Text {
-  box = records.boxes[row.box]
-  slot = row.slot else return unicode.lower(box.label)
-  unicode.lower("{box.folders[slot].id} {box.folders[slot].title}")
-}
-
-// Selects the next box or folder that matches the query, even in a box that's folded.
-pub fn App.find_next(edit self) {
-  @is_searching = false
-  wanted = unicode.lower(@query.trim())
-  if wanted.is_empty() { return @refuse("Press / and type what to find.") }
-  if copy @screen is :targets(_, moves) {
-    @choice = next_where(
-      moves.value.size,
-      @choice,
-      at => name_of(@records, Row { box: moves.value[at].to }).contains(wanted),
-    ) else return @refuse("No box matches {@query}.")
-    return
-  }
-
-  rows = rows_of(@records, Set())
-  current = if @current_row() is some(row) {
-    rows.find(row) else panic("every row is listed")
-  } else {
-    0
-  }
-
-  found = next_where(rows.size, current, at => name_of(@records, rows[at]).contains(wanted))
-    else return @refuse("Nothing matches {@query}.")
-  @go_to(rows[found])
 }
