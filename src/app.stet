@@ -1,6 +1,6 @@
 // The state of the interface, and what the clerk can do to it. There are no ports here, so the
 // caller says what day it is.
-part rows, finding
+part rows, finding, editing
 
 import time { Date }
 import unicode
@@ -212,7 +212,7 @@ pub fn App.accept_all(edit self) {
 
 pub fn App.begin_gathering(edit self) {
   @records.check_plan_can_change() catch refusal { return @refuse("{refusal}") }
-  @open_form(:gathering)
+  @form = Form.for_gathering(@records)
 }
 
 fn App.plan_gathering(edit self, terms: Terms) {
@@ -228,48 +228,6 @@ pub fn App.accept_gathering(edit self, shown: Preview) {
   changed.gather(shown.gathering, @today) catch refusal { return @refuse("{refusal}") }
   @commit(changed, "Gathered {shown.extent}")
   @show(:outline)
-}
-
-pub fn App.open_form(edit self, subject: Subject) { @form = Form.new(subject, @records) }
-
-pub fn App.add_folder(edit self) {
-  row = @current_row() else return @refuse("A folder needs a box. Press b to add one.")
-  @open_form(:new_folder(row.box))
-}
-
-pub fn App.edit_selected(edit self) {
-  row = @current_row() else return
-  @open_form(if row.slot is some(slot) { :folder(row.box, slot) } else { :box(row.box) })
-}
-
-// A form that's refused stays open, unless no correction would help.
-pub fn App.submit_form(edit self) {
-  var form = @form.take() else return
-  if form.subject is not :gathering {
-    @check_can_change() catch refusal { return @refuse("{refusal}") }
-  }
-
-  var changed = copy @records.value
-  submission = form.apply(edit changed) catch e {
-    form.problem = match e {
-      entry.Invalid(invalid) => invalid.message
-      archive.Refusal(refusal) => "{refusal}"
-    }
-
-    @form = form
-    return
-  }
-
-  match submission {
-    :changed(change) => @commit(changed, change)
-    :gather(terms) => @plan_gathering(terms)
-  }
-
-  match form.subject {
-    :new_folder(box) => @go_to(Row { box, slot: @records.boxes[box].folders.size - 1 })
-    :new_box => @go_to(Row { box: @records.boxes.size - 1 })
-    :folder(_, _) | :box(_) | :rates | :gathering => {}
-  }
 }
 
 pub fn App.show_slips(edit self) {

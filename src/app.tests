@@ -43,9 +43,12 @@ fn shred(edit paper: Warehouse, label: Str, now: Date) {
   paper.retain((_, item) => item.home != label)
 }
 
-// Types over some of a form's fields, and returns true if it was accepted.
 fn App.fill_in(edit self, subject: Subject, values: [(Str, Str)]) -> Bool {
-  var form = Form.new(subject, @records)
+  @submit_with(Form.new(subject, @records), values)
+}
+
+// Types over some of a form's fields, and returns true if it was accepted.
+fn App.submit_with(edit self, take form: Form, values: [(Str, Str)]) -> Bool {
   for (name, value) in values {
     edit field = form.fields.first_where(each => each.name == name) else panic("no field {name}")
     field.value = value
@@ -108,7 +111,9 @@ fn App.work(
     :move | :remove | :thicken | :set_hold => @work_on_folder(job, at, edit paper, edit rng)
     :accept_all => @accept_all()
     :gather => {
-      expect @fill_in(:gathering, [("New box's capacity, mm", "{rng.between(1, 20) * 10}")])
+      expect @submit_with(Form.for_gathering(@records), [
+        ("New box's capacity, mm", "{rng.between(1, 20) * 10}"),
+      ])
       :gathering(_, shown) = copy @screen else return
       before = model.bill(@records, @today)
       @accept_gathering(shown)
@@ -216,7 +221,7 @@ test "however a box is added, it's never one that's already there under another 
 
   expect together == apart and apart.boxes.size == if is_clash { 4 } else { 5 }
 
-  expect clerk.fill_in(:gathering, [("First new label", second)])
+  expect clerk.submit_with(Form.for_gathering(clerk.records), [("First new label", second)])
   :gathering(_, shown) = copy clerk.screen else panic("a gathering pays")
   clerk.accept_gathering(shown)
   expect Set.of(clerk.records.boxes.map(box => box.label.upper_ascii())).size == 5

@@ -16,8 +16,7 @@ fn form_dialog(edit state: App) {
     }
 
     ui.text(if form.problem.is_empty() { " " } else { form.problem }, style: alarm)
-    action: Str = if form.subject is :gathering { "preview" } else { "save" }
-    key_line([("Tab ↑↓", "field"), ("Enter", action), ("Esc", "cancel")])
+    key_line([("Tab ↑↓", "field"), ("Enter", form.action), ("Esc", "cancel")])
     is_canceled = ui.is_pressed(:escape)
   })
 

@@ -4,18 +4,22 @@ import ./billing { Rates }
 import ./entry { FolderFields, Invalid }
 import ./gathering { Terms }
 
-// What a form is for. Boxes and folders are given by position.
-pub type Subject =
-  | new_folder(Size)
-  | folder(box: Size, slot: Size)
-  | new_box
-  | box(Size)
-  | rates
-  | gathering
+// What a form adds or edits. Boxes and folders are given by position.
+pub type Subject = new_folder(Size) | folder(box: Size, slot: Size) | new_box | box(Size) | rates
+
+// A gathering's form changes nothing. It only asks for the terms of a preview.
+pub type Purpose = editing(Subject) | gathering
 
 pub data Field { name: Text, value: Text, hint: Text = "" }
 
-pub data Form { subject: Subject, title: Text, fields: List<Field>, problem: Text = "" }
+// `action` says what Enter does.
+pub data Form {
+  purpose: Purpose,
+  title: Text,
+  action: Text,
+  fields: List<Field>,
+  problem: Text = "",
+}
 
 fn folder_fields(typed: FolderFields) -> List<Field> {
   [
@@ -60,20 +64,23 @@ pub fn Form.new(subject: Subject, records: Archive) -> Form {
         Field { name: "Years a hold or wait lasts", value: "{records.rates.wait_years}" },
       ],
     )
-    :gathering => (
-      "Gather folders into new boxes",
-      [
-        Field {
-          name: "New box's capacity, mm",
-          value: if gathering.commonest_capacity(records) is some(size) { "{size}" } else { "" },
-        },
-        Field { name: "First new label", value: "G-1" },
-        Field { name: "Most boxes to take from", value: "", hint: "blank for no limit" },
-      ],
-    )
   }
 
-  Form { subject, title, fields }
+  Form { purpose: :editing(subject), title, action: "save", fields }
+}
+
+pub fn Form.for_gathering(records: Archive) -> Form {
+  capacity = if gathering.commonest_capacity(records) is some(size) { "{size}" } else { "" }
+  Form {
+    purpose: :gathering,
+    title: "Gather folders into new boxes",
+    action: "preview",
+    fields: [
+      Field { name: "New box's capacity, mm", value: capacity },
+      Field { name: "First new label", value: "G-1" },
+      Field { name: "Most boxes to take from", value: "", hint: "blank for no limit" },
+    ],
+  }
 }
 
 fn Form.value(self, at: Size) -> Str { @fields[at].value }
@@ -90,7 +97,7 @@ fn Form.typed_folder(self) -> FolderFields {
   }
 }
 
-fn Form.typed_terms(self) -> Terms {
+pub fn Form.typed_terms(self) -> Terms {
   Terms {
     capacity: entry.millimetres("capacity", @value(0)),
     labels: entry.first_label(@value(1)),
@@ -98,12 +105,9 @@ fn Form.typed_terms(self) -> Terms {
   }
 }
 
-// A description of the change that a form has made, or else the terms of a gathering to plan.
-pub type Submission = changed(Text) | gather(Terms)
-
-pub fn Form.apply(self, edit records: Archive) -> Submission {
-  change = match @subject {
-    :gathering => return :gather(@typed_terms())
+// Makes the change that's been typed, and returns a description of it.
+pub fn Form.apply(self, subject: Subject, edit records: Archive) -> Text {
+  match subject {
     :new_folder(at) => {
       item = @typed_folder().read(records.boxes[at].label)
       records.add_folder(item)
@@ -139,6 +143,4 @@ pub fn Form.apply(self, edit records: Archive) -> Submission {
       "Changed the rates"
     }
   }
-
-  :changed(change)
 }

@@ -1,0 +1,43 @@
+// Opening a form, and acting on what was typed in it.
+part of app
+
+pub fn App.open_form(edit self, subject: Subject) { @form = Form.new(subject, @records) }
+
+pub fn App.add_folder(edit self) {
+  row = @current_row() else return @refuse("A folder needs a box. Press b to add one.")
+  @open_form(:new_folder(row.box))
+}
+
+pub fn App.edit_selected(edit self) {
+  row = @current_row() else return
+  @open_form(if row.slot is some(slot) { :folder(row.box, slot) } else { :box(row.box) })
+}
+
+fn App.save_form(edit self, subject: Subject, form: Form) {
+  @check_can_change()
+  var changed = copy @records.value
+  change = form.apply(subject, edit changed)
+  @commit(changed, change)
+  match subject {
+    :new_folder(box) => @go_to(Row { box, slot: @records.boxes[box].folders.size - 1 })
+    :new_box => @go_to(Row { box: @records.boxes.size - 1 })
+    :folder(_, _) | :box(_) | :rates => {}
+  }
+}
+
+// A form that's refused stays open, unless no correction would help.
+pub fn App.submit_form(edit self) {
+  form = @form.take() else return
+  {
+    match form.purpose {
+      :editing(subject) => @save_form(subject, form)
+      :gathering => @plan_gathering(form.typed_terms())
+    }
+  } catch e {
+    match e {
+      entry.Invalid(invalid) => @form = Form { ..form, problem: invalid.message }
+      archive.Refusal(refusal) => @form = Form { ..form, problem: "{refusal}" }
+      Overtaken(refusal) => @refuse("{refusal}")
+    }
+  }
+}
