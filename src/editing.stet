@@ -13,31 +13,19 @@ pub fn App.edit_selected(edit self) {
   @open_form(if row.slot is some(slot) { :folder(row.box, slot) } else { :box(row.box) })
 }
 
-fn App.save_form(edit self, subject: Subject, form: Form) {
-  @check_can_change()
-  var changed = copy @records.value
-  change = form.apply(subject, edit changed)
-  @commit(changed, change)
-  match subject {
-    :new_folder(box) => @go_to(Row { box, slot: @records.boxes[box].folders.size - 1 })
-    :new_box => @go_to(Row { box: @records.boxes.size - 1 })
-    :folder(_, _) | :box(_) | :rates => {}
-  }
-}
-
 // A form that's refused stays open, unless no correction would help.
 pub fn App.submit_form(edit self) {
   form = @form.take() else return
   {
     match form.purpose {
-      :editing(subject) => @save_form(subject, form)
+      :editing(subject) => @make(:form(subject, form))
       :gathering => @plan_gathering(form.typed_terms())
     }
   } catch e {
     match e {
       entry.Invalid(invalid) => @form = Form { ..form, problem: invalid.message }
       archive.Refusal(refusal) => @form = Form { ..form, problem: "{refusal}" }
-      Overtaken(refusal) => @refuse("{refusal}")
+      else => @refuse("{e}")
     }
   }
 }

@@ -56,8 +56,10 @@ fn load(options: Options, today: Date) -> State {
   }
 
   saving.look(edit state.app, edit state.file)
-  state.app.check_can_change() catch e { fail Failure { message: "nothing was imported: {e}" } }
-  state.app.commit(enlarged, "Imported the spreadsheet")
+  state.app.make(:imported(enlarged)) catch e {
+    fail Failure { message: "nothing was imported: {e}" }
+  }
+
   state
 }
 

@@ -114,7 +114,7 @@ fn suggestion_screen(edit state: App) {
   if ui.is_pressed(:escape) { state.show(:outline) }
 }
 
-fn gathering_screen(edit state: App, shown: Preview) {
+fn gathering_screen(edit state: App, shown: Frozen<Preview>) {
   // The totals aren't in the footer, where a notice would hide them.
   ui.separator()
   ui.label("Gather {shown.extent}?", style: bold)

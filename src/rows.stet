@@ -51,3 +51,18 @@ pub fn App.fold_all(edit self) {
     Frozen.of(if is_done { Set<Text>() } else { Set.of(@records.boxes.map(box => box.label)) })
   @go_to(Row { box: row.box })
 }
+
+fn first_row(records: Archive) -> Row? {
+  if records.boxes.is_empty() { none } else { Row { box: 0 } }
+}
+
+fn last_folder_row(records: Archive, box: Size) -> Row {
+  Row { box, slot: records.boxes[box].folders.size - 1 }
+}
+
+// Returns the selected box's or folder's row once some boxes have gone, or none if its own has.
+fn App.surviving_row(self, changed: Archive) -> Row? {
+  row = try @current_row()
+  label = @records.boxes[row.box].label
+  Row { ..row, box: try changed.boxes.find_where(box => box.label == label) }
+}
