@@ -63,10 +63,6 @@ fn Profile.takes(self, is_undated: Bool) -> Bool {
   if is_undated { @intake.takes_undated } else { @intake.takes_dated }
 }
 
-fn has_undated(folders: [Folder], today: Date) -> Bool {
-  folders.any(item => item.expiry(today) is none)
-}
-
 // Returns what it adds to this box's cost to put in folders that are kept for this long.
 fn Profile.cost_to_keep(self, months: Int, rates: Rates) -> Money {
   @opening_fee + rates.monthly * max(months - @months, 0)
@@ -84,7 +80,7 @@ pub fn longest_first(box: RecordsBox, rates: Rates, today: Date) -> List<Entry> 
       months,
       thickness: item.thickness,
       is_at_home: item.home == box.label,
-      is_undated: item.expiry(today) is none,
+      is_undated: item.is_undated(today),
     })
   }
 
@@ -168,7 +164,11 @@ fn reserve(
   }
 
   if profiles[to].intake is :either_kind {
-    profiles[to].intake = if has_undated(leaving, today) { :only_undated } else { :only_dated }
+    profiles[to].intake = if boxes.has_undated(leaving, today) {
+      :only_undated
+    } else {
+      :only_dated
+    }
   }
 
   profiles[from].role = :giving
@@ -215,7 +215,7 @@ spec fn takes_date_away(records: Archive, move: Move, today: Date) -> Bool {
 // Nobody knows when a hold or a wait will end, so a box's date is worth more than any estimate.
 fn worthwhile_quote(records: Archive, move: Move, today: Date) -> Quote? {
   is_dated = boxes.disposal(records.boxes[move.to].folders, today) is :on(_)
-  if is_dated and has_undated(records.moving_folders(move), today) { return none }
+  if is_dated and boxes.has_undated(records.moving_folders(move), today) { return none }
   quote = try records.quote(move, today)
   if quote.storage_saved > quote.fees { quote } else { none }
 }

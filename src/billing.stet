@@ -70,3 +70,11 @@ pub fn dollars(amount: Money) -> Text {
   sign = if amount < 0 { "-" } else { "" }
   "{sign}${amount.abs().text().with_commas()}"
 }
+
+// Returns true if the box's cost rests on the assumed wait.
+pub fn is_estimate(box: RecordsBox, today: Date) -> Bool { boxes.has_undated(box.folders, today) }
+
+// Returns what goes before a figure to show whether it rests on the assumed wait.
+pub fn estimate_mark(is_estimated: Bool) -> Str {
+  if is_estimated { "~" } else { "" }
+}

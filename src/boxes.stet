@@ -17,6 +17,11 @@ pub type Disposal = on(Date) | held | awaiting_event | empty
 
 pub fn thickness(folders: [Folder]) -> Int { folders.sum(item => item.thickness) }
 
+// Returns true if a box of these folders would have no disposal date, though it isn't empty.
+pub fn has_undated(folders: [Folder], today: Date) -> Bool {
+  folders.any(item => item.is_undated(today))
+}
+
 // Returns none if the folders don't fit.
 pub fn RecordsBox.new(
   label: Str,

@@ -18,3 +18,10 @@ test "a box can be filled to the last millimetre, and no further" {
   expect RecordsBox.new("A", 100, folders, 2) is some(full) and full.room() == 0
   expect RecordsBox.new("A", 99, folders, 2) is none
 }
+
+test "folders have an undated one just when their box is on hold or awaiting an event" (
+  folders: List<Folder>,
+  now: Date,
+) {
+  expect has_undated(folders, now) == (disposal(folders, now) is :held | :awaiting_event)
+}

@@ -71,7 +71,7 @@ fn legend_dialog(edit state: App) {
     ("━━━", :cyan, "Time left in storage."),
     ("◆ ══", :red, "A straggler, and the time that its box is kept only for stragglers."),
     ("━━?", :yellow, "No disposal date, because of a legal hold or an awaited event."),
-    ("~", :usual, "An estimate, as if holds and waits ended in {wait}."),
+    (estimate_mark(true), :usual, "An estimate, as if holds and waits ended in {wait}."),
     ("←B-1", :usual, "The folder is still in box B-1, until the slips have been followed."),
   ]
   ui.dialog("legend", "Legend", width: :fixed(78), children: () => {

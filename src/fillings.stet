@@ -86,8 +86,7 @@ fn Archive.fill(edit self, to: Size, picks: [Pick], today: Date) {
 
   target = @boxes[to]
   if not target.is_vacant() { fail Refusal.not_vacant(target.label) }
-  if arriving.any(item => item.expiry(today) is none)
-      and arriving.any(item => item.expiry(today) is not none) {
+  if boxes.has_undated(arriving, today) and not arriving.all(item => item.is_undated(today)) {
     fail Refusal.mixed(target.label)
   }
 

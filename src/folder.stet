@@ -49,6 +49,11 @@ pub fn Folder.is_awaiting_event(self, today: Date) -> Bool {
   today < start
 }
 
+// Returns true if there's no telling yet when this folder may be destroyed.
+pub fn Folder.is_undated(self, today: Date) -> Bool {
+  @hold is not none or @is_awaiting_event(today)
+}
+
 // Returns the day from which this folder may be destroyed, or none if that isn't known yet.
 pub fn Folder.expiry(self, today: Date) -> Date? {
   claim (result is none) == (@hold is not none or @is_awaiting_event(today))
@@ -56,6 +61,6 @@ pub fn Folder.expiry(self, today: Date) -> Date? {
     @event_date is some(start) and day == period_end(start, @retention)
   }
 
-  if @hold is not none or @is_awaiting_event(today) { return none }
+  if @is_undated(today) { return none }
   period_end(try @event_date, @retention)
 }

@@ -2,19 +2,20 @@
 part of view
 
 // Returns the width of a column of savings, of which none is longer than this one.
-fn saving_width(longest: Money) -> Size { outline.column_width("~{dollars(longest)}", 12) }
+fn saving_width(longest: Money) -> Size {
+  outline.column_width(estimate_mark(true) + dollars(longest), 12)
+}
 
 fn signed_dollars(amount: Money, mark: Str, width: Size) -> Run {
   color: tui.Color = if amount > 0 { :green } else if amount < 0 { :red } else { :usual }
   Run { text: (mark + dollars(amount)).pad_start(width), style: Style { color } }
 }
 
-fn move_mark(state: App, move: Move) -> Str {
-  is_estimate = [move.from, move.to].any(
-    at => outline.estimate_mark(state.records.boxes[at].folders, state.today) != ""
-  )
-  if is_estimate { "~" } else { "" }
+fn is_quote_estimate(state: App, move: Move) -> Bool {
+  [move.from, move.to].any(at => is_estimate(state.records.boxes[at], state.today))
 }
+
+fn move_mark(state: App, move: Move) -> Str { estimate_mark(is_quote_estimate(state, move)) }
 
 // Says what the move would do to both boxes' dates, and how its saving comes about.
 fn move_summary(state: App, move: Move, quote: Quote) -> Text {

@@ -1,7 +1,7 @@
 // The text of the outline: a line for each box and folder, with a bar for its time in storage.
 import time { Date }
 import extra/tui { Run, Style }
-import ./billing { Money, Rates, dollars }
+import ./billing { Money, Rates, dollars, estimate_mark, is_estimate }
 import ./boxes { Disposal, RecordsBox }
 import ./entry
 import ./folder { Folder }
@@ -32,7 +32,7 @@ pub fn Layout.new(
   highest_cost: Money,
 ) -> Layout {
   size_width = column_width("{largest_capacity}/{largest_capacity}", 9)
-  cost_width = column_width("~{dollars(highest_cost)}", 10)
+  cost_width = column_width(estimate_mark(true) + dollars(highest_cost), 10)
 
   // The dates take 14 columns, and the scroll bar takes one.
   spare = max(columns - size_width - cost_width - 15, 26)
@@ -69,11 +69,6 @@ pub fn disposal_text(disposal: Disposal) -> Text {
     :awaiting_event => "awaiting"
     :empty => "empty"
   }
-}
-
-// Returns "~" if the cost of these folders rests on the assumed wait.
-pub fn estimate_mark(folders: [Folder], today: Date) -> Str {
-  if folders.any(item => item.expiry(today) is none) { "~" } else { "" }
 }
 
 // Pads or shortens the text to exactly this many columns.
@@ -143,7 +138,7 @@ pub fn box_line(
   // Until it's repacked, the box may still hold a folder that has to be kept.
   is_due = box.is_due(today)
   note = if not is_due { "" } else if box.needs_repacking() { "once repacked" } else { "due now" }
-  cost = estimate_mark(box.folders, today) + dollars(billing.storage_cost(box, rates, today))
+  cost = estimate_mark(is_estimate(box, today)) + dollars(billing.storage_cost(box, rates, today))
   var runs: List<Run> = [
     Run {
       text: fitted(name, layout.name_width) + size.pad_start(layout.size_width),
@@ -207,7 +202,7 @@ pub fn box_summary(box: RecordsBox, rates: Rates, today: Date) -> Text {
     "{longest.id} and {found.count - 1} more keep"
   }
 
-  mark = estimate_mark(box.folders, today)
+  mark = estimate_mark(is_estimate(box, today))
   "◆ {subject} {box.label} {mark}{span_text(found.extra_months)} longer, which costs {mark}{dollars(rates.monthly * found.extra_months)}."
 }
 

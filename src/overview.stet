@@ -3,7 +3,6 @@ import time { Date }
 import ./advice { Suggestion }
 import ./archive { Archive }
 import ./billing { Money }
-import ./boxes { RecordsBox }
 
 pub data Bill {
   shelved: Money,
@@ -21,19 +20,15 @@ pub data Overview {
   suggestions: List<Suggestion>,
 }
 
-fn is_undated(box: RecordsBox, today: Date) -> Bool {
-  box.folders.any(item => item.expiry(today) is none)
-}
-
 pub fn Overview.new(records: Archive, today: Date) -> Overview {
   Overview {
     bill: Bill {
       shelved: records.shelved_storage_cost(today),
       planned: records.storage_cost(today),
       fees: records.handling_fees(),
-      is_estimate: records.boxes.any(box => is_undated(box, today)),
+      is_estimate: records.boxes.any(box => billing.is_estimate(box, today)),
       is_saving_estimate: records.boxes.any(
-        box => box.needs_repacking() and is_undated(box, today)
+        box => box.needs_repacking() and billing.is_estimate(box, today)
       ),
     },
     suggestions: advice.suggestions(records, today),

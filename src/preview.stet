@@ -2,7 +2,7 @@
 import time { Date }
 import extra/tui { Run, Style }
 import ./archive { Archive, Filling, Gathering }
-import ./billing { dollars }
+import ./billing { dollars, estimate_mark, is_estimate }
 import ./folder { Folder }
 import ./outline { fitted }
 import ./boxes
@@ -54,8 +54,7 @@ pub fn Preview.new(records: Archive, take gathering: Gathering, today: Date) -> 
   from = givers.size.with_noun("box", "boxes")
   into = gathering.fillings.size.with_noun("box", "boxes")
 
-  is_estimate = givers.any(at => outline.estimate_mark(records.boxes[at].folders, today) != "")
-  mark = if is_estimate { "~" } else { "" }
+  mark = estimate_mark(givers.any(at => is_estimate(records.boxes[at], today)))
   quote = gathering.quote
   Preview {
     extent: "{folders} from {from} into {into}",

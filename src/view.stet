@@ -6,7 +6,7 @@ import extra/term_ui as ui
 import extra/tui { Run, Style }
 import ./app { App, Question, Row }
 import ./archive { Archive, Move, Quote }
-import ./billing { Money, dollars }
+import ./billing { Money, dollars, estimate_mark, is_estimate }
 import ./boxes { RecordsBox }
 import ./folder { Folder }
 import ./outline { Layout }
@@ -60,7 +60,7 @@ fn header(state: App) {
   })
 
   bill = state.overview.bill
-  mark = if bill.is_estimate { "~" } else { "" }
+  mark = estimate_mark(bill.is_estimate)
   net = bill.shelved - bill.planned - bill.fees
   ui.styled_text([
     Run { text: "Future storage: " },
@@ -72,7 +72,7 @@ fn header(state: App) {
   ui.styled_text([
     Run { text: "The plan saves " },
     Run {
-      text: "{if bill.is_saving_estimate { "~" } else { "" }}{dollars(net)}",
+      text: "{estimate_mark(bill.is_saving_estimate)}{dollars(net)}",
       style: Style { bold: true, color: if net < 0 { :red } else { :green } },
     },
     Run { text: " after {dollars(bill.fees)} in fees. " },
@@ -86,7 +86,7 @@ fn header(state: App) {
 fn prospect(state: App) -> Text {
   found = state.overview.suggestions
   if found.is_empty() { return "" }
-  mark = if found.any(suggestion => move_mark(state, suggestion.move) != "") { "~" } else { "" }
+  mark = estimate_mark(found.any(suggestion => is_quote_estimate(state, suggestion.move)))
   total = found.sum(suggestion => suggestion.quote.net())
   "{found.size.with_noun("move", "moves")} could save {mark}{dollars(total)} more."
 }
