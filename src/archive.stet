@@ -6,6 +6,7 @@ import time { Date }
 import ./billing { Money, Rates }
 import ./boxes { RecordsBox }
 import ./folder { Folder, Millimetres }
+import ./labels { clash }
 
 // Versions of an archive share the boxes that haven't changed, which keeps undo cheap.
 pub type Archive {
@@ -177,7 +178,7 @@ pub fn Archive.add_box(edit self, label: Str, capacity: Millimetres) {
   }
 
   if label.is_blank() { fail Refusal.blank_name }
-  if @boxes.first_where(box => box.label.bytes.equals_no_case_ascii(label)) is some(alike) {
+  if @boxes.first_where(box => clash(box.label, label)) is some(alike) {
     if @boxes.any(box => box.label == label) { fail Refusal.box_exists(label) }
     fail Refusal.differs_in_case(label, alike.label)
   }

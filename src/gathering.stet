@@ -4,7 +4,7 @@ import ./archive { Archive, Filling, Gathering, Pick, Target }
 import ./billing { Money }
 import ./donors { Cut, Donor, Load, Offer }
 import ./folder { Millimetres }
-import ./labels { Series }
+import ./labels { InUse, Series }
 import ./packing { Packing, Place, Spare, Stock }
 
 pub type BoxLimit = Int where it >= 1
@@ -162,7 +162,7 @@ fn picks_of(records: Archive, places: [Place]) -> List<Pick> {
 pub fn plan(records: Archive, terms: Terms, today: Date) -> Gathering? {
   records.check_plan_can_change()
   stock = stock_of(records, terms.capacity, today)
-  in_use = Set.of(records.boxes.map(box => box.label.lower_ascii()))
+  in_use = InUse.new(records.boxes.map(box => box.label[..]))
   var series = copy terms.labels, fillings = List<Filling>()
   for boxful in best_packing(stock, terms.limit).into_boxfuls(stock) {
     target: Target = match boxful.empty_box {

@@ -3,6 +3,7 @@ import csv
 import unicode
 import ./archive { Archive, Listing, Refusal }
 import ./entry { FolderFields, Invalid }
+import ./labels { InUse }
 
 // Every column is required, so that a misspelled heading can't lose the holds.
 const columns = [
@@ -15,8 +16,7 @@ const broken_cell = "A cell has a line break. If there's a ditto mark (\"), writ
 type Shelf {
   listings: List<Listing>,
   positions: Map<Text, Size> = Map(),
-  // From each label in lower case to how it's spelled.
-  spellings: Map<Text, Text> = Map(),
+  in_use: InUse = InUse.new([]),
 }
 
 fn cell(reader: csv.Reader, column: Str) -> Str {
@@ -56,14 +56,14 @@ fn next_row(edit reader: csv.Reader) -> Bool {
 fn Shelf.index(edit self, at: Size) {
   label = @listings[at].label
   @positions[label] = at
-  @spellings[label.lower_ascii()] = label
+  @in_use.add(label)
 }
 
 // Returns the position of the box, which is added if it's new.
 fn Shelf.find_or_add(edit self, label: Str, capacity_text: Str) -> Size {
   if label.is_empty() { fail Invalid { message: "The box is missing." } }
   known = @positions.get(label)
-  if known is none and @spellings.get(label.lower_ascii()) is some(existing) {
+  if known is none and @in_use.clashing(label) is some(existing) {
     fail Invalid { message: "{Refusal.differs_in_case(label, existing)}" }
   }
 

@@ -1,6 +1,24 @@
-// Labels for new boxes, which count up from one that the clerk gives.
+// Labels for new boxes. One may not differ from another's only in the case of the letters A to Z.
 
-// The number is kept as digits, so that it can be of any length and keep its leading zeros.
+// Returns true if a box with one of these labels rules out a new box with the other.
+pub fn clash(label: Str, other: Str) -> Bool { label.bytes.equals_no_case_ascii(other) }
+
+// The labels that boxes have, for finding a clash without trying each of them.
+pub type InUse { by_lower_case: Map<Text, Text> = Map() }
+
+pub fn InUse.new(labels: [Str]) -> InUse {
+  var in_use = InUse {}
+  for label in labels { in_use.add(label) }
+  in_use
+}
+
+pub fn InUse.add(edit self, label: Str) { @by_lower_case[label.lower_ascii()] = label }
+
+// Returns the latest label that clashes with this one.
+pub fn InUse.clashing(self, label: Str) -> read Text? { @by_lower_case.get(label.lower_ascii()) }
+
+// Labels that count up from one that the clerk gives. The number is kept as digits, so that it can
+// be of any length and keep its leading zeros.
 pub type Series { stem: Text, digits: List<u8> }
 
 // Returns none unless the label ends in a number.
@@ -28,11 +46,11 @@ fn Series.count_up(edit self) {
   @digits.insert(0, '1')
 }
 
-// Returns the next label that isn't in use in any case. Those that are come in lower case.
-pub fn Series.next_free(edit self, in_use: Set<Text>) -> Text {
+// Returns the next label that clashes with none that's in use.
+pub fn Series.next_free(edit self, in_use: InUse) -> Text {
   loop {
     label = @stem + @digits.utf8_lossy()
     @count_up()
-    if not in_use.has(label.lower_ascii()) { return label }
+    if in_use.clashing(label) is none { return label }
   }
 }
