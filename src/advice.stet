@@ -5,6 +5,7 @@ import time { Date }
 import ./archive { Archive, Move, Quote, whole_bill }
 import ./billing { Money, Rates }
 import ./boxes { RecordsBox }
+import ./candidates { Candidate, longest_first }
 import ./folder { Folder }
 
 pub data Suggestion { move: Move, quote: Quote }
@@ -68,39 +69,19 @@ fn Profile.cost_to_keep(self, months: Int, rates: Rates) -> Money {
   @opening_fee + rates.monthly * max(months - @months, 0)
 }
 
-// What the search needs to know about a folder.
-pub data Entry { slot: Size, months: Int, thickness: Int, is_at_home: Bool, is_undated: Bool }
-
-pub fn longest_first(box: RecordsBox, rates: Rates, today: Date) -> List<Entry> {
-  var entries = List<Entry>()
-  for slot, item in box.folders {
-    months = billing.months_left(item, rates, today)
-    entries.push(Entry {
-      slot,
-      months,
-      thickness: item.thickness,
-      is_at_home: item.home == box.label,
-      is_undated: item.is_undated(today),
-    })
-  }
-
-  entries.sort_by(entry => -entry.months)
-  entries
-}
-
 // Returns the cuts that could pay. Each is thicker than the one before, and gains more.
 fn cuts(box: RecordsBox, opening_fee: Money, rates: Rates, today: Date) -> List<Cut> {
-  entries = longest_first(box, rates, today)
+  candidates = longest_first(box, rates, today)
   var found = List<Cut>(), thickness = 0, fees = opening_fee, is_undated = false
-  for at, entry in entries {
-    thickness += entry.thickness
-    if entry.is_undated { is_undated = true }
+  for at, candidate in candidates {
+    thickness += candidate.thickness
+    if candidate.is_undated { is_undated = true }
 
     // A folder that's already being moved has had its fee counted.
-    if entry.is_at_home { fees += rates.folder_fee }
-    months_after = entries.get(at + 1)?.months else 0
-    gain = rates.monthly * (entries[0].months - months_after) - fees
-    if months_after < entry.months and gain > (found.last()?.gain else 0) {
+    if candidate.is_at_home { fees += rates.folder_fee }
+    months_after = candidates.get(at + 1)?.months else 0
+    gain = rates.monthly * (candidates[0].months - months_after) - fees
+    if months_after < candidate.months and gain > (found.last()?.gain else 0) {
       found.push(Cut { months_after, thickness, gain, is_undated })
     }
   }

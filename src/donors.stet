@@ -1,8 +1,8 @@
 // What each box could give to a gathering, and what that would gain.
 import time { Date }
-import ./advice { Entry }
 import ./billing { Money, Rates }
 import ./boxes { RecordsBox }
+import ./candidates { Candidate, longest_first }
 
 // All that decides what a box costs, apart from its folders' fees. A folder counts as misplaced if
 // it's to be moved into the box or out of it.
@@ -13,13 +13,13 @@ pub fn Remains.cost(self, rates: Rates) -> Money {
 }
 
 // Returns what it does to its box's count of misplaced folders if this one is taken out.
-pub fn misplacement(entry: Entry) -> Int {
-  if entry.is_at_home { 1 } else { -1 }
+pub fn misplacement(candidate: Candidate) -> Int {
+  if candidate.is_at_home { 1 } else { -1 }
 }
 
 // A folder that's already being moved has had its fee counted.
-pub fn moving_fee(entry: Entry, rates: Rates) -> Money {
-  if entry.is_at_home { rates.folder_fee } else { 0 }
+pub fn moving_fee(candidate: Candidate, rates: Rates) -> Money {
+  if candidate.is_at_home { rates.folder_fee } else { 0 }
 }
 
 // Returns what a box costs to fill and to keep for this long.
@@ -29,34 +29,35 @@ pub fn filling_cost(months: Int, rates: Rates) -> Money { rates.box_fee + rates.
 // moved into it, so that it needn't be opened after all.
 pub type Extent = longest(Size) | arrivals
 
-pub data Cut { from: Size, extent: Extent }
+// Some folders that one box gives to a gathering.
+pub data Donation { from: Size, extent: Extent }
 
-// The entries are in order, with the longest-lived first.
-pub data Donor { entries: List<Entry>, whole: Remains }
+// The candidates are in order, with the longest-lived first.
+pub data Donor { candidates: List<Candidate>, whole: Remains }
 
 pub fn Donor.new(box: RecordsBox, rates: Rates, today: Date) -> Donor {
-  entries = advice.longest_first(box, rates, today)
-  departure_count = box.shelved_count - entries.count(entry => entry.is_at_home)
+  candidates = longest_first(box, rates, today)
+  departure_count = box.shelved_count - candidates.count(candidate => candidate.is_at_home)
   whole = Remains {
-    months: entries.first()?.months else 0,
+    months: candidates.first()?.months else 0,
     misplaced_count: box.arrival_count() + departure_count,
   }
 
-  Donor { entries, whole }
+  Donor { candidates, whole }
 }
 
-pub fn Donor.leaving(self, extent: Extent) -> List<Entry> {
+pub fn Donor.leaving(self, extent: Extent) -> List<Candidate> {
   match extent {
-    :longest(count) => copy @entries[..count]
-    :arrivals => @entries.filter(entry => not entry.is_at_home)
+    :longest(count) => copy @candidates[..count]
+    :arrivals => @candidates.filter(candidate => not candidate.is_at_home)
   }
 }
 
-// Returns how long the box is kept after a cut.
+// Returns how long the box is kept after a donation.
 pub fn Donor.months_after(self, extent: Extent) -> Int {
   match extent {
-    :longest(count) => @entries.get(count)?.months else 0
-    :arrivals => @entries.first_where(entry => entry.is_at_home)?.months else 0
+    :longest(count) => @candidates.get(count)?.months else 0
+    :arrivals => @candidates.first_where(candidate => candidate.is_at_home)?.months else 0
   }
 }
 
@@ -70,44 +71,44 @@ pub data Load {
   has_undated: Bool = false,
 }
 
-fn Load.add(edit self, entry: Entry, rates: Rates) {
-  @fees += moving_fee(entry, rates)
-  @bulk += filling_cost(entry.months, rates) * entry.thickness
-  @misplaced_count += misplacement(entry)
-  if entry.is_undated { @has_undated = true } else { @has_dated = true }
+fn Load.add(edit self, candidate: Candidate, rates: Rates) {
+  @fees += moving_fee(candidate, rates)
+  @bulk += filling_cost(candidate.months, rates) * candidate.thickness
+  @misplaced_count += misplacement(candidate)
+  if candidate.is_undated { @has_undated = true } else { @has_dated = true }
 }
 
 // The gain counts everything but the boxes that the folders go in.
-pub data Offer { cut: Cut, load: Load, gain: Money }
+pub data Offer { donation: Donation, load: Load, gain: Money }
 
 // Estimates the net saving, if the folders share boxes that hold this many mm of others like them.
 pub fn Offer.worth(self, fill: Int) -> Money { @gain - @load.bulk.div(fill, :half_even) }
 
-fn Donor.offer(self, cut: Cut, load: Load, rates: Rates) -> Offer {
+fn Donor.offer(self, donation: Donation, load: Load, rates: Rates) -> Offer {
   after = Remains {
-    months: @months_after(cut.extent),
+    months: @months_after(donation.extent),
     misplaced_count: @whole.misplaced_count + load.misplaced_count,
   }
 
-  Offer { cut, load, gain: @whole.cost(rates) - after.cost(rates) - load.fees }
+  Offer { donation, load, gain: @whole.cost(rates) - after.cost(rates) - load.fees }
 }
 
-// Returns the cuts that could pay, and that have no folder thicker than `most_room`.
+// Returns the donations that could pay, and that have no folder thicker than `most_room`.
 pub fn Donor.offers(self, from: Size, most_room: Int, rates: Rates) -> List<Offer> {
   var found = List<Offer>(), load = Load {}
-  for at, entry in @entries {
-    if entry.thickness > most_room { break }
-    load.add(entry, rates)
-    offer = @offer(Cut { from, extent: :longest(at + 1) }, load, rates)
+  for at, candidate in @candidates {
+    if candidate.thickness > most_room { break }
+    load.add(candidate, rates)
+    offer = @offer(Donation { from, extent: :longest(at + 1) }, load, rates)
     if offer.gain > (found.last()?.gain else 0) { found.push(offer) }
   }
 
   arrivals = @leaving(:arrivals)
   if arrivals.size == @whole.misplaced_count
-      and arrivals.all(entry => entry.thickness <= most_room) {
+      and arrivals.all(candidate => candidate.thickness <= most_room) {
     var returned = Load {}
-    for entry in arrivals { returned.add(entry, rates) }
-    offer = @offer(Cut { from, extent: :arrivals }, returned, rates)
+    for candidate in arrivals { returned.add(candidate, rates) }
+    offer = @offer(Donation { from, extent: :arrivals }, returned, rates)
     if offer.gain > 0 { found.push(offer) }
   }
 

@@ -2,7 +2,7 @@
 import time { Date }
 import ./archive { Archive, Filling, Gathering, Pick, Target }
 import ./billing { Money }
-import ./donors { Cut, Donor, Load, Offer }
+import ./donors { Donation, Donor, Load, Offer }
 import ./folder { Millimetres }
 import ./labels { InUse, Series }
 import ./packing { Packing, Place, Spare, Stock }
@@ -51,55 +51,56 @@ type Search {
   offers: List<List<Offer>>,
   limit: Int,
   best: Packing,
-  // The cuts to improve on, which are the best packing's if that has any.
-  base: List<Cut> = [],
+  // The donations to improve on, which are the best packing's if that has any.
+  base: List<Donation> = [],
   effort_left: Int = 0,
 }
 
-// Returns the best cut of each box that seems to pay, for as many boxes as are allowed.
-fn Search.likely_cuts(self, kinds: Kinds, fill: Int) -> List<Cut> {
-  var ranked = List<(Money, Cut)>()
+// Returns the best donation of each box that seems to pay, for as many boxes as are allowed.
+fn Search.likely_donations(self, kinds: Kinds, fill: Int) -> List<Donation> {
+  var ranked = List<(Money, Donation)>()
   for options in @offers {
     allowed = options.filter(offer => kinds.allows(offer.load))
     offer = allowed.max_by(each => each.worth(fill)) else continue
-    if offer.worth(fill) > 0 { ranked.push((offer.worth(fill), offer.cut)) }
+    if offer.worth(fill) > 0 { ranked.push((offer.worth(fill), offer.donation)) }
   }
 
   ranked.sort_by(((worth, _)) => -worth)
-  ranked.first_items(@limit).map(((_, cut)) => cut)
+  ranked.first_items(@limit).map(((_, donation)) => donation)
 }
 
-// Packs the cuts, and then again without those that didn't pay. Returns true if it found a new
+// Packs the donations, and then again without those that didn't pay. Returns true if it found a new
 // best.
-fn Search.attempt(edit self, cuts: [Cut]) -> Bool {
-  var trial = Packing.new(@stock, cuts)
+fn Search.attempt(edit self, donations: [Donation]) -> Bool {
+  var trial = Packing.new(@stock, donations)
   @effort_left -= trial.folder_count()
-  kept = trial.cuts()
-  if kept != cuts {
+  kept = trial.donations()
+  if kept != donations {
     closed_up = Packing.new(@stock, kept)
     @effort_left -= closed_up.folder_count()
     if closed_up.saving >= trial.saving { trial = closed_up }
   }
 
   if trial.saving <= @best.saving { return false }
-  @base = trial.cuts()
+  @base = trial.donations()
   @best = trial
   true
 }
 
-// Tries a cut as well as the others, and in place of each. If it's among them, it's tried without.
-fn Search.try_cut(edit self, cut: Cut) -> Bool {
-  if @base.find_where(other => other.from == cut.from) is some(at) {
+// Tries a donation as well as the others, and in place of each. If it's among them, it's tried
+// without.
+fn Search.try_donation(edit self, donation: Donation) -> Bool {
+  if @base.find_where(other => other.from == donation.from) is some(at) {
     var changed = copy @base
-    if changed.remove(at) != cut { changed.push(cut) }
+    if changed.remove(at) != donation { changed.push(donation) }
     return @attempt(changed)
   }
 
-  if @base.size < @limit and @attempt(@base + [cut]) { return true }
+  if @base.size < @limit and @attempt(@base + [donation]) { return true }
   for at in reverse 0..@base.size {
     if @effort_left <= 0 { break }
     var changed = copy @base
-    changed[at] = cut
+    changed[at] = donation
     if @attempt(changed) { return true }
   }
 
@@ -116,7 +117,7 @@ fn Search.improve(edit self) {
     is_done = true
     for offer in offers {
       if @effort_left <= 0 { return }
-      if @try_cut(offer.cut) { is_done = false }
+      if @try_donation(offer.donation) { is_done = false }
     }
   }
 }
@@ -141,9 +142,9 @@ fn best_packing(stock: Stock, limit: BoxLimit?) -> Packing {
   var search = Search { stock, offers, limit: limit else offers.size, best: Packing.new(stock, []) }
   for kinds in Kinds.all {
     for fill in fills_to_try(stock) {
-      cuts = search.likely_cuts(kinds, fill)
-      if search.best.saving == 0 and cuts.size > search.base.size { search.base = cuts }
-      _ = search.attempt(cuts)
+      donations = search.likely_donations(kinds, fill)
+      if search.best.saving == 0 and donations.size > search.base.size { search.base = donations }
+      _ = search.attempt(donations)
     }
   }
 

@@ -1,7 +1,7 @@
-// A trial gathering: some cuts' folders, packed in order of expiry, less whatever doesn't pay.
-import ./advice { Entry }
+// A trial gathering: some donations' folders, packed in order of expiry, less whatever doesn't pay.
 import ./billing { Money, Rates }
-import ./donors { Cut, Donor, Remains, filling_cost, misplacement, moving_fee }
+import ./candidates { Candidate }
+import ./donors { Donation, Donor, Remains, filling_cost, misplacement, moving_fee }
 import ./folder { Millimetres }
 
 // A box that's empty both as shelved and as planned.
@@ -18,7 +18,7 @@ pub fn Stock.capacity(self, begun_count: Size) -> Millimetres {
 type Giver { from: Size, remains: Remains, members: List<Size> = [] }
 
 // A folder that's in no bin stays where it is.
-type Item { entry: Entry, giver: Size, bin: Size? = none }
+type Item { candidate: Candidate, giver: Size, bin: Size? = none }
 
 // A box that's being filled. Its members are positions in `items`, in order, and may have been left
 // out since. `first` is the place of the first that hasn't.
@@ -41,26 +41,26 @@ pub type Packing {
   bins: List<Bin> = [],
 }
 
-pub fn Packing.new(stock: Stock, cuts: [Cut]) -> Packing {
+pub fn Packing.new(stock: Stock, donations: [Donation]) -> Packing {
   var packing = Packing { rates: stock.rates }
-  for cut in cuts { packing.take_out(stock.donors[cut.from], cut) }
-  packing.items.sort_by(item => (-item.entry.months, -item.entry.thickness))
+  for donation in donations { packing.take_out(stock.donors[donation.from], donation) }
+  packing.items.sort_by(item => (-item.candidate.months, -item.candidate.thickness))
   for at, item in packing.items { packing.givers[item.giver].members.push(at) }
   packing.pack(stock)
   packing.trim()
   packing
 }
 
-fn Packing.take_out(edit self, donor: Donor, cut: Cut) {
-  var remains = Remains { ..donor.whole, months: donor.months_after(cut.extent) }
-  for entry in donor.leaving(cut.extent) {
-    remains.misplaced_count += misplacement(entry)
-    @saving -= moving_fee(entry, @rates)
-    @items.push(Item { entry, giver: @givers.size })
+fn Packing.take_out(edit self, donor: Donor, donation: Donation) {
+  var remains = Remains { ..donor.whole, months: donor.months_after(donation.extent) }
+  for candidate in donor.leaving(donation.extent) {
+    remains.misplaced_count += misplacement(candidate)
+    @saving -= moving_fee(candidate, @rates)
+    @items.push(Item { candidate, giver: @givers.size })
   }
 
   @saving += donor.whole.cost(@rates) - remains.cost(@rates)
-  @givers.push(Giver { from: cut.from, remains })
+  @givers.push(Giver { from: donation.from, remains })
 }
 
 // Puts each folder in the first bin of its kind that has room. That's kept at least as long anyway.
@@ -68,32 +68,32 @@ fn Packing.pack(edit self, stock: Stock) {
   // Rooms only shrink, so each search starts where the last for such a folder ended.
   var starts = Map<(Bool, Int), Size>()
   for at in 0..@items.size {
-    entry = @items[at].entry
-    edit to = starts.get_or_insert((entry.is_undated, entry.thickness), 0)
-    while to < @bins.size and not @bins[to].takes(entry) { to += 1 }
+    candidate = @items[at].candidate
+    edit to = starts.get_or_insert((candidate.is_undated, candidate.thickness), 0)
+    while to < @bins.size and not @bins[to].takes(candidate) { to += 1 }
     if to == @bins.size {
-      if entry.thickness > stock.capacity(to) {
+      if candidate.thickness > stock.capacity(to) {
         @put_back(at)
         continue
       }
 
-      @bins.push(Bin { is_undated: entry.is_undated, capacity: stock.capacity(to) })
-      @saving -= filling_cost(entry.months, @rates)
+      @bins.push(Bin { is_undated: candidate.is_undated, capacity: stock.capacity(to) })
+      @saving -= filling_cost(candidate.months, @rates)
     }
 
     @items[at].bin = to
-    @bins[to].fill += entry.thickness
+    @bins[to].fill += candidate.thickness
     @bins[to].members.push(at)
   }
 }
 
-fn Bin.takes(self, entry: Entry) -> Bool {
-  @is_undated == entry.is_undated and @fill + entry.thickness <= @capacity
+fn Bin.takes(self, candidate: Candidate) -> Bool {
+  @is_undated == candidate.is_undated and @fill + candidate.thickness <= @capacity
 }
 
 // Returns none if everything has been left out of the bin.
 fn Packing.months_of(self, bin: Size) -> Int? {
-  @items[try @bins[bin].members.get(@bins[bin].first)].entry.months
+  @items[try @bins[bin].members.get(@bins[bin].first)].candidate.months
 }
 
 fn Packing.cost_of(self, bin: Size) -> Money {
@@ -104,16 +104,16 @@ fn Packing.put_back(edit self, at: Size) {
   item = @items[at]
   edit remains = @givers[item.giver].remains
   cost_before = remains.cost(@rates)
-  remains.months = max(remains.months, item.entry.months)
-  remains.misplaced_count -= misplacement(item.entry)
-  @saving += cost_before - remains.cost(@rates) + moving_fee(item.entry, @rates)
+  remains.months = max(remains.months, item.candidate.months)
+  remains.misplaced_count -= misplacement(item.candidate)
+  @saving += cost_before - remains.cost(@rates) + moving_fee(item.candidate, @rates)
 }
 
 fn Packing.unpack(edit self, at: Size, from: Size) {
   cost_before = @cost_of(from)
   @items[at].bin = none
   edit bin = @bins[from]
-  bin.fill -= @items[at].entry.thickness
+  bin.fill -= @items[at].candidate.thickness
   while bin.members.get(bin.first) is some(member) and @items[member].bin is none { bin.first += 1 }
   @saving += cost_before - @cost_of(from)
 }
@@ -145,7 +145,7 @@ fn Packing.drop_if_wasted(edit self, group: [Size]) -> Bool {
     item.bin = step.bin
     @givers[item.giver].remains = step.remains
     @bins[step.bin].first = step.first
-    @bins[step.bin].fill += item.entry.thickness
+    @bins[step.bin].fill += item.candidate.thickness
   }
 
   @saving = saving_before
@@ -198,16 +198,16 @@ fn Packing.move_nearer(edit self) -> Bool {
 
   shortest_first.sort()
   for at in reverse 0..@items.size {
-    entry = @items[at].entry
+    candidate = @items[at].candidate
     from = @items[at].bin else continue
     months_now = @months_of(from) else panic("the bin has this folder")
-    start = shortest_first.partition_point(((months, _)) => months < entry.months)
+    start = shortest_first.partition_point(((months, _)) => months < candidate.months)
     end = shortest_first.partition_point(((months, _)) => months < months_now)
-    (_, to) =
-      shortest_first[start..end].first_where(((_, bin)) => @bins[bin].takes(entry)) else continue
+    (_, to) = shortest_first[start..end].first_where(((_, bin)) => @bins[bin].takes(candidate))
+      else continue
     @items[at].bin = to
-    @bins[from].fill -= entry.thickness
-    @bins[to].fill += entry.thickness
+    @bins[from].fill -= candidate.thickness
+    @bins[to].fill += candidate.thickness
     has_moved = true
   }
 
@@ -222,14 +222,14 @@ fn Packing.move_nearer(edit self) -> Bool {
 // This counts those that were left out too.
 pub fn Packing.folder_count(self) -> Size { @items.size }
 
-// Returns what's left of the cuts, which can be packed again to close up the gaps.
-pub fn Packing.cuts(self) -> List<Cut> {
-  var found = List<Cut>()
+// Returns what's left of the donations, which can be packed again to close up the gaps.
+pub fn Packing.donations(self) -> List<Donation> {
+  var found = List<Donation>()
   for giver in @givers {
     count = giver.members.count(at => @items[at].bin is not none)
     if count == 0 { continue }
     is_restored = giver.remains.misplaced_count == 0
-    found.push(Cut {
+    found.push(Donation {
       from: giver.from,
       extent: if is_restored { :arrivals } else { :longest(count) },
     })
@@ -255,7 +255,7 @@ pub fn Packing.into_boxfuls(take self, stock: Stock) -> List<Boxful> {
   var found = @bins.map(bin => Boxful { empty_box: bin.empty_box })
   for item in @items {
     bin = item.bin else continue
-    found[bin].places.push(Place { from: @givers[item.giver].from, slot: item.entry.slot })
+    found[bin].places.push(Place { from: @givers[item.giver].from, slot: item.candidate.slot })
   }
 
   found.retain(boxful => not boxful.places.is_empty())

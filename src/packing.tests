@@ -12,13 +12,13 @@ fn packed(long_lived: [Folder], spares: [Spare] = []) -> (Text, Money) {
     spares,
   }
 
-  var cuts = List<Cut>()
-  for from in 0..records.boxes.size { cuts.push(Cut { from, extent: :longest(1) }) }
-  packing = Packing.new(stock, cuts)
+  var donations = List<Donation>()
+  for from in 0..records.boxes.size { donations.push(Donation { from, extent: :longest(1) }) }
+  packing = Packing.new(stock, donations)
   ids = packing.into_boxfuls(stock).map(
     boxful => boxful.places.map(place => records.boxes[place.from].folders[place.slot].id).join("")
   )
-  expect packing.cuts().size == ids.sum(text => text.size)
+  expect packing.donations().size == ids.sum(text => text.size)
   (ids.join(" "), packing.saving)
 }
 

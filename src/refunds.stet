@@ -3,33 +3,45 @@
 part of advice
 
 // Some of a box's folders, and how long the longest is kept. The gain counts all but the other box.
-type Parcel { entries: List<Entry>, months: Int, thickness: Int, gain: Money, is_undated: Bool }
+type Parcel {
+  candidates: List<Candidate>,
+  months: Int,
+  thickness: Int,
+  gain: Money,
+  is_undated: Bool,
+}
 
-// `chosen` has some of `entries`, which are all of the box's.
-fn parcel_of(box: RecordsBox, entries: [Entry], take chosen: List<Entry>, rates: Rates) -> Parcel {
-  var is_staying = List.filled(entries.size, true)
-  for entry in chosen { is_staying[entry.slot] = false }
-  months_after = entries.first_where(entry => is_staying[entry.slot])?.months else 0
+// `chosen` has some of `candidates`, which are all of the box's.
+fn parcel_of(
+  box: RecordsBox,
+  candidates: [Candidate],
+  take chosen: List<Candidate>,
+  rates: Rates,
+) -> Parcel {
+  var is_staying = List.filled(candidates.size, true)
+  for candidate in chosen { is_staying[candidate.slot] = false }
+  months_after = candidates.first_where(candidate => is_staying[candidate.slot])?.months else 0
 
-  new_fee_count = chosen.count(entry => entry.is_at_home)
-  var gain = rates.monthly * (entries[0].months - months_after) - rates.folder_fee * new_fee_count
-  is_restored = entries.size - chosen.size == box.shelved_count
-    and entries.all(entry => is_staying[entry.slot] == entry.is_at_home)
+  new_fee_count = chosen.count(candidate => candidate.is_at_home)
+  var gain =
+    rates.monthly * (candidates[0].months - months_after) - rates.folder_fee * new_fee_count
+  is_restored = candidates.size - chosen.size == box.shelved_count
+    and candidates.all(candidate => is_staying[candidate.slot] == candidate.is_at_home)
   if is_restored { gain += rates.box_fee }
 
-  months = chosen.max_by(entry => entry.months)?.months else 0
-  thickness = chosen.sum(entry => entry.thickness)
-  is_undated = chosen.any(entry => entry.is_undated)
-  Parcel { entries: chosen, months, thickness, gain, is_undated }
+  months = chosen.max_by(candidate => candidate.months)?.months else 0
+  thickness = chosen.sum(candidate => candidate.thickness)
+  is_undated = chosen.any(candidate => candidate.is_undated)
+  Parcel { candidates: chosen, months, thickness, gain, is_undated }
 }
 
 // Adds as many of the spare folders as there's room for.
-fn topped_up(take chosen: List<Entry>, spare: [Entry], room: Int) -> List<Entry> {
-  var room_left = room - chosen.sum(entry => entry.thickness)
-  for entry in spare.sorted_by(each => each.thickness) {
-    if entry.thickness > room_left { break }
-    room_left -= entry.thickness
-    chosen.push(entry)
+fn topped_up(take chosen: List<Candidate>, spare: [Candidate], room: Int) -> List<Candidate> {
+  var room_left = room - chosen.sum(candidate => candidate.thickness)
+  for candidate in spare.sorted_by(each => each.thickness) {
+    if candidate.thickness > room_left { break }
+    room_left -= candidate.thickness
+    chosen.push(candidate)
   }
 
   chosen
@@ -37,33 +49,37 @@ fn topped_up(take chosen: List<Entry>, spare: [Entry], room: Int) -> List<Entry>
 
 // Returns sets of folders that fit in the box that `returning` came from, among them the one that
 // saves the most. Each folder that goes home is spared the same fee, so the thinnest go first.
-fn homeward_sets(entries: [Entry], returning: [Entry], room: Int) -> List<List<Entry>> {
-  var sets = List<List<Entry>>()
+fn homeward_sets(
+  candidates: [Candidate],
+  returning: [Candidate],
+  room: Int,
+) -> List<List<Candidate>> {
+  var sets = List<List<Candidate>>()
 
   // If the longest-lived folder stays, try each limit on how long the others may keep their home.
-  for start, entry in returning {
-    if start > 0 and returning[start - 1].months == entry.months { continue }
+  for start, candidate in returning {
+    if start > 0 and returning[start - 1].months == candidate.months { continue }
     sets.push(topped_up([], returning[start..], room))
   }
 
   // If the few longest-lived go, no others that join them can keep the box any longer.
   var thickness = 0, included = 0
-  for at, entry in entries {
-    thickness += entry.thickness
+  for at, candidate in candidates {
+    thickness += candidate.thickness
     if thickness > room { break }
-    if returning.get(included) == entry { included += 1 }
-    if entries.get(at + 1)?.months == entry.months { continue }
-    sets.push(topped_up(entries[..at + 1], returning[included..], room))
+    if returning.get(included) == candidate { included += 1 }
+    if candidates.get(at + 1)?.months == candidate.months { continue }
+    sets.push(topped_up(candidates[..at + 1], returning[included..], room))
   }
 
   sets.retain(set => not set.is_empty())
   sets
 }
 
-type Choice { to: Size, entries: List<Entry>, net: Money }
+type Choice { to: Size, candidates: List<Candidate>, net: Money }
 
 fn keep_better(edit best: Choice?, to: Size, parcel: Parcel, net: Money) {
-  if net > (best?.net else 0) { best = Choice { to, entries: parcel.entries, net } }
+  if net > (best?.net else 0) { best = Choice { to, candidates: parcel.candidates, net } }
 }
 
 // Returns the best move out of this box that earns a refund, if any of them pays.
@@ -76,12 +92,13 @@ fn best_refund(
 ) -> Choice? {
   rates = records.rates
   box = records.boxes[from]
-  entries = longest_first(box, rates, today)
-  arrivals = parcel_of(box, entries, entries.filter(entry => not entry.is_at_home), rates)
+  candidates = longest_first(box, rates, today)
+  arrivals =
+    parcel_of(box, candidates, candidates.filter(candidate => not candidate.is_at_home), rates)
 
   // Sending all that was to come here somewhere else may spare this box from being opened.
   var best: Choice? = none
-  if entries.size - arrivals.entries.size == box.shelved_count {
+  if candidates.size - arrivals.candidates.size == box.shelved_count {
     for to, target in profiles {
       if target.room < arrivals.thickness or to == from or not target.role.can_receive { continue }
       if not target.takes(arrivals.is_undated) { continue }
@@ -94,18 +111,20 @@ fn best_refund(
     }
   }
 
-  for home, returning in arrivals.entries.group_by(entry => box.folders[entry.slot].home) {
+  for home, returning in arrivals.candidates.group_by(
+    candidate => box.folders[candidate.slot].home
+  ) {
     to = positions[home]
     target = profiles[to]
     if not target.role.can_receive { continue }
-    welcome = returning.filter(entry => target.intake.takes_undated or not entry.is_undated)
-    var sets = homeward_sets(entries, welcome, target.room)
-    if arrivals.thickness <= target.room { sets.push(arrivals.entries) }
+    welcome = returning.filter(candidate => target.intake.takes_undated or not candidate.is_undated)
+    var sets = homeward_sets(candidates, welcome, target.room)
+    if arrivals.thickness <= target.room { sets.push(arrivals.candidates) }
     for chosen in take sets {
-      returning_count = chosen.count(entry => box.folders[entry.slot].home == home)
+      returning_count = chosen.count(candidate => box.folders[candidate.slot].home == home)
       restores = returning_count == chosen.size and is_restored_by(records.boxes[to], chosen.size)
       refund = rates.folder_fee * returning_count + if restores { rates.box_fee } else { 0 }
-      parcel = parcel_of(box, entries, chosen, rates)
+      parcel = parcel_of(box, candidates, chosen, rates)
       if not target.takes(parcel.is_undated) { continue }
       keep_better(
         edit best,
@@ -125,7 +144,7 @@ fn refund_proposals(records: Archive, edit profiles: [Profile], today: Date) -> 
   for from, box in records.boxes {
     if profiles[from].role is not :unused or box.arrival_count() == 0 { continue }
     choice = best_refund(records, from, profiles, positions, today) else continue
-    leaving = choice.entries.map(entry => box.folders[entry.slot])
+    leaving = choice.candidates.map(candidate => box.folders[candidate.slot])
     if reserve(edit profiles, records, from, choice.to, leaving, today) is some(move) {
       moves.push(move)
     }
