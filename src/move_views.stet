@@ -1,10 +1,16 @@
 // Choosing a box for a folder by hand, the list of suggested moves, and a gathering's preview.
 part of view
 
-// Returns the width of a column of savings, of which none is longer than this one.
-fn saving_width(longest: Money) -> Size {
-  outline.column_width(estimate_mark(true) + dollars(longest), 12)
-}
+// A column of figures is this wide unless the archive has a longer figure.
+const usual_saving_width = 12
+const usual_room_width = 8
+
+// In the list of boxes to move a folder to, a longer label is cut short.
+const target_label_width = 24
+
+// A suggestion's line stops a little short of the scroll bar.
+const suggestion_margin = 4
+const suggestion_width = narrowest_screen - scroll_bar_width - suggestion_margin
 
 fn signed_dollars(amount: Money, mark: Str, width: Size) -> Run {
   color: tui.Color = if amount > 0 { :green } else if amount < 0 { :red } else { :usual }
@@ -33,30 +39,36 @@ fn date_change(box: RecordsBox, folders: [Folder], today: Date) -> Text {
   if before == after { "{box.label} stays {before}" } else { "{box.label}: {before} → {after}" }
 }
 
+// Returns all of a line in the list of boxes but its saving.
+fn target_cells(label: Str, room: Str, room_width: Size, date: Str) -> Text {
+  fitted(label, target_label_width) + room.pad_start(room_width) + gap + date.pad_end(date_width)
+}
+
 fn target_screen(edit state: App, choices: List<Move>, item: Folder) {
   ui.label("Move {item.id} {item.title} ({item.thickness} mm) to which box?", style: bold)
 
   // Quoting every box at each frame would be slow. But one folder's move can't gain or lose more
   // than a box's storage and its own fees.
   rates = state.records.rates
-  width = saving_width(-(state.highest_cost() + rates.box_fee * 2 + rates.folder_fee))
-  room_width = outline.column_width("{state.overview.largest_capacity} mm", 8)
+  width =
+    amount_width(-(state.highest_cost() + rates.box_fee * 2 + rates.folder_fee), usual_saving_width)
+  room_width = column_width("{state.overview.largest_capacity} mm", usual_room_width)
   ui.label(
-    "{outline.fitted("Box", 24)}{"Room".pad_start(room_width)}  Disposal  {"Net saving".pad_start(width)}",
+    target_cells("Box", "Room", room_width, "Disposal") + "Net saving".pad_start(width),
     style: dim,
   )
   state.choice = ui.list("targets", choices.size, state.choice, at => {
     move = choices[at]
     target = state.records.boxes[move.to]
-    room = "{target.room()} mm".pad_start(room_width)
-    date = outline.disposal_text(boxes.disposal(target.folders, state.today)).pad_end(10)
+    room = "{target.room()} mm"
+    date = outline.disposal_text(boxes.disposal(target.folders, state.today))
     verdict = match state.records.quote(move, state.today) {
       some(quote) => signed_dollars(quote.net(), move_mark(state, move), width)
       none => Run { text: "doesn't fit".pad_start(width), style: dim }
     }
 
     ui.styled_text(
-      [Run { text: "{outline.fitted(target.label, 24)}{room}  {date}" }, verdict],
+      [Run { text: target_cells(target.label, room, room_width, date) }, verdict],
       wraps: false,
     )
   })
@@ -76,9 +88,10 @@ fn target_screen(edit state: App, choices: List<Move>, item: Folder) {
 fn suggestion_screen(edit state: App) {
   overview = copy state.overview
   found = overview.suggestions
-  width = saving_width(found.map(suggestion => suggestion.quote.net()).max() else 0)
-  name_width = 75 - width
-  ui.label(outline.fitted("Suggested move", name_width) + "Net saving".pad_start(width), style: dim)
+  width =
+    amount_width(found.map(suggestion => suggestion.quote.net()).max() else 0, usual_saving_width)
+  name_width = suggestion_width - width
+  ui.label(fitted("Suggested move", name_width) + "Net saving".pad_start(width), style: dim)
   if found.is_empty() {
     ui.text(
       "No move was found that fits, saves more than its fees, and leaves every dated box with a date."
@@ -97,10 +110,7 @@ fn suggestion_screen(edit state: App) {
 
     route = "{state.records.boxes[move.from].label} → {state.records.boxes[move.to].label}"
     saving = signed_dollars(found[at].quote.net(), move_mark(state, move), width)
-    ui.styled_text(
-      [Run { text: outline.fitted("{route}  {what}", name_width) }, saving],
-      wraps: false,
-    )
+    ui.styled_text([Run { text: fitted("{route}  {what}", name_width) }, saving], wraps: false)
   })
 
   if found.get(state.choice) is some(suggestion) {

@@ -3,11 +3,21 @@ import time { Date }
 import extra/tui { Run, Style }
 import ./billing { Money, Rates, dollars, estimate_mark, is_estimate }
 import ./boxes { Disposal, RecordsBox }
+import ./columns { amount_width, column_width, date_cell, fitted, scroll_bar_width }
 import ./entry
 import ./folder { Folder }
 
 // A shorter delay than this isn't worth pointing out.
 const notable_months = 12
+
+// A column of figures is this wide unless the archive has a longer figure.
+const usual_size_width = 9
+const usual_cost_width = 10
+
+const year_width = 4
+
+// On a narrower screen than this allows, lines are cut off at the edge.
+const least_name_and_bar_width = 26
 
 // The few folders that keep a box in storage after the rest have expired.
 pub data Stragglers { count: Size, rest_months: Int, extra_months: Int }
@@ -21,21 +31,19 @@ pub data Layout {
   scale_months: Int,
 }
 
-// Returns the width of a column for figures as long as this one, with a space before them.
-pub fn column_width(longest: Str, usual_width: Size) -> Size { max(longest.size + 1, usual_width) }
-
 // The figures get the room that they need, and the names and bars share the rest.
 pub fn Layout.new(
-  columns: Size,
+  screen_width: Size,
   scale_months: Int,
   largest_capacity: Int,
   highest_cost: Money,
 ) -> Layout {
-  size_width = column_width("{largest_capacity}/{largest_capacity}", 9)
-  cost_width = column_width(estimate_mark(true) + dollars(highest_cost), 10)
+  size_width = column_width("{largest_capacity}/{largest_capacity}", usual_size_width)
+  cost_width = amount_width(highest_cost, usual_cost_width)
+  fixed_width = size_width + date_cell("").size + cost_width + scroll_bar_width
+  spare = max(screen_width - fixed_width, least_name_and_bar_width)
 
-  // The dates take 14 columns, and the scroll bar takes one.
-  spare = max(columns - size_width - cost_width - 15, 26)
+  // The bars get a little under two fifths of that.
   bar_width = spare * 2 / 5 - 1
   Layout {
     name_width: spare - bar_width,
@@ -71,18 +79,12 @@ pub fn disposal_text(disposal: Disposal) -> Text {
   }
 }
 
-// Pads or shortens the text to exactly this many columns.
-pub fn fitted(text: Str, width: Size) -> Text {
-  shortened = tui.truncate(text, width)
-  shortened + " ".repeat(max(width - tui.display_width(shortened), 0))
-}
-
 pub fn heading(layout: Layout, today: Date) -> Text {
   last_year = "{(folder.month_number(today) - 1 + layout.scale_months) / 12}"
-  axis = "{today.year} ".pad_end(max(layout.bar_width - 5, 0), '.') + " " + last_year
+  axis = "{today.year} ".pad_end(max(layout.bar_width - 1 - year_width, 0), '.') + " " + last_year
   fitted("Box and folder", layout.name_width)
     + "mm".pad_start(layout.size_width)
-    + "  Disposal    "
+    + date_cell("Disposal")
     + fitted(axis, layout.bar_width)
     + "Storage".pad_start(layout.cost_width)
 }
@@ -119,7 +121,7 @@ fn date_run(disposal: Disposal, today: Date) -> Run {
     :empty => :usual
   }
 
-  Run { text: "  {disposal_text(disposal).pad_end(12)}", style: Style { color } }
+  Run { text: date_cell(disposal_text(disposal)), style: Style { color } }
 }
 
 pub fn box_line(

@@ -3,18 +3,24 @@ import time { Date }
 import extra/tui { Run, Style }
 import ./archive { Archive, Filling, Gathering }
 import ./billing { dollars, estimate_mark, is_estimate }
-import ./folder { Folder }
-import ./outline { fitted }
 import ./boxes
+import ./columns { date_cell, fitted }
+import ./folder { Folder }
+import ./outline
 
 // `extent` is text such as "3 folders from 3 boxes into 1 box".
 pub data Preview { gathering: Gathering, extent: Text, totals: Text, lines: List<Run> }
 
-fn columns(name: Str, size: Str, date: Str, place: Str) -> Text {
-  "{fitted(name, 36)}{size.pad_start(12)}  {date.pad_end(12)}{place}"
+// There's always room for the largest size, and for a box's kind after its label.
+const size_width = " 99999/99999".size
+const label_width = 24
+const name_width = label_width + " (empty box)".size
+
+fn cells(name: Str, size: Str, date: Str, place: Str) -> Text {
+  fitted(name, name_width) + size.pad_start(size_width) + date_cell(date) + place
 }
 
-pub const heading = columns("Box to fill and folder", "mm", "Disposal", "From")
+pub const heading = cells("Box to fill and folder", "mm", "Disposal", "From")
 
 fn date_text(folders: [Folder], today: Date) -> Text {
   outline.disposal_text(boxes.disposal(folders, today))
@@ -23,7 +29,7 @@ fn date_text(folders: [Folder], today: Date) -> Text {
 fn folder_line(item: Folder, from: Str, today: Date) -> Run {
   place = if item.home == from { "{from}" } else { "{from} ←{item.home}" }
   Run {
-    text: columns("  {item.id} {item.title}", "{item.thickness}", date_text([item], today), place),
+    text: cells("  {item.id} {item.title}", "{item.thickness}", date_text([item], today), place),
   }
 }
 
@@ -41,8 +47,8 @@ fn filling_lines(records: Archive, filling: Filling, today: Date) -> List<Run> {
     :new_box(label, capacity) => (label, capacity, "new box")
   }
 
-  name = "{tui.truncate(label, 24)} ({kind})"
-  text = columns(name, "{boxes.thickness(folders)}/{capacity}", date_text(folders, today), "")
+  name = "{tui.truncate(label, label_width)} ({kind})"
+  text = cells(name, "{boxes.thickness(folders)}/{capacity}", date_text(folders, today), "")
   lines.insert(0, Run { text, style: Style { bold: true } })
   lines
 }

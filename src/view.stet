@@ -8,6 +8,9 @@ import ./app { App, Question, Row }
 import ./archive { Archive, Move, Quote }
 import ./billing { Money, dollars, estimate_mark, is_estimate }
 import ./boxes { RecordsBox }
+import ./columns {
+  amount_width, column_width, date_width, fitted, gap, narrowest_screen, scroll_bar_width,
+}
 import ./folder { Folder }
 import ./outline { Layout }
 import ./preview { Preview }
@@ -134,10 +137,14 @@ const outline_keys: [(Str, Str)] = [
 ]
 
 fn outline_screen(edit state: App, sync_file: fn(edit App)) {
-  ui.with_size((columns, _) => {
+  ui.with_size((screen_width, _) => {
     overview = state.overview
-    layout =
-      Layout.new(columns, overview.scale_months, overview.largest_capacity, state.highest_cost())
+    layout = Layout.new(
+      screen_width,
+      overview.scale_months,
+      overview.largest_capacity,
+      state.highest_cost(),
+    )
     ui.label(outline.heading(layout, state.today), style: dim)
     state.selected = ui.list("outline", state.rows.value.size, state.selected, at => {
       ui.styled_text(line(state, state.rows.value[at], layout), wraps: false)
