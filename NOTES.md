@@ -14,47 +14,53 @@
 11. A window that knows that someone else has changed the archive makes no change.
 
 ## Other rules
-- A folder expires on the anniversary of its event, and may be destroyed from that day. If that month is too short, it's the first of the next. Today is the computer's local date, and moves on while the program is open.
+These are the ones that neither SPEC.md nor README.md gives.
+
+**Dates and the bill**
+- A folder expires on the anniversary of its event, and may be destroyed from that day. If that month is too short, it's the first of the next.
 - A folder whose event has a future date awaits it until that day. The bill does use the date.
-- A box with no disposal date is priced as if holds were lifted, and undated events happened, a set number of years from today (5 at first, and the clerk can change it). That never gives it a date. Amounts that rest on it are marked `~`.
-- Storage is charged on the first of each month, from next month through the month of the disposal date. A box that's due or empty costs nothing more. There's no charge for destruction, and no discounting.
-- The rates start at $0.60 a box a month, $5.00 a box opened and $1.50 a folder moved. They're placeholders for the bank's own.
-- There's one fee for each box that's opened, and one for each folder that ends up in another box. Fees are for where folders end up. A box is opened once for the whole plan, and a move that's taken back costs nothing.
-- A fee that's no longer needed is a saving. So a planned move that achieves nothing is suggested for taking back, even if it was made by hand, and `A` accepts that with the rest, unless it would break rule 4.
-- A move is of one or more folders, from one box to one other, and has to fit and pay as a whole.
+- The assumed wait for holds and undated events counts from today, and never gives a box a date. An amount is marked `~` if it involves a box with such a folder, which for a gathering is a box that it takes from.
+- Storage is charged on the first of each month, so a box that's due or empty costs nothing more. There's no charge for destruction, and no discounting.
+- The rates start at $0.60 a box a month, $5.00 a box opened and $1.50 a folder moved, with a wait of 5 years. They're placeholders for the bank's own.
+- Fees are for where folders end up. There's one for each box that the whole plan opens, even a new one, and one for each folder that ends up in another box. So a move that's taken back costs nothing.
+
+**Boxes and folders**
 - A folder that has left only on paper still takes up its room, so a new or thicker folder can't have that room, and the box can't be shrunk by it, until the repacking is finished. Another planned move can have it. A saved file that already breaks this still opens, so that it can be repacked.
-- A folder on hold may be moved. By hand, a clerk may make any move that fits, even at a loss.
-- Suggestions don't compete for room or spoil each other's savings, so any of them can be accepted in any order. Each is priced by itself, so together they may save more but never less, and new ones may appear afterwards.
-- A folder that's on hold or awaiting its event is suggested only for a box that has no disposal date as planned, or is empty. One list never offers an empty box both such a folder and a move that would give it a date.
-- Moves that save storage get the first choice of boxes, before those that only undo part of the plan.
-- Swaps aren't suggested, and nor is a first move into an empty box, which can't pay by itself. The clerk can plan those by hand, and `g` fills empty boxes.
-- A gathering fills only new boxes, and those that are empty both as shelved and as planned before it. It adds no box while one of those is left unused that could hold the same folders, and leaves no new box empty. A new box costs the usual fee and storage.
-- A gathering starts from the plan as it stands, may send on a folder that's already being moved, and is quoted at what it adds to the plan's saving. That's marked `~` if a box that it takes from has no disposal date.
-- A gathering takes a folder from the box that the plan has it in, both for the limit and for the preview's count. So the limit bounds what it adds to a job, and not the whole job.
-- Leaving out any one folder of a gathering, all that one box gives, or all that one box receives would lower its saving. Folders with near dates share a box, and under a limit the boxes that save most are preferred. The same archive, day and answers give the same gathering.
-- A gathering's form starts afresh each time, with the commonest capacity (the larger on a tie), `G-1` and no limit. Labels count up from the first, keep its leading zeros, and skip any that are in use, in any case.
-- If the date changes under a gathering's preview, it's planned again, and the screen says so.
-- Once accepted, a gathering's moves are like any others. If they're taken back other than by `u`, its new boxes stay, empty.
-- The slip for any box that's empty as shelved says to start with an empty box of that capacity, and to label it.
-- In a spreadsheet, a line break is any of Unicode's, even at the edge of a cell. A heading or a cell that has only spaces is blank.
+- Folder ids are unique by their exact spelling. A saved archive with a pair of labels such as B-104 and b-104 opens, and a row goes into the one that it spells exactly. A box can't be renamed, and an empty one is removed with `d`.
 - A `hold` of no, n, none or false means that there's no hold. Any other text is a hold.
-- Folder ids are unique by their exact spelling. A new box's label has to differ from every other by more than the case of A to Z. A saved archive with a pair such as B-104 and b-104 opens, and a row goes into the one that it spells exactly. A box can't be renamed. An empty one is removed with `d`.
-- Any clerk may remove a folder that isn't on hold or being moved, even if it has years to run, and its box may then be due. That isn't logged.
-- `D` leaves every box that a planned move goes into or out of, even if both of the move's boxes are due.
-- If the date changes under `D`'s question, the question keeps its boxes. One that has just fallen due waits for the next `D`. If the clock is put back so that one of them is no longer due, `y` is refused, and none goes.
-- A destroyed box leaves the archive, and no log of it is kept. Undo reaches back to the latest printing, or else to the start of the run.
-- If someone else has changed the archive's file, or it can't be read, the screen says OUT OF DATE within a moment. Any other contents count as someone else's change, even an empty or damaged file. A file that can't be read doesn't, so a change is then made and NOT SAVED.
-- The file is checked at every key, and a change is saved before it's shown. If someone else saves between the two, their file isn't overwritten, and the screen says NOT SAVED. That gap is as long as the change takes, which is seconds in a very large archive.
-- After someone else's change, forms, lists and previews still open, but questions aren't asked. A form closes when it's refused for that. A window that has unsaved work refuses changes too, and goes on saying NOT SAVED.
-- Whatever is unsaved at the end is printed on the terminal as JSON, with no rescue file, and the exit code is 1.
-- If the archive's file is removed or renamed while it's open, the screen says OUT OF DATE, and the next change makes it again. One that was last seen with someone else's change isn't made again, since the new file would lack that change.
-- A window may carry on if the file is put back exactly as it was, as when the other clerk presses `u`.
-- Any change to a slips file's bytes keeps it from being replaced, even an editor's change of line endings. A device or a pipe is left alone too. Untouched slips are replaced even if they're another archive's.
-- Printing and destroying a box are refused while the screen says NOT SAVED or OUT OF DATE. The file is checked at that moment, both at `d` or `D` and at its `y`.
-- That slips are out is saved before any is written, and a printing that fails leaves that as it was. If the program is killed in between, or a write reports a failure but may have got through, they count as out, and can be printed again or cancelled.
-- A folder's id can't be changed while it's on slips that are out, though every other edit is allowed.
-- An event date before 1920 that's already saved stays, so its box may show as due. The form refuses any edit to that folder, even a hold, until the date is corrected or blanked.
-- A saved archive that doesn't say that slips are out has none out. One that says so with no move planned is refused.
-- At 80 columns, every list shows its thicknesses, capacities and amounts whole, under their headings and with a space between columns. The columns are sized for the whole archive, so they don't shift as a list scrolls, and names and bars give way.
-- An archive is expected to have up to about 20,000 boxes. The search for suggestions runs after every change, and its time grows with the square of their number.
+- In a spreadsheet, a line break is any of Unicode's, even at the edge of a cell. A heading or a cell that has only spaces is blank.
+- If a saved folder's event is before 1920, the form refuses any edit to it, even a hold, until the date is corrected or blanked.
 - Thicknesses and capacities are 1 to 99,999 mm, rates at most $10,000, periods at most 999 years, and events no later than the year 9000. These keep dates and sums in range.
+- The columns are sized for the whole archive, so they don't shift as a list scrolls. Names and bars give way to the figures.
+
+**Moves and suggestions**
+- A move is of one or more folders, from one box to one other, and a suggested one has to pay as a whole. By hand, a clerk may make any move that fits, even at a loss or of a held folder.
+- A planned move that achieves nothing is suggested for taking back, even if it was made by hand, since its fees are then saved. Moves that save storage get the first choice of boxes.
+- Suggestions can be accepted in any order, and new ones may appear afterwards. So one list never offers an empty box both a held or awaiting folder and a move that would give it a date.
+- Swaps aren't suggested, and nor is a first move into an empty box, which can't pay by itself.
+
+**Gathering**
+- A gathering starts from the plan as it stands, and is quoted at what it adds to the plan's saving. It takes a folder from the box that the plan has it in, both for the limit and for the preview's count. So the limit bounds what it adds to a job, and not the whole job.
+- It adds no box while an empty one is left unused that could hold the same folders. Leaving out any one folder, all that one box gives, or all that one box receives would lower its saving. Under a limit, the boxes that save most are preferred. The same archive, day and answers give the same gathering.
+- Its form starts afresh each time, with the commonest capacity (the larger on a tie), `G-1` and no limit. Labels count up from the first, and keep its leading zeros.
+- If the date changes under its preview, it's planned again, and the screen says so.
+- If its moves are taken back other than by `u`, its new boxes stay, empty.
+
+**Slips**
+- The slip for any box that's empty as shelved says to start with an empty box of that capacity, and to label it.
+- Any change to a slips file's bytes keeps it from being replaced, even an editor's change of line endings. A device or a pipe is left alone too.
+- If the program is killed while it prints, or a write reports a failure but may have got through, the slips count as out. They can be printed again or cancelled.
+- A saved archive that doesn't say that slips are out has none out. One that says so with no move planned is refused.
+
+**Destroying**
+- `D` leaves both boxes of a planned move, even if both are due.
+- If the date changes under `D`'s question, the question keeps its boxes. One that has just fallen due waits for the next `D`. If the clock is put back so that one of them is no longer due, `y` is refused, and none goes.
+- No log is kept of a destroyed box or a removed folder, and undo doesn't reach back past the start of the run.
+
+**Saving and sharing**
+- The file is checked at every key, and within a moment if none is pressed. Any other contents count as someone else's change, even an empty or damaged file. A file that can't be read is OUT OF DATE too, but a change is then made and NOT SAVED.
+- If someone else saves between that check and the save of a change, their file isn't overwritten, and the screen says NOT SAVED. That gap is as long as the change takes.
+- After someone else's change, forms, lists and previews still open, but questions aren't asked. A form closes when it's refused for that. A window that has unsaved work goes on saying NOT SAVED.
+- A window may carry on if the file is put back exactly as it was, as when the other clerk presses `u`.
+- If the file is removed or renamed while it's open, the screen says OUT OF DATE, and the next change makes it again. One that was last seen with someone else's change isn't made again, since the new file would lack that change.
+- Whatever is unsaved at the end is printed on the terminal as JSON, with no rescue file, and the exit code is 1.

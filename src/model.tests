@@ -1,5 +1,5 @@
-// The bill in the words of NOTES.md, worked out by turning a calendar's pages. It uses nothing of
-// the program's but the rates and the folders' details.
+// The bill in the words of README.md and NOTES.md, worked out by turning a calendar's pages. It
+// uses nothing of the program's but the rates and the folders' details.
 import time { Date }
 import ./archive { Archive }
 import ./billing { Money }
